@@ -1,0 +1,29 @@
+# Notes
+
+## Open questions for the owner
+- **How many points?** The brief gives no numbers. Places earn 10, 7, 5, 3 and 2, any later finish earns 1, and the bonus is 5. They're set in share/points.stet.
+- **Should a small house get a handicap?** A larger house can earn more bonuses. Totals aren't scaled, and the Set up screen shows each house's size so that they can be evened out.
+- **Is a start without a finish a turn?** Here it isn't. The child is left out of the order, earns nothing, and stays on the list of those who need a turn.
+- **Are there relays?** Each place belongs to a child, so there are no team events.
+
+## Rules that must always hold
+Who may see and do what:
+- **A visitor** needs no account. They see house totals, the program, and which houses took the top places. They change nothing.
+- **A teacher** also sees the children, their results and who hasn't had a turn. They add children and events, mark a child as away, and enter or amend an event until it's confirmed.
+- **The head judge** also confirms, corrects and reopens events, sets up the houses, edits and removes children, invites staff, and starts a new field day.
+
+The rules:
+1. Visitors never see a child's name.
+2. Only the head judge can confirm an event, and only confirmed events earn points.
+3. Only the head judge can change a confirmed event. That includes deleting it, and renaming one of its children or moving them to another house.
+4. Only a child's best three results count.
+5. A child's fourth result counts only by displacing a lower one.
+6. Each child earns the participation bonus just once, by finishing something.
+7. Taking another turn never lowers what a child has earned for their house.
+8. Nobody finishes the same event twice.
+9. Every finisher is on the roster, and every child is in a house that exists.
+
+## Other rules that you'd notice
+- Children who tie share a place and each get its points. The next place is skipped, as in 1st, 2nd, 2nd, 4th. Houses that tie share a place too.
+- A child has had a turn as soon as they're in a finishing order, even one that isn't confirmed yet.
+- Nobody can create their own account. The head judge invites each teacher.
