@@ -1,56 +1,53 @@
 import server/access_test { Customer }
 import server/scenarios { anonymous }
 import server/two_worlds
-import ./account { joined, signed_in }
+import ./account { head_judge }
 import ./main { play }
-import ./people { invited }
+import ./people { invited, teacher }
 
-// This fails if a user can see or change what's another's, or use what's only for staff. It finds
-// each export by itself, so keep it when you replace the example. If the app is meant to share
-// something, list that here.
-test "each route keeps users apart" with scenarios {
+// The staff all work on the same data, so this is a test of roles. It finds each export by itself.
+test "each route refuses those whom it isn't for" with scenarios {
   set_time_limit(5m)
-  access_test.run(play, set_up_users, [
-    :shared("/_calls/account/join"),
-    :shared("/_calls/reset/*"),
-    :shared("/_calls/houses/list"),
-  ])
+  access_test.run(play, set_up_staff, [:shared("/*")])
 }
 
-// The test above lets a `:shared` route send anything. This one plays a scene twice, changing only
-// a secret, and fails if any route then sends an outsider something different. Copy it for each
-// thing that your app hides, such as a private title or a bid.
-test "only staff can tell what a member's email address is" with scenarios {
-  set_time_limit(5m)
-  two_worlds.run(play, worlds => {
-    (admin, (bo, _)) = (signed_in("admin"), invited("bo"))
-    _ = worlds.secretly_either(
-      owner: admin,
-      outsiders: [bo, anonymous()],
-      () => admin.post_call(Server.people.invite("Ann", "ann@example.com", :member)),
-      () => admin.post_call(Server.people.invite("Ann", "amy@example.com", :member)),
-    )
-  })
-}
-
-// List what a lower role may use after `except`, so that a route that's added later is refused too.
-const only_for_admins = """
-  /_calls/people/* except /_calls/people/list /_calls/people/invite /_calls/people/withdraw
-  /_calls/people/set_disabled
+// These list what's allowed after `except`, so that a route that's added later is tested too.
+const not_for_visitors = """
+  /_calls/* except /_calls/account/me /_calls/account/sign_in /_calls/reset/*
+  /_calls/session /_calls/sign_out
   """
 
-// This is called for each of two users, on one server. If the test can't make an export work, it
-// prints a line to add here, and a release waits for that.
-fn set_up_users(name: Str) -> Customer {
-  (user, signed_out, admin) = (joined(name), joined("old-{name}"), signed_in("admin"))
+const not_for_teachers = """
+  /_calls/* except /_calls/account/* /_calls/reset/* /_calls/session /_calls/sign_out
+  /_calls/houses/list
+  """
+
+fn set_up_staff(name: Str) -> Customer {
+  (judge, colleague, signed_out) = (head_judge(), teacher(name), teacher("old-{name}"))
   expect signed_out.post("/_calls/sign_out", "").status() == 204
-  ((clerk, _), (leaver, leaver_id)) =
-    (invited("clerk-{name}", :staff), invited("left-{name}", :staff))
+  (leaver, leaver_id) = invited("left-{name}", :head_judge)
+  judge.send(Server.people.set_disabled(leaver_id, true))
   Customer {
-    people: [user],
-    staff: [copy admin, copy clerk],  // They may see every user's data.
-    staff_only: ["/_calls/people/*"],
-    refused: [(signed_out, "/_calls/account/my_name"), (clerk, only_for_admins)],
-    leavers: [(leaver, admin.new_call(Server.people.set_disabled(leaver_id, true)))],
+    people: [judge, copy colleague],
+    refused: [
+      (signed_out, not_for_visitors),
+      (leaver, not_for_visitors),
+      (colleague, not_for_teachers),
+    ],
   }
+}
+
+// This plays a scene twice, changing only a secret, and fails if any route then sends an outsider
+// something different.
+test "only the head judge can tell what a teacher's email address is" with scenarios {
+  set_time_limit(5m)
+  two_worlds.run(play, worlds => {
+    (judge, bo) = (head_judge(), teacher("bo"))
+    _ = worlds.secretly_either(
+      owner: judge,
+      outsiders: [bo, anonymous()],
+      () => judge.post_call(Server.people.invite("Ann", "ann@example.com", :teacher)),
+      () => judge.post_call(Server.people.invite("Ann", "amy@example.com", :teacher)),
+    )
+  })
 }

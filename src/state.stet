@@ -31,30 +31,30 @@ pub const store_options: saved_state.Options = saved_state.Options {
   members: members.Options {
     token_transport: :cookie,
     names: :confirmed_emails,
-    // So that an admin who leaves can be removed by another. Any admin can then demote or disable
-    // the rest, so say that in your README.
-    top_role: Role.admin.rank(),
+    // This lets one head judge remove another who has left.
+    top_role: Role.head_judge.rank(),
   },
 }
 
 pub State is saved_state.Stored {
   keeps_members = true
   keeps_jobs = true
-  staff_role = Role.staff.rank()  // The lowest rank for an export that takes `Staff`.
+  staff_role = Role.teacher.rank()  // The lowest rank for an export that takes `Staff`.
 
   // This runs after every change, whichever mutation, job or sign-up made it. If a rule is broken,
-  // nothing is saved. To add a rule, copy one of these, and test it in state.tests.
+  // nothing is saved. Each `proved require` also has `stet prove` show that no mutation tries to.
   fn rules(before: State, after: State, edit tx: saved_state.Tx) {
-    // A new table won't compile until it's listed here. Give it a rule, or write `name: _`.
+    // A new table won't compile until it's listed here.
     State { names, houses } = after
+    is_head_judge = tx.role >= Role.head_judge.rank()
 
-    only_own_name = names.all_changes(before.names, (member_id, _, _) => member_id == tx.user_id)
-    tx.guard_rule(
-      "only staff can set someone else's name",
-      only_own_name or tx.role >= Role.staff.rank(),
-    )
+    names_stay = names.all_changes(before.names, (_, _, _) => false)
+    kept_names = tx.keeps_rule("only the head judge names the staff", is_head_judge or names_stay)
+    proved require kept_names
 
     houses_stay = houses.all_changes(before.houses, (_, _, _) => false)
-    tx.guard_rule("only an admin sets up the houses", houses_stay or tx.role >= Role.admin.rank())
+    kept_houses =
+      tx.keeps_rule("only the head judge sets up the houses", is_head_judge or houses_stay)
+    proved require kept_houses
   }
 }

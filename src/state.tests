@@ -1,24 +1,41 @@
-// These tests break each rule in `State.rules` on purpose. The mutations never do, so nothing else
-// would notice if a rule were weakened or removed. The same works for a rule that you add.
+// These tests break each rule on purpose. The mutations never do, so nothing else would notice if a
+// rule were weakened or removed.
 
-// Returns whether the rules let `user_id` make this edit, starting from a State that has one
-// house.
-fn is_allowed(user_id: Str, role: Int = 0, make_edit: fn(edit State)) -> Bool {
-  var before = State {}
-  before.houses.insert("foxes", House { name: "Foxes", color: :red })
-  var after = copy before, tx = saved_state.fake_tx(user_id, Moment.epoch(), role)
+type Caller = visitor | teacher | head_judge
+
+const only_head_judge: List<Caller> = [:head_judge]
+
+table rank_of(caller: Caller) -> Int {
+  :visitor    => 0
+  :teacher    => 1
+  :head_judge => 5
+}
+
+fn small_school() -> State {
+  var school = State {}
+  school.houses.insert("foxes", House { name: "Foxes", color: :red })
+  school.houses.insert("owls", House { name: "Owls", color: :blue })
+  school
+}
+
+// Returns those whom the rules let make this edit to the small school.
+fn who_may(make_edit: fn(edit State)) -> List<Caller> {
+  before = small_school()
+  var after = copy before
   make_edit(edit after)
-  saved_state.run_rules(before, after, edit tx)
-  tx.broken_rule is none  // It's an Error, whose text() is the rule's message, or else its name.
+  Caller.all.filter(caller => {
+    var tx = saved_state.fake_tx(caller.name, Moment.epoch(), rank_of(caller))
+    saved_state.run_rules(before, after, edit tx)
+    tx.broken_rule is none
+  })
 }
 
-test "only staff can set someone else's name" {
-  expect is_allowed("ann", current => current.names.put("ann", "Ann"))
-  expect not is_allowed("bo", current => current.names.put("ann", "Ann"))
-  expect is_allowed("bo", Role.staff.rank(), current => current.names.put("ann", "Ann"))
+test "only the head judge names the staff" {
+  expect who_may(db => db.names.put("teacher", "Ann")) == only_head_judge
 }
 
-test "only an admin sets up the houses" {
-  expect is_allowed("ann", Role.admin.rank(), current => current.houses.remove("foxes"))
-  expect not is_allowed("bo", Role.staff.rank(), current => current.houses.remove("foxes"))
+test "only the head judge sets up the houses" {
+  expect who_may(db => db.houses.remove("owls")) == only_head_judge
+  hares = House { name: "Hares", color: :green }
+  expect who_may(db => db.houses.put(each("foxes", "hares"), hares)) == only_head_judge
 }
