@@ -1,7 +1,38 @@
 @import "stet/look";
 
 /* The build works out the page's colors from this one. `stet doc PAGE-PARTS.look` has the other settings, and the classes. */
-@palette { color: #0f766e }
+@palette { color: #17663d; gray: warm }
+
+:root {
+  --radius: .75rem;
+  --font-size: 1rem;
+  --font-heading: ui-rounded, "Arial Rounded MT Bold", var(--font-sans);
+}
+
+h1 { font-weight: 800 }
+
+.house-red { --house: #e03a3a }
+.house-orange { --house: #f5821f }
+.house-yellow { --house: #f2bd0d }
+.house-green { --house: #35ad55 }
+.house-teal { --house: #14b3b0 }
+.house-blue { --house: #337df0 }
+.house-purple { --house: #9359e6 }
+.house-pink { --house: #ef62a8 }
+
+.house-tag::before {
+  content: "";
+  display: inline-block;
+  width: .95em;
+  height: .8em;
+  margin-inline-end: .35em;
+  background: var(--house);
+  clip-path: polygon(0 0, 100% 50%, 0 100%);
+  print-color-adjust: exact;
+}
+
+.centered { text-align: center }
+.short-form { max-width: 26rem }
 
 .sign-in { width: 100%; max-width: 24rem; margin-inline: auto }
 .signed-out { visibility: hidden }

@@ -1,13 +1,64 @@
 // The school's standing teams.
-import server/backend { User }
-import ./state { Color, HouseName, State }
+import calls { Edit, Seen }
+import unicode
+import server/backend { Staff, Tx }
+import ./access
+import ./state { HouseName, State }
 
+pub type Color = state.Color
+
+pub data Details { name: HouseName, color: Color }
 pub data House { key id: Text, name: HouseName, color: Color }
 
 fn shown(id: Str, saved: state.House) -> House {
   House { id, name: saved.name, color: saved.color }
 }
 
-export query list(_user: User, db: State) -> List<House> {
-  db.houses.all().map(row => shown(row.key(), row.value()))
+// The houses, in the order that they were added.
+pub fn all(db: State) -> List<House> { db.houses.all().map(row => shown(row.key(), row.value())) }
+
+pub fn find(db: State, id: Str) -> House {
+  shown(id, db.houses.get(id) else fail calls.not_found("That house has been removed."))
+}
+
+export query list(_staff: Staff, db: State) -> List<House> { all(db) }
+
+export query to_set_up(staff: Staff, db: State) -> List<House> {
+  access.check_head_judge(staff, "set up the houses")
+  all(db)
+}
+
+export mutation add(staff: Staff, edit db: State, edit tx: Tx, details: Details) -> Text {
+  access.check_head_judge(staff, "set up the houses")
+  id = tx.new_id()
+  _ = save(edit db, id, details)
+  id
+}
+
+export mutation update(staff: Staff, edit db: State, id: Text, change: Edit<Details>) -> Details {
+  access.check_head_judge(staff, "set up the houses")
+  house = find(db, id)
+  save(edit db, id, change.over(Details { name: house.name, color: house.color }))
+}
+
+export mutation remove(staff: Staff, edit db: State, seen: Seen<House>) {
+  access.check_head_judge(staff, "set up the houses")
+  house = find(db, seen.value.id)
+  seen.check_unchanged(house)
+  db.houses.remove(house.id)
+}
+
+fn save(edit db: State, id: Str, details: Details) -> Details {
+  for other in all(db).filter(house => house.id != id) {
+    if unicode.name_key(other.name) == unicode.name_key(details.name) {
+      fail calls.invalid("There's already a house called {other.name}.", field: "name")
+    }
+
+    if other.color == details.color {
+      fail calls.invalid("That color is taken by {other.name}.", field: "color")
+    }
+  }
+
+  db.houses.put(id, state.House { name: details.name, color: details.color })
+  details
 }

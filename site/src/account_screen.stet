@@ -1,15 +1,15 @@
 // A user's own account.
 import ../../src/account
-import ./layout { Field, Layout }
+import ./layout { Field, Shell }
 
-view AccountScreen() at "/account" in Layout {
+view AccountScreen() at "/account" in Shell {
   live name = await Server.account.my_name()
   var is_changed = false
 
   <title>"Your account"</title>
   <hgroup><h1>"Your account"</h1><p>"You're signed in as {@name}."</p></hgroup>
   <form
-    class="card"
+    class="card short-form"
     on.submit={
       @is_changed = false
       await Server.account.change_password(form)

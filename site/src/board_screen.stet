@@ -1,13 +1,4 @@
 // The first screen.
-import ../../src/houses
-import ./layout { Layout }
+import ./layout { Shell }
 
-view BoardScreen() at "/" in Layout {
-  live all_houses = await Server.houses.list()
-
-  <h1>"Field Day"</h1>
-  <button on.click={Server.sign_out("/")}>"Sign out"</button>
-  <ul class="list">
-    for house in @all_houses { <li>{house.name}</li> }
-  </ul>
-}
+view BoardScreen() at "/" in Shell { <h1>"Field Day"</h1> }

@@ -2,14 +2,14 @@
 import avatar { Avatar }
 import ../../src/people { Person }
 import ../../src/roles { Role }
-import ./layout { Field, Layout }
+import ./layout { Field, Shell }
 
 table role_label(role: Role) -> Str {
   :teacher    => "Teacher"
   :head_judge => "Head judge"
 }
 
-view PeopleScreen() at "/staff" in Layout {
+view PeopleScreen() at "/staff" in Shell {
   live everyone = await Server.people.list()
 
   <title>"Staff"</title>

@@ -1,6 +1,16 @@
 // Signing in, which loads the page afresh at the same address.
+import router
 import ../../src/account
-import ./layout { Field }
+import ./layout { Field, Layout }
+
+// For a visitor the query is refused, so the error page shows them the form.
+view SignInScreen() at "/sign-in" in Layout {
+  live name = await Server.account.my_name()
+
+  task go_on { router.replace("/") }
+
+  <p>"Welcome, {@name}."</p>
+}
 
 pub view SignInForm() {
   <div class="card stack sign-in">

@@ -1,0 +1,111 @@
+// Where the head judge adds, edits and removes houses.
+import calls
+import editing { Draft }
+import widgets/dialog
+import ../../src/houses { Color, Details, House }
+import ./house_tag { HouseTag }
+import ./layout { Field }
+
+pub view HouseList(all_houses: List<House>) {
+  live free_color = Color.all.first_where(color => all_houses.all(house => house.color != color))
+  var is_adding = false
+
+  <section>
+    <header>
+      <h2>"Houses"</h2>
+      <button class="primary" disabled={@free_color is none} on.click={@is_adding = true}>
+        "Add a house"
+      </button>
+    </header>
+    if all_houses.is_empty() { <p class="empty">"There are no houses yet."</p> }
+    <ul class="list">
+      for house in all_houses { <HouseRow house={house}/> }
+    </ul>
+    if @is_adding {
+      <NewHouse color={@free_color else :red} on.close={@is_adding = false}/>
+    }
+  </section>
+}
+
+view HouseRow(house: House) {
+  live decision = calls.deciding_on(house)
+  var is_editing = false
+
+  <li>
+    <div><HouseTag house={house}/></div>
+    <button class="small" aria-label="Edit {house.name}" on.click={@is_editing = true}>
+      "Edit"
+    </button>
+    <button
+      class="small"
+      aria-label="Remove {house.name}"
+      on.click={
+        if await dialog.confirm(
+          "Remove {house.name}?",
+          accept: "Remove house",
+          is_destructive: true,
+        ) {
+          await Server.houses.remove(@decision.seen)
+        }
+      }
+    >
+      "Remove"
+    </button>
+    if @is_editing {
+      <HouseEditor house={house} on.close={@is_editing = false}/>
+    }
+  </li>
+}
+
+view NewHouse(color: Color, on.close) {
+  var draft = Draft<Details>.blank().preset((edit new) => new.color.set(color))
+
+  <dialog.Dialog aria-label="New house" on.close={on.close()}>
+    <form
+      edits={edit @draft}
+      key={1}
+      on.submit={
+        _ = await Server.houses.add(form)
+        on.close()
+      }
+    >
+      <h2>"New house"</h2>
+      <HouseFields house={edit @draft} on.cancel={on.close()}/>
+    </form>
+  </dialog.Dialog>
+}
+
+view HouseEditor(house: House, on.close) {
+  var draft = Draft.of(Details { name: house.name, color: house.color })
+
+  <dialog.Dialog aria-label="Edit house" on.close={on.close()}>
+    <form
+      edits={edit @draft}
+      key={house.id}
+      on.submit={
+        await Server.houses.update(house.id, form)
+        on.close()
+      }
+    >
+      <h2>"Edit house"</h2>
+      <HouseFields house={edit @draft} on.cancel={on.close()}/>
+    </form>
+  </dialog.Dialog>
+}
+
+view HouseFields(edit house: Draft<Details>, on.cancel) {
+  <Field label="Name" value={edit @house.name} required autofocus/>
+  <fieldset name="color" class="swatches">
+    <legend>"Color"</legend>
+    for color in Color.all key color {
+      <label>
+        <input type="radio" value={color} checked={edit @house.color}/>
+        <span class="house-tag house-{color.name}">{color.name}</span>
+      </label>
+    }
+  </fieldset>
+  <footer>
+    <button type="button" on.click={on.cancel()}>"Cancel"</button>
+    <button class="primary">"Save"</button>
+  </footer>
+}

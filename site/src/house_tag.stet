@@ -1,0 +1,7 @@
+import ../../src/houses { House }
+
+// A house's name beside a pennant in its color. The color never stands alone, since not everyone
+// can tell red from green.
+pub view HouseTag(house: House) {
+  <span class="house-tag house-{house.color.name}">{house.name}</span>
+}
