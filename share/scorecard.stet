@@ -1,0 +1,86 @@
+// What one child has earned for their house. The claims spell out the numbers 3 and 5, so that they
+// don't take their limits from the code that they judge.
+import ./points { Points, participation_bonus, results_that_count }
+
+pub data Result { child_id: Text, event_id: Text, place: Int, points: Points }
+
+// `spare` has the results that were displaced, or were never good enough to count.
+pub type Scorecard {
+  pub readonly counted: List<Result> = [],
+  pub readonly spare: List<Result> = [],
+}
+  // Only three results count, and none is left out while there's room for it.
+  claim @counted.size == min(3, @counted.size + @spare.size)
+  // The ones that count are the best.
+  claim every left_out in @spare {
+    every kept in @counted { left_out.points <= kept.points }
+  }
+
+pub fn Scorecard.new() -> Scorecard { Scorecard {} }
+
+// Of two equal results, the one that comes first counts.
+pub fn Scorecard.of(results: [Result]) -> Scorecard {
+  claim is_permutation(result.counted + result.spare, results)
+
+  var card = Scorecard()
+  for next in results { card.add(next) }
+  card
+}
+
+pub fn Scorecard.add(edit self, new: Result) {
+  // No result is lost, and none is made up.
+  claim is_permutation(@counted + @spare, old @counted + old @spare + [new])
+
+  // A fourth result counts only by displacing a lower one.
+  claim if (old @counted).size == 3 {
+    @counted == old @counted
+      or any lower in old @counted { lower.points < new.points and @spare == old @spare + [lower] }
+  }
+
+  // Nobody has a reason to hold a child back, since another turn never costs their house anything.
+  claim @total() >= old @total()
+
+  if @counted.size < results_that_count {
+    @counted.push(new)
+    return
+  }
+
+  lowest = position_of_lowest(@counted)
+  if new.points > @counted[lowest].points {
+    @spare.push(replace(edit @counted[lowest], new))
+  } else {
+    @spare.push(new)
+  }
+}
+
+// Of several that are equally low, this finds the last.
+fn position_of_lowest(results: [Result]) -> Size {
+  require not results.is_empty()
+  claim result < results.size
+  claim every other in results { results[result].points <= other.points }
+
+  var lowest: Size = 0
+  for i, candidate in results {
+    if candidate.points <= results[lowest].points { lowest = i }
+  }
+
+  lowest
+}
+
+pub fn Scorecard.has_finished(self) -> Bool { not @counted.is_empty() }
+
+pub fn Scorecard.place_points(self) -> Int {
+  // However many events a child wins, they bring in no more than three wins' worth.
+  claim 0 <= result <= 30
+
+  @counted.sum(kept => Int(kept.points))
+}
+
+pub fn Scorecard.bonus(self) -> Int {
+  // The bonus is the same for one finish as for twenty.
+  claim result == if @counted.size + @spare.size == 0 { 0 } else { 5 }
+
+  if @has_finished() { participation_bonus } else { 0 }
+}
+
+pub fn Scorecard.total(self) -> Int { @place_points() + @bonus() }
