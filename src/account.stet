@@ -5,7 +5,8 @@ import ./state { database, State }
 
 pub type UserName = state.UserName
 
-pub fn name_of(db: State, user_id: Str) -> Text { db.names.get(user_id) else "" }
+// A name comes with an invitation, so only the first head judge has none.
+pub fn name_of(db: State, user_id: Str) -> Text { db.names.get(user_id) else "Head judge" }
 
 export query my_name(user: User, db: State) -> Text { name_of(db, user.id) }
 

@@ -21,6 +21,10 @@ pub fn find(db: State, id: Str) -> House {
   shown(id, db.houses.get(id) else fail calls.not_found("That house has been removed."))
 }
 
+pub fn of_child(db: State, child: state.Child) -> House {
+  shown(child.house_id, db.houses.get(child.house_id) else panic("every child is in a house"))
+}
+
 export query list(_staff: Staff, db: State) -> List<House> { all(db) }
 
 export query to_set_up(staff: Staff, db: State) -> List<House> {
@@ -45,6 +49,12 @@ export mutation remove(staff: Staff, edit db: State, seen: Seen<House>) {
   access.check_head_judge(staff, "set up the houses")
   house = find(db, seen.value.id)
   seen.check_unchanged(house)
+  if db.children.count_by(it => it.house, house.id) > 0 {
+    fail calls.invalid(
+      "There are still children in {house.name}. Move them to another house first."
+    )
+  }
+
   db.houses.remove(house.id)
 }
 

@@ -15,13 +15,7 @@ import ./state { database, State }
 // If the role went to whoever joined first, a stranger could take over a new server. If no head
 // judge can sign in, a new ADMIN_EMAIL adds another, who can then disable the old ones.
 pub fn add_first_head_judge() {
-  members.add_admin_from_env_with(
-    "ADMIN_EMAIL",
-    "ADMIN_PASSWORD",
-    database,
-    Role.head_judge.rank(),
-    (draft, admin) => { draft.state.names.insert(admin.id, "Head judge") },
-  )
+  members.add_admin_from_env("ADMIN_EMAIL", "ADMIN_PASSWORD", database, Role.head_judge.rank())
 }
 
 pub data Person {

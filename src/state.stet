@@ -1,6 +1,8 @@
 // What the server saves, and the rules that it follows. Rows are held in memory, and each change is
 // synced to a log on disk before the reply is sent.
+import unicode
 import server/members
+import server/private_rows { Private }
 import server/saved_state
 import server/store
 import ./roles { Role }
@@ -16,10 +18,30 @@ pub type Color = red | orange | yellow | green | teal | blue | purple | pink
 
 pub data House { name: HouseName, color: Color }
 
+pub type ChildName = Text
+  where not it.is_blank() and it.char_count() <= 60, "Enter a name of up to 60 characters."
+
+pub type ClassName = Text
+  where not it.is_blank() and it.char_count() <= 24, "Enter a class of up to 24 characters."
+
+// A child's name is kept apart from this row, so that scoring never has to touch it.
+pub data Child { class_name: ClassName, house_id: Text, is_away: Bool = false }
+
+pub data ChildIndexes { house: store.Index<Text>, class_key: store.Index<Text> }
+
+pub ChildIndexes is store.Indexes<Text, Child> {
+  fn add_keys(edit self, _id: Text, child: Child) {
+    @house.add(child.house_id)
+    @class_key.add(unicode.name_key(child.class_name))
+  }
+}
+
+// Each table's key is an id.
 pub type State {
-  // By user id. Show these to others, and not email addresses.
-  pub names: store.Table<Text, UserName> = store.Table(),
-  pub houses: store.Table<Text, House> = store.Table(),  // by id
+  pub names: store.Table<Text, UserName> = store.Table(),  // of the staff
+  pub houses: store.Table<Text, House> = store.Table(),
+  pub children: store.Table<Text, Child, store.InMemory, ChildIndexes> = store.Table(),
+  pub child_names: store.Table<Text, Private<ChildName>> = store.Table(),
 }
 
 pub State is store.Tables
@@ -45,7 +67,8 @@ pub State is saved_state.Stored {
   // nothing is saved. Each `proved require` also has `stet prove` show that no mutation tries to.
   fn rules(before: State, after: State, edit tx: saved_state.Tx) {
     // A new table won't compile until it's listed here.
-    State { names, houses } = after
+    State { names, houses, children, child_names } = after
+    is_staff = tx.role >= Role.teacher.rank()
     is_head_judge = tx.role >= Role.head_judge.rank()
 
     names_stay = names.all_changes(before.names, (_, _, _) => false)
@@ -56,5 +79,51 @@ pub State is saved_state.Stored {
     kept_houses =
       tx.keeps_rule("only the head judge sets up the houses", is_head_judge or houses_stay)
     proved require kept_houses
+
+    roster_stays = children.all_changes(before.children, (_, _, _) => false)
+      and child_names.all_changes(before.child_names, (_, _, _) => false)
+    kept_roster = tx.keeps_rule("only staff change the roster", is_staff or roster_stays)
+    proved require kept_roster
+
+    // Otherwise a teacher could change who won a confirmed event, or which house its points go to.
+    stay_who_they_are = child_names.all_old_rows(before.child_names, _ => false)
+      and children.all_changes(before.children, (_, old_child, new_child) => {
+        was = old_child else return true
+        new_child is some(now) and now.house_id == was.house_id and now.class_name == was.class_name
+      })
+
+    kept_children = tx.keeps_rule(
+      "only the head judge renames, moves or removes a child",
+      is_head_judge or stay_who_they_are,
+    )
+    proved require kept_children
+  }
+
+  // These run after every change too, and a new release tests them on the rows that it starts with.
+  fn invariants(before: State, after: State, edit checks: saved_state.Checks) {
+    State { houses, children, child_names, .. } = after
+
+    in_a_house = children.all_new_values(
+      before.children,
+      child => child.house_id,
+      id => houses.has(id),
+    )
+      and houses.all_changes(before.houses, (id, _, _) => {
+        houses.has(id) or children.count_by(it => it.house, id) == 0
+      })
+
+    kept_in_a_house = checks.keeps_rule("every child is in a house that exists", in_a_house)
+    proved require kept_in_a_house
+
+    are_named = children.all_changes(
+      before.children,
+      (id, _, _) => children.has(id) == child_names.has(id),
+    )
+      and child_names.all_changes(
+        before.child_names,
+        (id, _, _) => children.has(id) == child_names.has(id),
+      )
+    kept_named = checks.keeps_rule("a child's name comes and goes with the child", are_named)
+    proved require kept_named
   }
 }

@@ -1,0 +1,69 @@
+import tasks
+import server/scenarios
+import ./main { play }
+import ./school { School }
+
+test "a pasted list is trimmed, and joins the class that's already there" with scenarios {
+  play(() => {
+    school = School()
+    school.teacher.send(Server.children.add(" Gus \r\n\r\nHal\n", " 3a", school.owls))
+    expect school.child("Gus").class_name == "3A" and school.child("Hal").house.name == "Owls"
+    expect school.roster().size == 8
+  })
+}
+
+test "nobody is in a class twice, and a list that has a repeat adds nobody" with scenarios {
+  play(() => {
+    school = School()
+    for names in ["Gus\nADA", "Gus\ngus"] {
+      expect school.teacher.send(Server.children.add(names, "3A", school.owls)) fails e
+        and e.message.contains("is already in 3A")
+    }
+
+    expect school.roster().size == 6
+    school.teacher.send(Server.children.add("Ada", "4B", school.owls))
+    expect school.roster().size == 7
+  })
+}
+
+test "two people who add the same child at once add one child" with scenarios {
+  play(() => {
+    school = School()
+    adding = Server.children.add("Gus", "3A", school.owls)
+    _ = tasks.all(() => school.teacher.post_call(adding), () => school.judge.post_call(adding))
+    expect school.roster().count(child => child.name == "Gus") == 1
+  })
+}
+
+test "a child needs a name that fits and a house that exists" with scenarios {
+  play(() => {
+    school = School()
+    expect school.teacher.send(Server.children.add("Gus, ".repeat(20), "3A", school.owls)) fails e
+      and e.message.starts_with("Put each name on its own line")
+    expect school.teacher.send(Server.children.add("Gus", "3A", "nowhere")) fails e
+      and e.message == "That house has been removed."
+  })
+}
+
+test "only the head judge edits or removes a child" with scenarios {
+  play(() => {
+    school = School()
+    ada = school.child("Ada")
+    was = Details { name: "Ada", class_name: "3A", house_id: school.foxes }
+    moving = Server.children.update(ada.id, Edit.of(was, Details { ..was, house_id: school.owls }))
+    removing = Server.children.remove(Seen.of(school.child("Ben")))
+    expect school.teacher.send(moving) fails e and e.kind is :forbidden
+    expect school.teacher.send(removing) fails e and e.kind is :forbidden
+    _ = school.judge.send(moving)
+    school.judge.send(removing)
+    expect school.child("Ada").house.name == "Owls" and school.roster().size == 5
+  })
+}
+
+test "a house that has children can't be removed" with scenarios {
+  play(() => {
+    school = School()
+    expect school.judge.send(Server.houses.remove(Seen.of(school.child("Ada").house))) fails e
+      and e.message == "There are still children in Foxes. Move them to another house first."
+  })
+}
