@@ -1,6 +1,8 @@
 // The roster.
 import calls { Edit, Seen }
+import fields
 import unicode
+import extra/text_order
 import server/backend { Staff, Tx }
 import ./access
 import ./houses { House }
@@ -8,6 +10,8 @@ import ./state { ChildName, ClassName, State }
 
 pub data Child { key id: Text, name: ChildName, class_name: ClassName, house: House, is_away: Bool }
 pub data Details { name: ChildName, class_name: ClassName, house_id: Text }
+
+pub Child is fields.Fields
 
 // Names as they're pasted from a class list, one on each line.
 pub type NameList = Text
@@ -28,7 +32,9 @@ fn saved_child(db: State, id: Str) -> state.Child {
 }
 
 pub fn all(staff: Staff, db: State) -> List<Child> {
-  db.children.all().map(row => shown(staff, db, row.key(), row.value()))
+  var roster = db.children.all().map(row => shown(staff, db, row.key(), row.value()))
+  text_order.sort_by(edit roster, child => child.name)
+  roster
 }
 
 pub fn find(staff: Staff, db: State, id: Str) -> Child { shown(staff, db, id, saved_child(db, id)) }

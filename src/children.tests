@@ -1,4 +1,5 @@
 import tasks
+import test_tabs { css }
 import server/scenarios
 import ./main { play }
 import ./school { School }
@@ -65,5 +66,39 @@ test "a house that has children can't be removed" with scenarios {
     school = School()
     expect school.judge.send(Server.houses.remove(Seen.of(school.child("Ada").house))) fails e
       and e.message == "There are still children in Foxes. Move them to another house first."
+  })
+}
+
+// ## Through the page
+
+test "a teacher pastes in some children, and is told of a repeat" with scenarios, test_tabs {
+  play(() => {
+    school = School()
+    tab = school.teacher.open_tab("/children")
+    tab.click("Add children")
+    tab.type("Their class", "3A")
+    tab.type("Their house", "Owls")
+    tab.type("Names, one on each line", "Bea\nAda")
+    tab.click("Add to the roster")
+    expect tab.is_visible("Ada is already in 3A. If that's another child, add an initial.")
+    tab.type("Names, one on each line", "Bea\nAda K")
+    tab.click("Add to the roster")
+    expect tab.texts(css("tbody a")) == ["Ada", "Ada K", "Bea", "Ben", "Cleo", "Dev", "Eve", "Finn"]
+    tab.click("Bea")
+    expect tab.is_visible("Owls") and not tab.is_visible("Edit") and not tab.is_visible("Remove")
+  })
+}
+
+test "the head judge moves a child to another house, and removes them" with scenarios, test_tabs {
+  play(() => {
+    tab = School().judge.open_tab("/children")
+    tab.click("Ben")
+    tab.click("Edit")
+    tab.type("House", "Owls")
+    tab.click("Save")
+    expect tab.texts(css(".house-tag")) == ["Owls"]
+    tab.click("Remove")
+    tab.click("Remove child")
+    expect tab.texts(css("tbody a")) == ["Ada", "Cleo", "Dev", "Eve", "Finn"]
   })
 }

@@ -1,5 +1,6 @@
 // The school's standing teams.
 import calls { Edit, Seen }
+import fields
 import unicode
 import server/backend { Staff, Tx }
 import ./access
@@ -9,6 +10,8 @@ pub type Color = state.Color
 
 pub data Details { name: HouseName, color: Color }
 pub data House { key id: Text, name: HouseName, color: Color }
+
+pub House is fields.Fields
 
 fn shown(id: Str, saved: state.House) -> House {
   House { id, name: saved.name, color: saved.color }

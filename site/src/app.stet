@@ -5,6 +5,8 @@ import site
 import ./layout { Layout }
 import ./account_screen
 import ./board_screen
+import ./child_screen
+import ./children_screen
 import ./people_screen
 import ./reset_screens
 import ./set_up_screen
