@@ -1,0 +1,54 @@
+// The order in which children finished an event, and the ways to edit one.
+
+// `is_tied` means tied with the finisher just before. For the first, it means nothing.
+pub data Finisher { key child_id: Text, is_tied: Bool = false }
+
+pub type Order = List<Finisher> where has_no_repeats(it), "A child can only finish an event once."
+
+pub fn has_no_repeats(order: [Finisher]) -> Bool {
+  claim result == every j in 0..order.size {
+    every i in 0..j { order[i].child_id != order[j].child_id }
+  }
+
+  var seen = Set<Text>()
+  for at, finisher in order {
+    invariant every id in seen {
+      any i in 0..at { order[i].child_id == id }
+    }
+
+    if seen.has(finisher.child_id) { return false }
+    seen.add(finisher.child_id)
+  }
+
+  true
+}
+
+// Children who tie share a place, and the next is skipped, as in 1, 2, 2, 4.
+pub fn place_at(order: [Finisher], position: Size) -> Int {
+  require position < order.size
+  claim 1 <= result <= position + 1
+
+  (order[..position + 1].find_last_where(finisher => not finisher.is_tied) else 0) + 1
+}
+
+// ## Edits
+// None of these ties two children who weren't tied before.
+
+pub fn without(take order: List<Finisher>, child_id: Str) -> List<Finisher> {
+  position = order.find_where(finisher => finisher.child_id == child_id) else return order
+  removed = order.remove(position)
+  if position < order.size and (position == 0 or not removed.is_tied) {
+    order[position].is_tied = false
+  }
+
+  order
+}
+
+// Puts the child just ahead of another, or else last, in a place of their own.
+pub fn placed(take order: List<Finisher>, child_id: Str, ahead_of: Text? = none) -> List<Finisher> {
+  var others = without(order, child_id)
+  position = others.find_where(finisher => finisher.child_id == ahead_of) else others.size
+  if position < others.size { others[position].is_tied = false }
+  others.insert(position, Finisher { child_id })
+  others
+}
