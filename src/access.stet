@@ -4,13 +4,19 @@ import calls
 import server/backend { Staff }
 import server/private_rows { Private }
 import ./roles
-import ./state { ChildName, State }
+import ./state { ChildName, Event, State }
 
 pub fn is_head_judge(staff: Staff) -> Bool { roles.with_rank(staff.role) is :head_judge }
 
 // `doing` finishes the sentence "Only the head judge can…".
 pub fn check_head_judge(staff: Staff, doing: Str) {
   if not is_head_judge(staff) { fail calls.forbidden("Only the head judge can {doing}.") }
+}
+
+// ## Events
+
+pub fn event(db: State, id: Str) -> Event {
+  db.events.get(id) else fail calls.not_found("That event has been deleted.")
 }
 
 // ## Children's names

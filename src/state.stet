@@ -1,5 +1,6 @@
 // What the server saves, and the rules that it follows. Rows are held in memory, and each change is
 // synced to a log on disk before the reply is sent.
+import time
 import unicode
 import server/members
 import server/private_rows { Private }
@@ -36,12 +37,29 @@ pub ChildIndexes is store.Indexes<Text, Child> {
   }
 }
 
+pub type EventName = Text
+  where not it.is_blank() and it.char_count() <= 60, "Enter a name of up to 60 characters."
+
+pub type Location = Text where it.char_count() <= 40, "Enter a location of up to 40 characters."
+pub type EventKind = race | throw
+
+// All of this is public.
+pub data EventDetails {
+  name: EventName,
+  kind: EventKind = :race,
+  starts: time.TimeOfDay? = none,
+  location: Location = "",
+}
+
+pub data Event { details: EventDetails }
+
 // Each table's key is an id.
 pub type State {
   pub names: store.Table<Text, UserName> = store.Table(),  // of the staff
   pub houses: store.Table<Text, House> = store.Table(),
   pub children: store.Table<Text, Child, store.InMemory, ChildIndexes> = store.Table(),
   pub child_names: store.Table<Text, Private<ChildName>> = store.Table(),
+  pub events: store.Table<Text, Event> = store.Table(),
 }
 
 pub State is store.Tables
@@ -67,7 +85,7 @@ pub State is saved_state.Stored {
   // nothing is saved. Each `proved require` also has `stet prove` show that no mutation tries to.
   fn rules(before: State, after: State, edit tx: saved_state.Tx) {
     // A new table won't compile until it's listed here.
-    State { names, houses, children, child_names } = after
+    State { names, houses, children, child_names, events } = after
     is_staff = tx.role >= Role.teacher.rank()
     is_head_judge = tx.role >= Role.head_judge.rank()
 
@@ -97,6 +115,10 @@ pub State is saved_state.Stored {
       is_head_judge or stay_who_they_are,
     )
     proved require kept_children
+
+    events_stay = events.all_changes(before.events, (_, _, _) => false)
+    kept_events = tx.keeps_rule("only staff change events", is_staff or events_stay)
+    proved require kept_events
   }
 
   // These run after every change too, and a new release tests them on the rows that it starts with.

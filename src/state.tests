@@ -66,3 +66,8 @@ test "nobody can leave a child without a house or a name" {
   expect who_may(db => db.child_names.remove("ada")).is_empty()
   expect who_may(db => db.child_names.put("gus", for_staff_only("Gus"))).is_empty()
 }
+
+test "only staff add an event" {
+  expect who_may(db => db.events.put("new", Event { details: EventDetails { name: "Dash" } }))
+    == only_staff
+}

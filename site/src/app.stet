@@ -7,6 +7,8 @@ import ./account_screen
 import ./board_screen
 import ./child_screen
 import ./children_screen
+import ./event_screen
+import ./events_screen
 import ./people_screen
 import ./reset_screens
 import ./set_up_screen

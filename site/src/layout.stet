@@ -49,6 +49,7 @@ view Sections(me: Me) {
     <a href="/" aria-current={if router.segments().is_empty() { "page" }}>
       <Icon name={icons.trophy}/>"Scoreboard"
     </a>
+    <Section path="events"><Icon name={icons.flag}/>"Events"</Section>
     <Section path="children"><Icon name={icons.users}/>"Children"</Section>
     if me.role is :head_judge {
       <Section path="set-up"><Icon name={icons.settings}/>"Set up"</Section>

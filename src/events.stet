@@ -1,0 +1,44 @@
+// The program of races and throwing events.
+import calls { Edit, Seen }
+import server/backend { Staff, Tx }
+import ./access
+import ./state { State }
+
+pub type Details = state.EventDetails
+pub type Kind = state.EventKind
+
+pub data Event { key id: Text, details: Details }
+
+pub fn shown(id: Str, saved: state.Event) -> Event { Event { id, details: saved.details } }
+
+// The events and their ids, by start time. Those that have none come last.
+pub fn in_program_order(db: State) -> List<(Text, state.Event)> {
+  db.events.all()
+    .to_list()
+    .sorted_by(((_, event)) => event.details.starts?.ms_since_midnight() else Int.max_value())
+}
+
+export query list(_staff: Staff, db: State) -> List<Event> {
+  in_program_order(db).map(((id, event)) => shown(id, event))
+}
+
+export query one(_staff: Staff, db: State, id: Text) -> Event { shown(id, access.event(db, id)) }
+
+export mutation add(_staff: Staff, edit db: State, edit tx: Tx, details: Details) -> Text {
+  id = tx.new_id()
+  db.events.insert(id, state.Event { details })
+  id
+}
+
+export mutation update(_staff: Staff, edit db: State, id: Text, change: Edit<Details>) -> Details {
+  var event = access.event(db, id)
+  event.details = change.over(event.details)
+  db.events.put(id, event)
+  event.details
+}
+
+export mutation remove(_staff: Staff, edit db: State, seen: Seen<Event>) {
+  id = seen.value.id
+  seen.check_unchanged(shown(id, access.event(db, id)))
+  db.events.remove(id)
+}
