@@ -4,7 +4,7 @@ import calls
 import server/backend { Staff }
 import server/private_rows { Private }
 import ./roles
-import ./state { ChildName, Event, State }
+import ./state { ChildName, Event, Stage, State }
 
 pub fn is_head_judge(staff: Staff) -> Bool { roles.with_rank(staff.role) is :head_judge }
 
@@ -17,6 +17,34 @@ pub fn check_head_judge(staff: Staff, doing: Str) {
 
 pub fn event(db: State, id: Str) -> Event {
   db.events.get(id) else fail calls.not_found("That event has been deleted.")
+}
+
+pub type EventAction = edit_details | delete | enter | confirm | correct | reopen
+
+// Says why an action is refused, or none if it isn't. The first row that matches wins.
+table refusal(action: EventAction, stage: Stage, by_head_judge: Bool) -> Str? {
+  :confirm            | _                      | false => "Only the head judge can confirm an event."
+  _                   | :confirmed             | false => "This event has been confirmed, so only the head judge can change it."
+  :confirm            | :to_run                | _     => "There's no finishing order to confirm."
+  :confirm or :enter  | :confirmed             | _     => "This event has already been confirmed."
+  :correct or :reopen | :to_run or :to_confirm | _     => "This event is no longer confirmed."
+  :delete             | :to_confirm            | false => "Only the head judge can delete an event that has been run."
+  _                   | _                      | _     => none
+}
+
+// The page asks this, so that it offers only what the server would allow.
+pub fn allowed_actions(staff: Staff, saved: Event) -> List<EventAction> {
+  EventAction.all.filter(action => refusal(action, saved.stage(), is_head_judge(staff)) is none)
+}
+
+// Returns the event if `staff` may do `action` to it, and otherwise tells them why not.
+pub fn event_for(staff: Staff, db: State, id: Str, action: EventAction) -> Event {
+  saved = event(db, id)
+  if refusal(action, saved.stage(), is_head_judge(staff)) is some(reason) {
+    fail calls.forbidden(reason)
+  }
+
+  saved
 }
 
 // ## Children's names

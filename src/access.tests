@@ -1,9 +1,13 @@
 import server/access_test { Customer }
-import server/scenarios { anonymous }
+import server/scenarios { TestClient, anonymous }
 import server/two_worlds
 import ./account { head_judge }
+import ./children
+import ./houses
 import ./main { play }
 import ./people { invited, teacher }
+import ./results
+import ./school { School }
 
 // The staff all work on the same data, so this is a test of roles. It finds each export by itself.
 test "each route refuses those whom it isn't for" with scenarios {
@@ -20,7 +24,7 @@ const not_for_visitors = """
 const not_for_teachers = """
   /_calls/* except /_calls/account/* /_calls/reset/* /_calls/session /_calls/sign_out
   /_calls/houses/list /_calls/children/list /_calls/children/add /_calls/progress/*
-  /_calls/events/*
+  /_calls/events/* /_calls/results/enter
   """
 
 fn set_up_staff(name: Str) -> Customer {
@@ -28,6 +32,7 @@ fn set_up_staff(name: Str) -> Customer {
   expect signed_out.post("/_calls/sign_out", "").status() == 204
   (leaver, leaver_id) = invited("left-{name}", :head_judge)
   judge.send(Server.people.set_disabled(leaver_id, true))
+  hold_events(judge, colleague, name)
   Customer {
     people: [judge, copy colleague],
     refused: [
@@ -36,6 +41,17 @@ fn set_up_staff(name: Str) -> Customer {
       (colleague, not_for_teachers),
     ],
   }
+}
+
+// The test can't make up a finishing order, so this leaves it an event at each stage.
+fn hold_events(judge: TestClient, colleague: TestClient, name: Str) {
+  color: houses.Color = if name == access_test.names[0] { :red } else { :blue }
+  house = judge.send(Server.houses.add(houses.Details { name, color }))
+  judge.send(Server.children.add("{name}1\n{name}2\n{name}3", "3A", house))
+  school = School { judge, teacher: colleague, foxes: house, owls: house }
+  _ = (school.planned("{name} walk", "09:30"), school.entered("{name} hop", "{name}2"))
+  id = school.confirmed("{name} dash", "{name}2")
+  _ = judge.send(Server.results.correct(id, school.change(id, "{name}3 {name}2"), "Photo"))
 }
 
 // This plays a scene twice, changing only a secret, and fails if any route then sends an outsider

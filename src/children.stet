@@ -84,6 +84,10 @@ export mutation remove(staff: Staff, edit db: State, seen: Seen<Child>) {
   access.check_head_judge(staff, "remove a child")
   child = find(staff, db, seen.value.id)
   seen.check_unchanged(child)
+  if state.is_a_finisher(db.events, child.id) {
+    fail calls.invalid("{child.name} has finished an event. Take them out of its order first.")
+  }
+
   db.children.remove(child.id)
   db.child_names.remove(child.id)
 }

@@ -1,15 +1,26 @@
 // The program of races and throwing events.
 import calls { Edit, Seen }
 import server/backend { Staff, Tx }
+import ../share/finishing { Order }
 import ./access
 import ./state { State }
 
 pub type Details = state.EventDetails
 pub type Kind = state.EventKind
+pub type Stage = state.Stage
 
-pub data Event { key id: Text, details: Details }
+// `revision` tells an event that has been confirmed and reopened from the same one beforehand.
+pub data Event { key id: Text, details: Details, stage: Stage, order: Order, revision: Int }
 
-pub fn shown(id: Str, saved: state.Event) -> Event { Event { id, details: saved.details } }
+pub fn shown(id: Str, saved: state.Event) -> Event {
+  Event {
+    id,
+    details: saved.details,
+    stage: saved.stage(),
+    order: saved.order,
+    revision: saved.history.size,
+  }
+}
 
 // The events and their ids, by start time. Those that have none come last.
 pub fn in_program_order(db: State) -> List<(Text, state.Event)> {
@@ -30,15 +41,15 @@ export mutation add(_staff: Staff, edit db: State, edit tx: Tx, details: Details
   id
 }
 
-export mutation update(_staff: Staff, edit db: State, id: Text, change: Edit<Details>) -> Details {
-  var event = access.event(db, id)
+export mutation update(staff: Staff, edit db: State, id: Text, change: Edit<Details>) -> Details {
+  var event = access.event_for(staff, db, id, :edit_details)
   event.details = change.over(event.details)
   db.events.put(id, event)
   event.details
 }
 
-export mutation remove(_staff: Staff, edit db: State, seen: Seen<Event>) {
+export mutation remove(staff: Staff, edit db: State, seen: Seen<Event>) {
   id = seen.value.id
-  seen.check_unchanged(shown(id, access.event(db, id)))
+  seen.check_unchanged(shown(id, access.event_for(staff, db, id, :delete)))
   db.events.remove(id)
 }

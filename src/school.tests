@@ -3,11 +3,16 @@
 //          3A          4B
 //   Foxes  Ada, Ben    Eve
 //   Owls   Cleo, Dev   Finn
+import calls { Edit, Seen }
+import time
 import server/scenarios { TestClient }
+import ../share/finishing { Finisher, Order }
 import ./account { head_judge }
 import ./children { Child }
+import ./events { Event }
 import ./houses
 import ./people
+import ./results
 
 pub data School { judge: TestClient, teacher: TestClient, foxes: Text, owls: Text }
 
@@ -27,3 +32,38 @@ pub fn School.roster(self) -> List<Child> { @judge.send(Server.children.list()) 
 pub fn School.child(self, name: Str) -> Child {
   @roster().first_where(child => child.name == name) else panic("there's no such child")
 }
+
+pub fn School.event(self, id: Str) -> Event { @judge.send(Server.events.one(id)) }
+
+// Reads an order such as "Ada Ben =Cleo", in which Cleo is tied with Ben.
+pub fn School.order(self, names: Str) -> Order {
+  var order = List<Finisher>()
+  for word in names.words() {
+    order.push(Finisher { child_id: @child(word.replace("=", "")).id, is_tied: word.has('=') })
+  }
+
+  order
+}
+
+pub fn School.change(self, id: Str, names: Str) -> Edit<Order> {
+  Edit.of(@event(id).order, @order(names))
+}
+
+// This and the next two add an event, take it as far as their names say, and return its id.
+pub fn School.planned(self, name: Str, starts: Str = "") -> Text {
+  @teacher.send(Server.events.add(events.Details { name, starts: time.TimeOfDay.parse(starts) }))
+}
+
+pub fn School.entered(self, name: Str, names: Str) -> Text {
+  id = @planned(name)
+  _ = @teacher.send(Server.results.enter(id, @change(id, names)))
+  id
+}
+
+pub fn School.confirmed(self, name: Str, names: Str) -> Text {
+  id = @entered(name, names)
+  @confirm(id)
+  id
+}
+
+pub fn School.confirm(self, id: Str) { @judge.send(Server.results.confirm(Seen.of(@event(id)))) }

@@ -6,6 +6,7 @@ import server/members
 import server/private_rows { Private }
 import server/saved_state
 import server/store
+import ../share/finishing { Order }
 import ./roles { Role }
 
 // A form shows the message that follows each `where`.
@@ -51,7 +52,29 @@ pub data EventDetails {
   location: Location = "",
 }
 
-pub data Event { details: EventDetails }
+pub type Reason = Text
+  where not it.is_blank() and it.char_count() <= 200, "Say why, in up to 200 characters."
+
+pub type Happening = entered | cleared | confirmed | corrected(Reason) | reopened
+pub data Step { what: Happening, staff_id: Text, at: Moment }
+
+// Points are never saved. They're worked out from the confirmed orders, so they can't fall behind.
+pub data Event {
+  details: EventDetails,
+  order: Order = [],
+  is_confirmed: Bool = false,
+  history: List<Step> = [],
+}
+
+pub type Stage = to_run | to_confirm | confirmed
+
+pub fn Event.stage(self) -> Stage {
+  if @is_confirmed { :confirmed } else if @order.is_empty() { :to_run } else { :to_confirm }
+}
+
+pub fn Event.has_finisher(self, child_id: Str) -> Bool {
+  @order.any(finisher => finisher.child_id == child_id)
+}
 
 // Each table's key is an id.
 pub type State {
@@ -63,6 +86,10 @@ pub type State {
 }
 
 pub State is store.Tables
+
+pub fn is_a_finisher(events: store.Table<Text, Event>, child_id: Str) -> Bool {
+  events.all().values().any(event => event.has_finisher(child_id))
+}
 
 pub const database = saved_state.Database<State>.new()
 
@@ -119,11 +146,27 @@ pub State is saved_state.Stored {
     events_stay = events.all_changes(before.events, (_, _, _) => false)
     kept_events = tx.keeps_rule("only staff change events", is_staff or events_stay)
     proved require kept_events
+
+    none_confirmed = events.all_new_values(
+      before.events,
+      event => event.is_confirmed,
+      is_confirmed => not is_confirmed,
+    )
+    kept_confirming =
+      tx.keeps_rule("only the head judge confirms an event", is_head_judge or none_confirmed)
+    proved require kept_confirming
+
+    confirmed_stay = events.all_old_rows(before.events, event => not event.is_confirmed)
+    kept_confirmed = tx.keeps_rule(
+      "only the head judge changes a confirmed event",
+      is_head_judge or confirmed_stay,
+    )
+    proved require kept_confirmed
   }
 
   // These run after every change too, and a new release tests them on the rows that it starts with.
   fn invariants(before: State, after: State, edit checks: saved_state.Checks) {
-    State { houses, children, child_names, .. } = after
+    State { houses, children, child_names, events, .. } = after
 
     in_a_house = children.all_new_values(
       before.children,
@@ -147,5 +190,17 @@ pub State is saved_state.Stored {
       )
     kept_named = checks.keeps_rule("a child's name comes and goes with the child", are_named)
     proved require kept_named
+
+    on_the_roster = events.all_new_values(
+      before.events,
+      event => event.order,
+      order => order.all(finisher => children.has(finisher.child_id)),
+    )
+      and children.all_changes(
+        before.children,
+        (id, _, _) => children.has(id) or not is_a_finisher(events, id),
+      )
+    kept_finishers = checks.keeps_rule("every finisher is on the roster", on_the_roster)
+    proved require kept_finishers
   }
 }

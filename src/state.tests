@@ -1,5 +1,6 @@
 // These tests break each rule on purpose. The mutations never do, so nothing else would notice if a
 // rule were weakened or removed.
+import ../share/finishing { Finisher }
 import ./access { for_staff_only }
 
 type Caller = visitor | teacher | head_judge
@@ -18,7 +19,14 @@ fn small_school() -> State {
   school.houses.insert("foxes", House { name: "Foxes", color: :red })
   school.houses.insert("owls", House { name: "Owls", color: :blue })
   put_child(edit school, "ada", "foxes")
+  put_child(edit school, "ben", "foxes")
+  school.events.insert("entered", won_by("ada", is_confirmed: false))
+  school.events.insert("confirmed", won_by("ada", is_confirmed: true))
   school
+}
+
+fn won_by(child_id: Str, is_confirmed: Bool) -> Event {
+  Event { details: EventDetails { name: "Dash" }, order: [Finisher { child_id }], is_confirmed }
 }
 
 fn put_child(edit db: State, id: ChildName, house_id: Str) {
@@ -70,4 +78,27 @@ test "nobody can leave a child without a house or a name" {
 test "only staff add an event" {
   expect who_may(db => db.events.put("new", Event { details: EventDetails { name: "Dash" } }))
     == only_staff
+}
+
+test "a teacher can amend an event, but only the head judge confirms one" {
+  expect who_may(db => db.events.put("entered", won_by("ben", is_confirmed: false))) == only_staff
+  confirmed = won_by("ada", is_confirmed: true)
+  expect who_may(db => db.events.put(each("entered", "new"), confirmed)) == only_head_judge
+}
+
+test "only the head judge changes a confirmed event" {
+  changed = each(won_by("ben", is_confirmed: true), won_by("ada", is_confirmed: false))
+  expect who_may(db => db.events.put("confirmed", changed)) == only_head_judge
+  expect who_may(db => db.events.remove("confirmed")) == only_head_judge
+}
+
+fn remove_child(edit db: State, id: Str) {
+  db.children.remove(id)
+  db.child_names.remove(id)
+}
+
+test "every finisher is on the roster" {
+  expect who_may(db => db.events.put("new", won_by("gus", is_confirmed: false))).is_empty()
+  expect who_may(db => remove_child(edit db, "ada")).is_empty()
+  expect who_may(db => remove_child(edit db, "ben")) == only_head_judge
 }

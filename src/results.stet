@@ -1,0 +1,80 @@
+// An event's finishing order, which a teacher enters and the head judge confirms.
+import calls { Edit, Seen }
+import server/backend { Staff, Tx }
+import ../share/finishing { Order }
+import ./access
+import ./events { Event }
+import ./state { Happening, Reason, State, Step }
+
+// An empty order takes back one that was entered by mistake.
+export mutation enter(
+  staff: Staff,
+  edit db: State,
+  edit tx: Tx,
+  id: Text,
+  change: Edit<Order>,
+) -> Order {
+  var event = access.event_for(staff, db, id, :enter)
+  order = change.over(event.order)
+  if order == event.order { return order }
+  check_on_roster(db, order)
+  event.order = order
+  event.history.push(step(tx, if order.is_empty() { :cleared } else { :entered }))
+  db.events.put(id, event)
+  order
+}
+
+// `seen` makes sure that the head judge confirms the order that they were looking at.
+export mutation confirm(staff: Staff, edit db: State, edit tx: Tx, seen: Seen<Event>) {
+  id = seen.value.id
+  var event = access.event_for(staff, db, id, :confirm)
+  seen.check_unchanged(events.shown(id, event))
+  event.is_confirmed = true
+  event.history.push(step(tx, :confirmed))
+  db.events.put(id, event)
+}
+
+// The event stays confirmed, so the scoreboard goes straight from the old order to the new.
+export mutation correct(
+  staff: Staff,
+  edit db: State,
+  edit tx: Tx,
+  id: Text,
+  change: Edit<Order>,
+  reason: Reason,
+) -> Order {
+  var event = access.event_for(staff, db, id, :correct)
+  order = change.over(event.order)
+  if order == event.order { return order }
+  if order.is_empty() {
+    fail calls.invalid(
+      "A confirmed event needs a finisher. To take it off the scoreboard, reopen it."
+    )
+  }
+
+  check_on_roster(db, order)
+  event.order = order
+  event.history.push(step(tx, :corrected(reason)))
+  db.events.put(id, event)
+  order
+}
+
+// Takes the event's points off the scoreboard, and lets teachers amend it again.
+export mutation reopen(staff: Staff, edit db: State, edit tx: Tx, seen: Seen<Event>) {
+  id = seen.value.id
+  var event = access.event_for(staff, db, id, :reopen)
+  seen.check_unchanged(events.shown(id, event))
+  event.is_confirmed = false
+  event.history.push(step(tx, :reopened))
+  db.events.put(id, event)
+}
+
+fn check_on_roster(db: State, order: Order) {
+  if not order.all(finisher => db.children.has(finisher.child_id)) {
+    fail calls.invalid(
+      "One of these children is no longer on the roster. Take them out of the order."
+    )
+  }
+}
+
+fn step(tx: Tx, what: Happening) -> Step { Step { what, staff_id: tx.user_id, at: tx.now } }
