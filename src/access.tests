@@ -1,3 +1,4 @@
+import calls { Seen }
 import server/access_test { Customer }
 import server/scenarios { TestClient, anonymous }
 import server/two_worlds
@@ -12,19 +13,19 @@ import ./school { School }
 // The staff all work on the same data, so this is a test of roles. It finds each export by itself.
 test "each route refuses those whom it isn't for" with scenarios {
   set_time_limit(5m)
-  access_test.run(play, set_up_staff, [:shared("/*")])
+  access_test.run(play, set_up_staff, [:shared("/*"), :shared_reply("/_calls/board/current")])
 }
 
 // These list what's allowed after `except`, so that a route that's added later is tested too.
 const not_for_visitors = """
   /_calls/* except /_calls/account/me /_calls/account/sign_in /_calls/reset/*
-  /_calls/session /_calls/sign_out
+  /_calls/session /_calls/sign_out /_calls/board/current
   """
 
 const not_for_teachers = """
   /_calls/* except /_calls/account/* /_calls/reset/* /_calls/session /_calls/sign_out
   /_calls/houses/list /_calls/children/list /_calls/children/add /_calls/progress/*
-  /_calls/events/* /_calls/results/enter
+  /_calls/events/* /_calls/results/enter /_calls/board/current
   """
 
 fn set_up_staff(name: Str) -> Customer {
@@ -52,6 +53,8 @@ fn hold_events(judge: TestClient, colleague: TestClient, name: Str) {
   _ = (school.planned("{name} walk", "09:30"), school.entered("{name} hop", "{name}2"))
   id = school.confirmed("{name} dash", "{name}2")
   _ = judge.send(Server.results.correct(id, school.change(id, "{name}3 {name}2"), "Photo"))
+  judge.send(Server.results.reopen(Seen.of(school.event(id))))
+  school.confirm(id)
 }
 
 // This plays a scene twice, changing only a secret, and fails if any route then sends an outsider
@@ -66,5 +69,20 @@ test "only the head judge can tell what a teacher's email address is" with scena
       () => judge.post_call(Server.people.invite("Ann", "ann@example.com", :teacher)),
       () => judge.post_call(Server.people.invite("Ann", "amy@example.com", :teacher)),
     )
+  })
+}
+
+test "a visitor can't tell what a winner's name or class is" with scenarios {
+  set_time_limit(5m)
+  two_worlds.run(play, worlds => {
+    school = School()
+    _ = worlds.secretly_either(
+      owner: school.teacher,
+      outsiders: [anonymous()],
+      () => school.teacher.post_call(Server.children.add("Abe", "3A", school.owls)),
+      () => school.teacher.post_call(Server.children.add("Zuleika", "5C", school.owls)),
+    )
+    winner = if school.roster()[0].name == "Abe" { "Abe" } else { "Zuleika" }
+    _ = (school.confirmed("Dash", "{winner} =Ada Ben"), school.entered("Toss", winner))
   })
 }

@@ -1,0 +1,113 @@
+import calls { Edit, Seen }
+import server/scenarios { anonymous }
+import ../share/finishing { Finisher }
+import ./children
+import ./main { play }
+import ./results
+import ./school { School }
+
+// What a visitor is sent, as in "1 Foxes 15".
+pub fn totals() -> List<Text> {
+  anonymous()
+    .send(Server.board.current()).standings
+    .map(it => "{it.place} {it.house.name} {it.total}")
+}
+
+test "an event earns points only while it's confirmed" with scenarios {
+  play(() => {
+    school = School()
+    id = school.entered("Dash", "Cleo Ada")
+    expect totals() == ["1 Foxes 0", "1 Owls 0"]
+    school.confirm(id)
+    expect totals() == ["1 Owls 15", "2 Foxes 12"]
+    _ = school.judge.send(Server.results.correct(id, school.change(id, "Cleo =Ada Ben"), "A tie"))
+    expect totals() == ["1 Foxes 25", "2 Owls 15"]
+    school.judge.send(Server.results.reopen(Seen.of(school.event(id))))
+    expect totals() == ["1 Foxes 0", "1 Owls 0"]
+  })
+}
+
+test "three children who come second once beat a star who wins five times" with scenarios {
+  play(() => {
+    school = School()
+    for order in ["Ada Cleo", "Ada Dev", "Ada Finn", "Ada", "Ada"] {
+      _ = school.confirmed("Dash", order)
+    }
+
+    expect totals() == ["1 Owls 36", "2 Foxes 35"]
+  })
+}
+
+test "a displaced result counts again if the better one is deleted" with scenarios {
+  play(() => {
+    school = School()
+    for _ in 0..3 { _ = school.confirmed("Dash", "Cleo Ada") }
+    expect totals() == ["1 Owls 35", "2 Foxes 26"]
+    win = school.confirmed("Toss", "Ada Cleo")
+    expect totals() == ["1 Owls 35", "2 Foxes 29"]
+    school.judge.send(Server.events.remove(Seen.of(school.event(win))))
+    expect totals() == ["1 Owls 35", "2 Foxes 26"]
+  })
+}
+
+test "a child who changes house takes their points and their one bonus along" with scenarios {
+  play(() => {
+    school = School()
+    _ = school.confirmed("Dash", "Ada")
+    was = children.Details { name: "Ada", class_name: "3A", house_id: school.foxes }
+    moving = Edit.of(was, children.Details { ..was, house_id: school.owls })
+    _ = school.judge.send(Server.children.update(school.child("Ada").id, moving))
+    _ = school.confirmed("Toss", "Ada")
+    expect totals() == ["1 Owls 25", "2 Foxes 0"]
+  })
+}
+
+// ## Against a plain model
+
+data Entry { child: u8, is_tied: Bool }
+
+// There are nine children, and child n is in house n % 3.
+fn day_of(heats: [(Bool, List<Entry>)]) -> State {
+  var db = State {}
+  for n in 0..3 {
+    db.houses.put("{n}", state.House { name: "{n}", color: :red })
+  }
+
+  for n in 0..9 {
+    db.children.put("{n}", state.Child { class_name: "3A", house_id: "{n % 3}", is_away: n == 4 })
+  }
+
+  for i, (is_confirmed, entries) in heats {
+    var order = List<Finisher>()
+    for entry in entries {
+      finisher = Finisher { child_id: "{entry.child % 9}", is_tied: entry.is_tied }
+      if order.all(it => it.child_id != finisher.child_id) { order.push(finisher) }
+    }
+
+    db.events.put("{i}", Event { details: events.Details { name: "Heat" }, order, is_confirmed })
+  }
+
+  db
+}
+
+fn plain_score(db: State, child: Int) -> Int {
+  var earned = List<Int>()
+  for event in db.events.all().values().filter(it => it.is_confirmed) {
+    var ahead = 0
+    for i, finisher in event.order {
+      if not finisher.is_tied { ahead = i }
+      if finisher.child_id == "{child}" { earned.push([10, 7, 5, 3, 2, 1, 1, 1, 1][ahead]) }
+    }
+  }
+
+  if earned.is_empty() { return 0 }
+  5 + earned.sorted().reversed()[..min(3, earned.size)].sum()
+}
+
+test "the totals match a plain model of the rules" (heats: List<(Bool, List<Entry>)>) {
+  db = day_of(heats)
+  for row in current(db).standings {
+    first = row.house.id.to_int() else panic("the houses are numbered")
+    expect row.total == [first, first + 3, first + 6].sum(child => plain_score(db, child))
+  }
+}
