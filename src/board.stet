@@ -10,7 +10,7 @@ import ./state { ChildName, Event, State }
 pub data Standing { house: House, place: Int, total: Int, score: HouseScore, taking_part: Int }
 
 pub data Medal { place: Int, house: House }
-pub data Outcome { key id: Text, details: events.Details, medals: List<Medal>, finishers: Int }
+pub data Outcome { key id: Text, details: events.Details, medals: List<Medal> }
 pub data Upcoming { key id: Text, details: events.Details, is_with_judge: Bool }
 
 // The standings have the leader first, and the outcomes have the latest first.
@@ -54,7 +54,7 @@ fn outcome(db: State, id: Str, event: Event) -> Outcome {
     Medal { place: it.place, house: houses.of_child(db, child) }
   })
 
-  Outcome { id, details: event.details, medals, finishers: event.order.size }
+  Outcome { id, details: event.details, medals }
 }
 
 fn upcoming(id: Str, event: Event) -> Upcoming {

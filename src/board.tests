@@ -1,5 +1,6 @@
 import calls { Edit, Seen }
-import server/scenarios { anonymous }
+import test_tabs { css, open_tab }
+import server/scenarios { anonymous, becomes_true }
 import ../share/finishing { Finisher }
 import ./children
 import ./main { play }
@@ -59,6 +60,49 @@ test "a child who changes house takes their points and their one bonus along" wi
     _ = school.judge.send(Server.children.update(school.child("Ada").id, moving))
     _ = school.confirmed("Toss", "Ada")
     expect totals() == ["1 Owls 25", "2 Foxes 0"]
+  })
+}
+
+// ## Through the page
+
+test "a family sees the totals change, and is never sent a child" with scenarios, test_tabs {
+  play(() => {
+    school = School()
+    toss = school.entered("Toss", "Cleo =Dev Finn Ada")
+    _ = (school.confirmed("Dash", "Ada Cleo Ben"), school.planned("Hop"))
+    tab = open_tab("/")
+    expect tab.texts(css("h1")) == ["Foxes in the lead"]
+      and tab.texts(css(".total")) == ["25", "12"]
+    expect tab.texts(css(".upcoming b")) == ["Toss", "Hop"]
+      and tab.count(css(".upcoming .badge")) == 1
+
+    school.confirm(toss)
+    expect becomes_true(2s, () => tab.is_visible("Owls in the lead"))
+    expect tab.is_visible("2 of 3 events confirmed")
+    expect tab.texts(css(".lane h2")) == ["Owls", "Foxes"]
+      and tab.texts(css(".total")) == ["47", "28"]
+    expect tab.texts(css(".sum")) == ["32 for places + 15 bonus", "18 for places + 10 bonus"]
+    expect tab.texts(css(".turnout")) == ["3 of 3 children scored", "2 of 3 children scored"]
+    expect tab.attribute(css(".house-red .places"), "style")?.contains("38.2%") == true
+    expect tab.attribute(css(".house-red .bonus"), "style")?.contains("21.2%") == true
+    expect tab.texts(css(".outcomes b")) == ["Toss", "Dash"]
+    expect tab.texts(css(".medal")).join(", ")
+      == "1st Owls, 1st Owls, 3rd Owls, 1st Foxes, 2nd Owls, 3rd Foxes"
+    for child in school.roster() {
+      expect not tab.screen().contains(child.name) and not tab.received_text().contains(child.id)
+    }
+  })
+}
+
+test "the board makes sense before anything has happened, and in a tie" with scenarios, test_tabs {
+  play(() => {
+    tab = open_tab(each("/", "/big-screen"))
+    expect tab.is_visible("Field day is being set up")
+    school = School()
+    expect becomes_true(2s, () => tab.is_visible("On your marks…"))
+    _ = school.confirmed("Dash", "Ada =Cleo")
+    expect becomes_true(2s, () => tab.is_visible("Foxes and Owls neck and neck"))
+    expect tab.texts(css(".place")) == ["1st", "1st"]
   })
 }
 

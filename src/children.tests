@@ -83,7 +83,8 @@ test "a teacher pastes in some children, and is told of a repeat" with scenarios
     expect tab.is_visible("Ada is already in 3A. If that's another child, add an initial.")
     tab.type("Names, one on each line", "Bea\nAda K")
     tab.click("Add to the roster")
-    expect tab.texts(css("tbody a")) == ["Ada", "Ada K", "Bea", "Ben", "Cleo", "Dev", "Eve", "Finn"]
+    expect tab.texts(css("tbody a"))
+      == ["Ada", "Ada K", "Bea", "Ben", "Cleo", "Dev", "Esme", "Finn"]
     tab.click("Bea")
     expect tab.is_visible("Owls") and not tab.is_visible("Edit") and not tab.is_visible("Remove")
   })
@@ -99,6 +100,6 @@ test "the head judge moves a child to another house, and removes them" with scen
     expect tab.texts(css(".house-tag")) == ["Owls"]
     tab.click("Remove")
     tab.click("Remove child")
-    expect tab.texts(css("tbody a")) == ["Ada", "Cleo", "Dev", "Eve", "Finn"]
+    expect tab.texts(css("tbody a")) == ["Ada", "Cleo", "Dev", "Esme", "Finn"]
   })
 }

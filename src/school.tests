@@ -1,7 +1,7 @@
 // A small school for scenes to start from.
 //
 //          3A          4B
-//   Foxes  Ada, Ben    Eve
+//   Foxes  Ada, Ben    Esme
 //   Owls   Cleo, Dev   Finn
 import calls { Edit, Seen }
 import time
@@ -23,7 +23,7 @@ pub fn School.new() -> School {
   judge.send(Server.children.add("Ben\nAda", "3A", foxes))
   judge.send(Server.children.add("Finn", "4B", owls))
   judge.send(Server.children.add("Cleo\nDev", "3A", owls))
-  judge.send(Server.children.add("Eve", "4B", foxes))
+  judge.send(Server.children.add("Esme", "4B", foxes))
   School { judge, teacher: people.teacher("Tess"), foxes, owls }
 }
 
