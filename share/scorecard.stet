@@ -67,6 +67,10 @@ fn position_of_lowest(results: [Result]) -> Size {
   lowest
 }
 
+pub fn Scorecard.counts(self, event_id: Str) -> Bool {
+  @counted.any(kept => kept.event_id == event_id)
+}
+
 pub fn Scorecard.has_finished(self) -> Bool { not @counted.is_empty() }
 
 pub fn Scorecard.place_points(self) -> Int {

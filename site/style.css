@@ -31,6 +31,12 @@ h1 { font-weight: 800 }
   print-color-adjust: exact;
 }
 
+.list > li { align-items: center }
+.points { flex: none; font-weight: 700; font-variant-numeric: tabular-nums }
+.points.spare { color: var(--muted-foreground); font-weight: 400; text-decoration: line-through }
+a.quiet { color: inherit; font-weight: 600; text-decoration: none }
+a.quiet:hover { text-decoration: underline }
+
 .centered { text-align: center }
 .short-form { max-width: 26rem }
 

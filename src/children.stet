@@ -39,8 +39,6 @@ pub fn all(staff: Staff, db: State) -> List<Child> {
 
 pub fn find(staff: Staff, db: State, id: Str) -> Child { shown(staff, db, id, saved_child(db, id)) }
 
-export query list(staff: Staff, db: State) -> List<Child> { all(staff, db) }
-
 // If any of the names is refused, none is added.
 export mutation add(
   staff: Staff,

@@ -1,11 +1,72 @@
-// How each child's day is going.
+// How each child's day is going: their turns, and what they've earned.
+import fields
 import server/backend { Staff }
+import ../share/finishing { place_at }
+import ../share/points { points_for }
+import ../share/scorecard { Scorecard }
 import ./access
 import ./children { Child }
+import ./events
+import ./scores { Scores }
 import ./state { State }
 
-pub data ChildPage { child: Child, may_edit: Bool }
+// A turn counts as soon as it's entered, so that nobody is called up again while the head judge
+// catches up. `earned` is from confirmed events only, and includes the bonus.
+pub data Progress { child: Child, turns: Int, earned: Int }
+
+pub Progress is fields.Fields
+
+export query everyone(staff: Staff, db: State) -> List<Progress> {
+  (all_scores, turns) = (Scores.of(events.in_program_order(db)), turns_by_child(db))
+  children.all(staff, db).map(child => Progress {
+    child,
+    turns: turns.get(child.id) else 0,
+    earned: all_scores.card(child.id).total(),
+  })
+}
+
+fn turns_by_child(db: State) -> Map<Text, Int> {
+  var turns = Map<Text, Int>()
+  for event in db.events.all().values() {
+    for finisher in event.order { turns.get_or_insert(finisher.child_id, 0) += 1 }
+  }
+
+  turns
+}
+
+pub type TurnStatus = counted | spare | unconfirmed
+pub data Turn { key event_id: Text, event_name: Text, place: Int, points: Int, status: TurnStatus }
+
+pub data ChildPage {
+  child: Child,
+  turns: List<Turn>,
+  place_points: Int,
+  bonus: Int,
+  may_edit: Bool,
+}
 
 export query of_child(staff: Staff, db: State, id: Text) -> ChildPage {
-  ChildPage { child: children.find(staff, db, id), may_edit: access.is_head_judge(staff) }
+  child = children.find(staff, db, id)
+  program = events.in_program_order(db)
+  card = Scores.of(program).card(id)
+  ChildPage {
+    child,
+    turns: program.filter_map(((event_id, event)) => turn_in(event_id, event, id, card)),
+    place_points: card.place_points(),
+    bonus: card.bonus(),
+    may_edit: access.is_head_judge(staff),
+  }
+}
+
+fn turn_in(event_id: Str, event: state.Event, child_id: Str, card: Scorecard) -> Turn? {
+  place = place_at(event.order, try event.order.find_where(it => it.child_id == child_id))
+  status: TurnStatus = if not event.is_confirmed {
+    :unconfirmed
+  } else if card.counts(event_id) {
+    :counted
+  } else {
+    :spare
+  }
+
+  Turn { event_id, event_name: event.details.name, place, points: points_for(place), status }
 }

@@ -12,6 +12,7 @@ import ./children { Child }
 import ./events { Event }
 import ./houses
 import ./people
+import ./progress
 import ./results
 
 pub data School { judge: TestClient, teacher: TestClient, foxes: Text, owls: Text }
@@ -27,7 +28,9 @@ pub fn School.new() -> School {
   School { judge, teacher: people.teacher("Tess"), foxes, owls }
 }
 
-pub fn School.roster(self) -> List<Child> { @judge.send(Server.children.list()) }
+pub fn School.roster(self) -> List<Child> {
+  @judge.send(Server.progress.everyone()).map(it => it.child)
+}
 
 pub fn School.child(self, name: Str) -> Child {
   @roster().first_where(child => child.name == name) else panic("there's no such child")

@@ -4,10 +4,11 @@ import router
 import widgets/dialog
 import ../../src/children { Child }
 import ../../src/houses { House }
-import ../../src/progress
+import ../../src/progress { Turn }
 import ./child_forms { ChildEditor }
 import ./house_tag { HouseTag }
 import ./layout { Shell }
+import ./place_badge { PlaceBadge }
 
 view ChildScreen(id: Text) at "/children/{id}" in Shell {
   live page = await Server.progress.of_child(id)
@@ -23,6 +24,39 @@ view ChildScreen(id: Text) at "/children/{id}" in Shell {
     </hgroup>
     if @page.may_edit { <JudgeButtons child={@child} all_houses={@all_houses}/> }
   </header>
+  <dl class="stats">
+    <div><dt>"Best three"</dt><dd>"{@page.place_points}"</dd></div>
+    <div><dt>"Bonus"</dt><dd>"{@page.bonus}"</dd></div>
+    <div><dt>"Total for {@child.house.name}"</dt><dd>"{@page.place_points + @page.bonus}"</dd></div>
+  </dl>
+  <section>
+    <h2>"Turns"</h2>
+    if @page.turns.is_empty() { <p class="empty">"{@child.name} hasn't had a turn yet."</p> }
+    <ul class="list turns">
+      for turn in @page.turns { <TurnRow turn={turn}/> }
+    </ul>
+  </section>
+}
+
+view TurnRow(turn: Turn) {
+  <li>
+    <PlaceBadge place={turn.place}/>
+    <div>
+      <a class="quiet" href="/events/{turn.event_id}">{turn.event_name}</a>
+      match turn.status {
+        :counted => <small class="success">"Counts"</small>
+        :spare => <small>"Not in their best three"</small>
+        :unconfirmed => <small class="warning">"Not confirmed yet"</small>
+      }
+    </div>
+    <span
+      class="points"
+      class.spare={turn.status is :spare}
+      class.muted={turn.status is :unconfirmed}
+    >
+      {turn.points.with_noun("point", "points")}
+    </span>
+  </li>
 }
 
 view JudgeButtons(child: Child, all_houses: List<House>) {

@@ -1,14 +1,14 @@
 // The whole roster, in a table.
 import icons { Icon }
 import extra/data_table { DataTable }
-import ../../src/children { Child }
 import ../../src/houses
+import ../../src/progress { Progress }
 import ./child_forms { NewChildren }
 import ./house_tag { HouseTag }
 import ./layout { Shell }
 
 view ChildrenScreen() at "/children" in Shell {
-  live roster = await Server.children.list()
+  live roster = await Server.progress.everyone()
   live all_houses = await Server.houses.list()
   var is_adding = false
 
@@ -31,20 +31,25 @@ view ChildrenScreen() at "/children" in Shell {
   }
 }
 
-view RosterTable(rows: List<Child>) {
+view RosterTable(rows: List<Progress>) {
   live columns = [
-    data_table.column("name", "Name"),
-    data_table.column("class_name", "Class", filter: true),
-    data_table.column("house.name", "House", filter: true),
+    data_table.column("child.name", "Name"),
+    data_table.column("child.class_name", "Class", filter: true),
+    data_table.column("child.house.name", "House", filter: true),
+    data_table.column("turns", "Turns", cell_class: "turn-count", searchable: false),
+    data_table.column("earned", "Points", cell_class: "earned", searchable: false),
   ]
-  live table = data_table.table(rows, child => child.id, @columns, default_sort: "name")
+  live table = data_table.table(rows, row => row.child.id, @columns, default_sort: "child.name")
 
   <DataTable table={@table} label="Children">
-    view cell(child, field) {
+    view cell(row, field) {
       match field {
-        "name" => <a class="row-link" href="/children/{child.id}">{child.name}</a>
-        "house.name" => <HouseTag house={child.house}/>
-        else => "{@table.cell_text(child, field)}"
+        "child.name" => {
+          <a class="row-link" href="/children/{row.child.id}">{row.child.name}</a>
+          if row.child.is_away { " " <span class="badge">"Away"</span> }
+        }
+        "child.house.name" => <HouseTag house={row.child.house}/>
+        else => "{@table.cell_text(row, field)}"
       }
     }
   </DataTable>
