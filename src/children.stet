@@ -78,6 +78,11 @@ export mutation update(staff: Staff, edit db: State, id: Text, change: Edit<Deta
   new
 }
 
+// This takes a child off the list of those who need a turn. It doesn't affect any points.
+export mutation set_away(_staff: Staff, edit db: State, id: Text, is_away: Bool) {
+  db.children.put(id, state.Child { ..saved_child(db, id), is_away })
+}
+
 export mutation remove(staff: Staff, edit db: State, seen: Seen<Child>) {
   access.check_head_judge(staff, "remove a child")
   child = find(staff, db, seen.value.id)

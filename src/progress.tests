@@ -1,5 +1,6 @@
 import test_tabs { css }
-import server/scenarios
+import server/scenarios { anonymous, becomes_true }
+import ./board
 import ./main { play }
 import ./school { School }
 
@@ -40,5 +41,45 @@ test "the roster shows each child's turns and points" with scenarios, test_tabs 
     expect tab.texts(css("tbody a")) == ["Ada", "Ben", "Cleo", "Dev", "Esme", "Finn"]
     expect tab.texts(css("td.turn-count")) == ["6", "1", "4", "3", "1", "0"]
     expect tab.texts(css("td.earned")) == ["27", "10", "35", "32", "0", "0"]
+  })
+}
+
+test "a child stops waiting as soon as someone enters them in an order" with scenarios, test_tabs {
+  play(() => {
+    school = School()
+    _ = (school.confirmed("Dash", "Ada Esme"), school.confirmed("Hop", "Ada"))
+    tab = school.teacher.open_tab("/turns")
+    expect tab.texts(css(".waiting a")) == ["Ben", "Cleo", "Dev", "Finn"]
+    expect tab.texts(css(".stats dd")) == ["4", "2", "0"]
+    _ = school.entered("Toss", "Finn")
+    expect becomes_true(2s, () => tab.is_visible("Everyone has had a turn!"))
+    expect tab.texts(css(".tally")) == ["1 of 4 had a turn", "2 of 2 had a turn"]
+    tab.type("Class", "4B")
+    expect tab.texts(css(".stats dd")) == ["0", "2", "0"] and tab.count(css(".waiting a")) == 0
+  })
+}
+
+test "a child who is away isn't waiting, until they're back" with scenarios, test_tabs {
+  play(() => {
+    tab = School().teacher.open_tab("/turns")
+    tab.click("Mark Ben away")
+    expect tab.texts(css(".waiting a")) == ["Ada", "Cleo", "Dev", "Esme", "Finn"]
+    expect tab.texts(css(".absent b")) == ["Ben"] and tab.texts(css(".stats dd")) == ["5", "0", "1"]
+    expect tab.texts(css(".tally")) == ["0 of 3 had a turn", "0 of 2 had a turn"]
+    tab.click("Mark Ben here")
+    expect tab.texts(css(".stats dd")) == ["6", "0", "0"]
+  })
+}
+
+test "marking a winner as away takes nothing from their house" with scenarios {
+  play(() => {
+    school = School()
+    _ = school.confirmed("Dash", "Ada")
+    for name in ["Ada", "Ben"] {
+      school.teacher.send(Server.children.set_away(school.child(name).id, true))
+    }
+
+    foxes = copy anonymous().send(Server.board.current()).standings[0]
+    expect (foxes.total, foxes.score.finishers, foxes.taking_part) == (15, 1, 2)
   })
 }

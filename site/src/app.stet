@@ -13,6 +13,7 @@ import ./people_screen
 import ./reset_screens
 import ./set_up_screen
 import ./sign_in { SignInForm }
+import ./turns_screen
 
 // The page's settings, which an ordinary app leaves as they are.
 const config = site.Config {}

@@ -50,6 +50,7 @@ view Sections(me: Me) {
       <Icon name={icons.trophy}/>"Scoreboard"
     </a>
     <Section path="events"><Icon name={icons.flag}/>"Events"</Section>
+    <Section path="turns"><Icon name={icons.hand}/>"Turns"</Section>
     <Section path="children"><Icon name={icons.users}/>"Children"</Section>
     if me.role is :head_judge {
       <Section path="set-up"><Icon name={icons.settings}/>"Set up"</Section>

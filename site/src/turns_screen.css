@@ -1,0 +1,3 @@
+.classes { display: grid; grid-template-columns: repeat(auto-fill, minmax(min(100%, 19rem), 1fr)); gap: 1rem }
+.card { --gap: .6rem; align-content: start }
+progress { width: 100% }

@@ -1,0 +1,97 @@
+// Who hasn't had a turn yet, class by class.
+import icons { Icon }
+import ../../src/children { Child }
+import ../../src/progress { Progress }
+import ./classes { ClassSelect, class_names, in_chosen_class }
+import ./house_tag { HouseTag }
+import ./layout { Shell }
+
+fn has_had_turn(row: Progress) -> Bool { row.turns > 0 }
+fn is_waiting(row: Progress) -> Bool { row.turns == 0 and not row.child.is_away }
+fn is_absent(row: Progress) -> Bool { row.turns == 0 and row.child.is_away }
+
+view TurnsScreen() at "/turns" in Shell {
+  live roster = await Server.progress.everyone()
+  live shown = in_chosen_class(@roster)
+  live absent = @shown.filter(is_absent).map(row => row.child)
+
+  <title>"Turns"</title>
+  <header>
+    <hgroup>
+      <h1>"Who needs a turn?"</h1>
+      <p>"A child leaves this list as soon as they're in a finishing order."</p>
+    </hgroup>
+    <div><ClassSelect roster={@roster}/></div>
+  </header>
+  <dl class="stats">
+    <div><dt>"Still waiting"</dt><dd>"{@shown.count(is_waiting)}"</dd></div>
+    <div><dt>"Had a turn"</dt><dd>"{@shown.count(has_had_turn)}"</dd></div>
+    <div><dt>"Away"</dt><dd>"{@absent.size}"</dd></div>
+  </dl>
+  if @roster.is_empty() {
+    <p class="empty">"There are no children on the roster yet."</p>
+  }
+  <div class="classes">
+    for name in class_names(@shown) {
+      <ClassCard name={name} members={@shown.filter(row => row.child.class_name == name)}/>
+    }
+  </div>
+  if not @absent.is_empty() { <Absences absent={@absent}/> }
+}
+
+view ClassCard(name: Str, members: List<Progress>) {
+  live waiting = members.filter(is_waiting).map(row => row.child)
+  live done = members.count(has_had_turn)
+  live here = @done + @waiting.size
+
+  <article class="card stack">
+    <header class="row">
+      <h2>{name}</h2><span class="end muted tally">"{@done} of {@here} had a turn"</span>
+    </header>
+    <progress aria-label="Turns in {name}" value={@done} max={max(1, @here)}></progress>
+    if @here == 0 {
+      <p class="muted">"The whole class is away."</p>
+    } else if @waiting.is_empty() {
+      <p class="row success"><Icon name={icons.party_popper}/>"Everyone has had a turn!"</p>
+    }
+    <ul class="list waiting">
+      for child in @waiting {
+        <li>
+          <div>
+            <a class="quiet" href="/children/{child.id}">{child.name}</a>
+            <small><HouseTag house={child.house}/></small>
+          </div>
+          <button
+            class="small"
+            aria-label="Mark {child.name} away"
+            on.click={await Server.children.set_away(child.id, true)}
+          >
+            "Mark away"
+          </button>
+        </li>
+      }
+    </ul>
+  </article>
+}
+
+view Absences(absent: List<Child>) {
+  <section>
+    <h2>"Away today"</h2>
+    <ul class="list absent">
+      for child in absent {
+        <li>
+          <div>
+            <b>{child.name}</b><small><HouseTag house={child.house}/>" · {child.class_name}"</small>
+          </div>
+          <button
+            class="small"
+            aria-label="Mark {child.name} here"
+            on.click={await Server.children.set_away(child.id, false)}
+          >
+            "Mark here"
+          </button>
+        </li>
+      }
+    </ul>
+  </section>
+}
