@@ -25,7 +25,7 @@ const not_for_visitors = """
 const not_for_teachers = """
   /_calls/* except /_calls/account/* /_calls/reset/* /_calls/session /_calls/sign_out
   /_calls/houses/list /_calls/children/add /_calls/children/set_away /_calls/progress/*
-  /_calls/events/* /_calls/results/enter /_calls/board/current
+  /_calls/events/* /_calls/results/enter /_calls/sheet/of_event /_calls/board/current
   """
 
 fn set_up_staff(name: Str) -> Customer {

@@ -33,8 +33,6 @@ export query list(_staff: Staff, db: State) -> List<Event> {
   in_program_order(db).map(((id, event)) => shown(id, event))
 }
 
-export query one(_staff: Staff, db: State, id: Text) -> Event { shown(id, access.event(db, id)) }
-
 export mutation add(_staff: Staff, edit db: State, edit tx: Tx, details: Details) -> Text {
   id = tx.new_id()
   db.events.insert(id, state.Event { details })

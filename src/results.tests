@@ -7,7 +7,7 @@ import ./children
 
 const is_locked = "This event has been confirmed, so only the head judge can change it."
 
-test "a teacher enters and amends an order, but can't confirm it" with scenarios {
+test "a teacher enters and amends an order, but can't confirm or delete it" with scenarios {
   play(() => {
     school = School()
     id = school.entered("Dash", "Ada Cleo")
@@ -15,6 +15,8 @@ test "a teacher enters and amends an order, but can't confirm it" with scenarios
     confirming = Server.results.confirm(Seen.of(school.event(id)))
     expect school.teacher.send(confirming) fails e
       and e.message == "Only the head judge can confirm an event."
+    expect school.teacher.send(Server.events.remove(Seen.of(school.event(id)))) fails e
+      and e.message == "Only the head judge can delete an event that has been run."
     school.judge.send(confirming)
     expect school.event(id).stage is :confirmed
       and school.event(id).order == school.order("Cleo Ada")

@@ -14,6 +14,7 @@ import ./houses
 import ./people
 import ./progress
 import ./results
+import ./sheet
 
 pub data School { judge: TestClient, teacher: TestClient, foxes: Text, owls: Text }
 
@@ -36,7 +37,7 @@ pub fn School.child(self, name: Str) -> Child {
   @roster().first_where(child => child.name == name) else panic("there's no such child")
 }
 
-pub fn School.event(self, id: Str) -> Event { @judge.send(Server.events.one(id)) }
+pub fn School.event(self, id: Str) -> Event { @judge.send(Server.sheet.of_event(id)).event }
 
 // Reads an order such as "Ada Ben =Cleo", in which Cleo is tied with Ben.
 pub fn School.order(self, names: Str) -> Order {

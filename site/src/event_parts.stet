@@ -1,7 +1,7 @@
 // How an event is shown, wherever it's listed.
 import icons { Icon }
 import locale
-import ../../src/events { Details, Kind }
+import ../../src/events { Details, Kind, Stage }
 
 pub table kind_label(kind: Kind) -> Str {
   :race  => "Race"
@@ -22,5 +22,17 @@ pub view KindIcon(kind: Kind) {
       :race => <Icon name={icons.footprints}/>
       :throw => <Icon name={icons.target}/>
     }
+  </span>
+}
+
+pub table stage_label(stage: Stage) -> Str {
+  :to_run     => "Still to run"
+  :to_confirm => "With the head judge"
+  :confirmed  => "Confirmed"
+}
+
+pub view StageBadge(stage: Stage) {
+  <span class="badge" class.warning={stage is :to_confirm} class.success={stage is :confirmed}>
+    {stage_label(stage)}
   </span>
 }

@@ -1,33 +1,89 @@
-// One event.
+// One event: its finishing order, its history, and the head judge's decisions about it.
 import calls
 import icons { Icon }
 import router
 import widgets/dialog
 import widgets/menus
+import widgets/toasts
 import ../../src/events { Event }
+import ../../src/results
+import ../../src/sheet { Action }
 import ./event_forms { EventEditor }
-import ./event_parts { when_and_where }
+import ./event_parts { StageBadge, when_and_where }
 import ./layout { Shell }
+import ./result_sheet { FinishingOrder, History }
 
 view EventScreen(id: Text) at "/events/{id}" in Shell {
-  live saved = await Server.events.one(id)
+  live page = await Server.sheet.of_event(id)
+  live details = @page.event.details
 
-  <title>{@saved.details.name}</title>
+  <title>{@details.name}</title>
   <header>
-    <hgroup><h1>{@saved.details.name}</h1><p>{when_and_where(@saved.details)}</p></hgroup>
-    <EventMenu saved={@saved}/>
+    <hgroup>
+      <h1>{@details.name}</h1>
+      <p class="row">{when_and_where(@details)} <StageBadge stage={@page.event.stage}/></p>
+    </hgroup>
+    if @page.allowed.is_empty() {
+      <p class="row muted"><Icon name={icons.lock}/>"Only the head judge can change this now."</p>
+    } else {
+      <EventButtons saved={@page.event} allowed={@page.allowed}/>
+    }
   </header>
+  <div class="columns">
+    <FinishingOrder lines={@page.lines}/>
+    if not @page.history.is_empty() { <History steps={@page.history}/> }
+  </div>
 }
 
-view EventMenu(saved: Event) {
+view EventButtons(saved: Event, allowed: List<Action>) {
+  live decision = calls.deciding_on(saved)
+
+  <div class="row">
+    if allowed.has(:confirm) {
+      <button
+        class="primary"
+        on.click={
+          await Server.results.confirm(@decision.seen)
+          toasts.show("{saved.details.name} is on the scoreboard.", kind: :success)
+        }
+      >
+        <Icon name={icons.check}/>"Confirm result"
+      </button>
+    }
+    if allowed.has(:enter) or allowed.has(:correct) {
+      <a class="button" class.primary={saved.stage is :to_run} href="/events/{saved.id}/order">
+        match saved.stage {
+          :to_run => "Enter the order"
+          :to_confirm => "Amend"
+          :confirmed => "Correct"
+        }
+      </a>
+    }
+    <EventMenu saved={saved} allowed={allowed}/>
+  </div>
+}
+
+view EventMenu(saved: Event, allowed: List<Action>) {
   live decision = calls.deciding_on(saved)
   var is_editing = false
+
+  action reopen() {
+    skip if running
+
+    detail =
+      "Its points come off the scoreboard, and teachers can amend it, until you confirm it again."
+    if await dialog.confirm("Reopen {saved.details.name}?", detail: detail, accept: "Reopen") {
+      await Server.results.reopen(@decision.seen)
+    }
+  }
 
   action delete() {
     skip if running
 
+    detail = if saved.stage is :to_run { "" } else { "Its finishing order and its points go too." }
     if await dialog.confirm(
       "Delete {saved.details.name}?",
+      detail: detail,
       accept: "Delete",
       is_destructive: true,
     ) {
@@ -39,7 +95,12 @@ view EventMenu(saved: Event) {
   <menus.Menu class="icon" aria-label="More">
     view label() { <Icon name={icons.ellipsis}/> }
     <menus.MenuItem on.click={@is_editing = true}>"Edit details"</menus.MenuItem>
-    <menus.MenuItem on.click={delete()}>"Delete event"</menus.MenuItem>
+    if allowed.has(:reopen) {
+      <menus.MenuItem on.click={reopen()}>"Reopen event"</menus.MenuItem>
+    }
+    if allowed.has(:delete) {
+      <menus.MenuItem on.click={delete()}>"Delete event"</menus.MenuItem>
+    }
   </menus.Menu>
   if @is_editing {
     <EventEditor saved={saved} on.close={@is_editing = false}/>

@@ -1,8 +1,8 @@
-// The program.
+// The program, with the events that need the head judge first.
 import icons { Icon }
-import ../../src/events { Event }
+import ../../src/events { Event, Stage }
 import ./event_forms { NewEvent }
-import ./event_parts { KindIcon, when_and_where }
+import ./event_parts { KindIcon, stage_label, when_and_where }
 import ./layout { Shell }
 
 view EventsScreen() at "/events" in Shell {
@@ -19,19 +19,30 @@ view EventsScreen() at "/events" in Shell {
   if @program.is_empty() {
     <p class="empty">"There are no events yet. Add each race or heat as its own event."</p>
   }
-  <ul class="list">
-    for listed in @program { <EventRow listed={listed}/> }
-  </ul>
+  for stage in [Stage.to_confirm, Stage.to_run, Stage.confirmed] key stage {
+    group = @program.filter(it => it.stage == stage)
+    if group.is_empty() { continue }
+    <section>
+      <h2>"{stage_label(stage)} ({group.size})"</h2>
+      <ul class="events">
+        for listed in group { <EventCard listed={listed}/> }
+      </ul>
+    </section>
+  }
   if @is_adding { <NewEvent on.close={@is_adding = false}/> }
 }
 
-view EventRow(listed: Event) {
-  <li>
+view EventCard(listed: Event) {
+  <li class="card" class.needs-judge={listed.stage is :to_confirm}>
     <KindIcon kind={listed.details.kind}/>
     <div>
       <a class="event-link" href="/events/{listed.id}">{listed.details.name}</a>
       <small>{when_and_where(listed.details)}</small>
     </div>
-    <Icon name={icons.chevron_right}/>
+    if listed.stage is :confirmed {
+      <Icon class="success" name={icons.circle_check}/>
+    } else {
+      <Icon name={icons.chevron_right}/>
+    }
   </li>
 }

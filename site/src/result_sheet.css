@@ -1,0 +1,1 @@
+.worth { display: grid; flex: none; justify-items: end }

@@ -1,0 +1,59 @@
+import test_tabs { css }
+import server/scenarios { becomes_true, wait }
+import ./board { totals }
+import ./main { play }
+import ./results
+import ./school { School }
+
+test "the head judge sees what each result would do, and confirms it" with scenarios, test_tabs {
+  play(() => {
+    school = School()
+    for order in ["Cleo Ada", "Cleo Ada", "Cleo Dev Ada"] { _ = school.confirmed("Dash", order) }
+    _ = (school.entered("Toss", "Ada Cleo =Dev Ben"), school.planned("Hop"))
+    expect totals() == ["1 Owls 47", "2 Foxes 24"]
+
+    tab = school.judge.open_tab("/events")
+    expect tab.texts(css("h2")) == ["With the head judge (1)", "Still to run (1)", "Confirmed (3)"]
+    tab.click("Toss")
+    expect tab.texts(css(".finishers a")) == ["Ada", "Cleo", "Dev", "Ben"]
+    expect tab.texts(css(".place")) == ["1st", "2nd", "2nd", "4th"]
+    expect tab.texts(css(".points")) == ["10 points", "7 points", "7 points", "3 points"]
+    expect tab.texts(css(".worth small")) == ["Replaces a 5", "Not in best three", "+5 bonus"]
+    tab.click("Confirm result")
+    expect totals() == ["1 Owls 54", "2 Foxes 37"]
+    expect tab.texts(css(".spare")) == ["7 points"]
+
+    tab.click("More")
+    tab.click("Reopen event")
+    tab.click("Reopen")
+    expect totals() == ["1 Owls 47", "2 Foxes 24"]
+    expect tab.texts(css(".history b"))
+      == ["Reopened by Head judge", "Confirmed by Head judge", "Entered by Tess"]
+  })
+}
+
+test "Confirm is stopped once if the order has changed on the screen" with scenarios, test_tabs {
+  play(() => {
+    school = School()
+    id = school.entered("Dash", "Ada Cleo")
+    tab = school.judge.open_tab("/events/{id}")
+    _ = school.teacher.send(Server.results.enter(id, school.change(id, "Cleo Ada")))
+    wait(2s)
+    tab.click("Confirm result")
+    expect tab.has_text(css("body"), "has changed since") and school.event(id).stage is :to_confirm
+    tab.click("Confirm result")
+    expect totals() == ["1 Owls 15", "2 Foxes 12"]
+  })
+}
+
+test "a teacher's buttons go when the event is confirmed" with scenarios, test_tabs {
+  play(() => {
+    school = School()
+    id = school.entered("Dash", "Ada Cleo")
+    tab = school.teacher.open_tab("/events/{id}")
+    expect tab.is_visible("Amend") and not tab.is_visible("Confirm result")
+    school.confirm(id)
+    expect becomes_true(2s, () => tab.is_visible("Only the head judge can change this now."))
+    expect tab.count(css("main button, main .button")) == 0
+  })
+}
