@@ -1,7 +1,8 @@
 // The order in which children finished an event, and the ways to edit one.
 
 // `is_tied` means tied with the finisher just before. For the first, it means nothing.
-pub data Finisher { key child_id: Text, is_tied: Bool = false }
+// `child_id` isn't a `key`, or a form would merge two people's orders into one that neither saw.
+pub data Finisher { child_id: Text, is_tied: Bool = false }
 
 pub type Order = List<Finisher> where has_no_repeats(it), "A child can only finish an event once."
 
@@ -29,6 +30,10 @@ pub fn place_at(order: [Finisher], position: Size) -> Int {
   claim 1 <= result <= position + 1
 
   (order[..position + 1].find_last_where(finisher => not finisher.is_tied) else 0) + 1
+}
+
+pub fn place_of(order: [Finisher], child_id: Str) -> Int? {
+  place_at(order, try order.find_where(finisher => finisher.child_id == child_id))
 }
 
 // ## Edits

@@ -1,7 +1,7 @@
 // How each child's day is going: their turns, and what they've earned.
 import fields
 import server/backend { Staff }
-import ../share/finishing { place_at }
+import ../share/finishing { place_of }
 import ../share/points { points_for }
 import ../share/scorecard { Scorecard }
 import ./access
@@ -59,7 +59,7 @@ export query of_child(staff: Staff, db: State, id: Text) -> ChildPage {
 }
 
 fn turn_in(event_id: Str, event: state.Event, child_id: Str, card: Scorecard) -> Turn? {
-  place = place_at(event.order, try event.order.find_where(it => it.child_id == child_id))
+  place = try place_of(event.order, child_id)
   status: TurnStatus = if not event.is_confirmed {
     :unconfirmed
   } else if card.counts(event_id) {

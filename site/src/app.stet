@@ -9,6 +9,7 @@ import ./child_screen
 import ./children_screen
 import ./event_screen
 import ./events_screen
+import ./order_screen
 import ./people_screen
 import ./reset_screens
 import ./set_up_screen

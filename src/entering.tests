@@ -1,0 +1,117 @@
+// Entering a finishing order through the page, with what can go wrong on a field.
+import test_tabs { BrowserTab, css }
+import server/scenarios { wait }
+import ./board { totals }
+import ./main { play }
+import ./results
+import ./school { School }
+
+// Returns a teacher's tab in which Ada and then Cleo have been tapped, and the event's id.
+fn begun(school: School) -> (BrowserTab, Text) {
+  id = school.planned("Dash")
+  tab = school.teacher.open_tab("/events/{id}")
+  tab.click("Enter the order")
+  tab.click("Ada, 3A")
+  tab.click("Cleo, 3A")
+  (tab, id)
+}
+
+test "a teacher taps, types, ties and takes out finishers" with scenarios, test_tabs {
+  play(() => {
+    school = School()
+    _ = school.entered("Toss", "Ben Dev")
+    (tab, id) = begun(school)
+    expect tab.texts(css(".tile:has(.warning) b")) == ["Esme", "Finn"]
+    for child in ["Dev, 3A", "Ben, 3A", "Esme, 4B", "Dev, 3A"] { tab.click(child) }
+    tab.type("Find a child", "fin")
+    tab.press("enter")
+    tab.click("Take out Esme")
+    tab.click("Tie Ben with the child above")
+    expect tab.texts(css(".entry b")) == ["Ada", "Cleo", "Ben", "Finn"]
+    expect tab.texts(css(".entry .place")) == ["1st", "2nd", "2nd", "4th"]
+    tab.click("Send to head judge")
+    expect tab.is_visible("With the head judge")
+    expect school.event(id).order == school.order("Ada Cleo =Ben Finn")
+  })
+}
+
+test "a finisher can be moved up" with scenarios, test_tabs {
+  play(() => {
+    school = School()
+    (tab, id) = begun(school)
+    tab.focus("Move Cleo")
+    for key in ["space", "arrowup", "space"] { tab.press(key) }
+    tab.click("Send to head judge")
+    expect school.event(id).order == school.order("Cleo Ada")
+  })
+}
+
+test "an order outlasts a lost signal and a reload" with scenarios, test_tabs {
+  play(() => {
+    school = School()
+    (tab, id) = begun(school)
+    tab.set_network(:offline)
+    tab.click("Send to head judge")
+    wait(1m)
+    tab.set_network(:ok)
+    wait(1m)
+    tab.reload()
+    expect tab.texts(css(".entry b")) == ["Ada", "Cleo"] and school.event(id).stage is :to_run
+    tab.click("Send to head judge")
+    expect school.event(id).order == school.order("Ada Cleo")
+  })
+}
+
+test "an order whose reply is lost is entered once" with scenarios, test_tabs {
+  play(() => {
+    (tab, _) = begun(School())
+    tab.set_network(:lost_reply(1))
+    tab.click("Send to head judge")
+    wait(1m)
+    expect tab.texts(css(".history b")) == ["Entered by Tess"]
+  })
+}
+
+test "two people's orders are neither mixed nor silently replaced" with scenarios, test_tabs {
+  play(() => {
+    school = School()
+    (tab, id) = begun(school)
+    _ = school.judge.send(Server.results.enter(id, school.change(id, "Dev Cleo")))
+    wait(2s)
+    tab.click("Send to head judge")
+    expect school.event(id).order == school.order("Dev Cleo")
+    expect tab.texts(css(".entry b")) == ["Ada", "Cleo"]
+    expect tab.is_visible("The saved order is 1st Dev, 2nd Cleo.")
+    tab.click("Keep mine")
+    tab.click("Send to head judge")
+    expect school.event(id).order == school.order("Ada Cleo")
+  })
+}
+
+test "a teacher who is still amending when it's confirmed is told so" with scenarios, test_tabs {
+  play(() => {
+    school = School()
+    id = school.entered("Dash", "Ada")
+    tab = school.teacher.open_tab("/events/{id}/order")
+    tab.click("Cleo, 3A")
+    school.confirm(id)
+    wait(2s)
+    tab.click("Send to head judge")
+    expect tab.is_visible("This event has been confirmed, so only the head judge can change it.")
+    expect totals() == ["1 Foxes 15", "2 Owls 0"]
+  })
+}
+
+test "the head judge's correction needs a reason, which is kept" with scenarios, test_tabs {
+  play(() => {
+    school = School()
+    tab = school.judge.open_tab("/events/{school.confirmed("Dash", "Ada Cleo")}")
+    tab.click("Correct")
+    tab.click("Take out Ada")
+    tab.click("Save correction")
+    expect totals() == ["1 Foxes 15", "2 Owls 12"]
+    tab.type("Reason for the correction", "False start")
+    tab.click("Save correction")
+    expect totals() == ["1 Owls 15", "2 Foxes 0"] and tab.is_visible("“False start”")
+  })
+}
