@@ -79,14 +79,23 @@ export mutation update(staff: Staff, edit db: State, id: Text, change: Edit<Deta
 }
 
 // This takes a child off the list of those who need a turn. It doesn't affect any points.
-export mutation set_away(_staff: Staff, edit db: State, id: Text, is_away: Bool) {
-  db.children.put(id, state.Child { ..saved_child(db, id), is_away })
+export mutation set_away(staff: Staff, edit db: State, id: Text, is_away: Bool) {
+  child = find(staff, db, id)
+  db.children.put(id, state.Child {
+    class_name: child.class_name,
+    house_id: child.house.id,
+    is_away,
+  })
 }
 
 export mutation remove(staff: Staff, edit db: State, seen: Seen<Child>) {
   access.check_head_judge(staff, "remove a child")
   child = find(staff, db, seen.value.id)
   seen.check_unchanged(child)
+  take_off_roster(edit db, child)
+}
+
+pub fn take_off_roster(edit db: State, child: Child) {
   if state.is_a_finisher(db.events, child.id) {
     fail calls.invalid("{child.name} has finished an event. Take them out of its order first.")
   }

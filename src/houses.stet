@@ -30,11 +30,6 @@ pub fn of_child(db: State, child: state.Child) -> House {
 
 export query list(_staff: Staff, db: State) -> List<House> { all(db) }
 
-export query to_set_up(staff: Staff, db: State) -> List<House> {
-  access.check_head_judge(staff, "set up the houses")
-  all(db)
-}
-
 export mutation add(staff: Staff, edit db: State, edit tx: Tx, details: Details) -> Text {
   access.check_head_judge(staff, "set up the houses")
   id = tx.new_id()

@@ -48,6 +48,6 @@ test "a teacher isn't offered the set-up, and is told why at its address"
     tab = teacher("ann").open_tab("/")
     expect not tab.is_visible("Set up")
     tab.visit("/set-up")
-    expect tab.is_visible("Only the head judge can set up the houses.")
+    expect tab.is_visible("Only the head judge can set up the day.")
   })
 }

@@ -11,6 +11,7 @@ import ./people
 import ./progress
 import ./reset
 import ./results
+import ./set_up
 import ./sheet
 import ./state { database }
 
@@ -32,6 +33,7 @@ pub fn add(edit router: backend.Router) {
   progress.add_routes(edit router)
   reset.add_routes(edit router)
   results.add_routes(edit router)
+  set_up.add_routes(edit router)
   sheet.add_routes(edit router)
   backend.add_sign_out(edit router, database)
   router.background(() => account_mail.send_links(database))

@@ -3,11 +3,12 @@ import calls
 import editing { Draft }
 import widgets/dialog
 import ../../src/houses { Color, Details, House }
+import ../../src/set_up { Team }
 import ./house_tag { HouseTag }
 import ./layout { Field }
 
-pub view HouseList(all_houses: List<House>) {
-  live free_color = Color.all.first_where(color => all_houses.all(house => house.color != color))
+pub view HouseList(teams: List<Team>) {
+  live free_color = Color.all.first_where(color => teams.all(team => team.house.color != color))
   var is_adding = false
 
   <section>
@@ -17,9 +18,9 @@ pub view HouseList(all_houses: List<House>) {
         "Add a house"
       </button>
     </header>
-    if all_houses.is_empty() { <p class="empty">"There are no houses yet."</p> }
+    if teams.is_empty() { <p class="empty">"There are no houses yet."</p> }
     <ul class="list">
-      for house in all_houses { <HouseRow house={house}/> }
+      for team in teams key team.house.id { <HouseRow house={team.house} size={team.size}/> }
     </ul>
     if @is_adding {
       <NewHouse color={@free_color else :red} on.close={@is_adding = false}/>
@@ -27,12 +28,15 @@ pub view HouseList(all_houses: List<House>) {
   </section>
 }
 
-view HouseRow(house: House) {
+view HouseRow(house: House, size: Int) {
   live decision = calls.deciding_on(house)
   var is_editing = false
 
   <li>
-    <div><HouseTag house={house}/></div>
+    <div>
+      <b><HouseTag house={house}/></b>
+      <small class="house-size">{size.with_noun("child", "children")}</small>
+    </div>
     <button class="small" aria-label="Edit {house.name}" on.click={@is_editing = true}>
       "Edit"
     </button>

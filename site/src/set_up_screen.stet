@@ -1,11 +1,14 @@
 // What the head judge does before the day.
+import calls
 import icons { Icon }
-import ../../src/houses
+import widgets/dialog
+import widgets/toasts
+import ../../src/set_up { Clearing, Contents }
 import ./house_list { HouseList }
 import ./layout { Shell }
 
 view SetUpScreen() at "/set-up" in Shell {
-  live all_houses = await Server.houses.to_set_up()
+  live overview = await Server.set_up.overview()
 
   <title>"Set up"</title>
   <header>
@@ -14,5 +17,50 @@ view SetUpScreen() at "/set-up" in Shell {
     </hgroup>
     <a class="button" href="/staff"><Icon name={icons.user_plus}/>"Invite teachers"</a>
   </header>
-  <HouseList all_houses={@all_houses}/>
+  <div class="columns">
+    <HouseList teams={@overview.teams}/>
+    <StartOver contents={@overview.contents}/>
+  </div>
+}
+
+view StartOver(contents: Contents) {
+  live decision = calls.deciding_on(contents)
+
+  action clear(clearing: Clearing) {
+    skip if running
+
+    results = "the results of {contents.results.with_noun("event", "events")}"
+    question = match clearing {
+      :results => "Delete {results}?"
+      :results_and_roster =>
+        "Delete {contents.children.with_noun("child", "children")} and {results}?"
+    }
+
+    if await dialog.confirm(
+      question,
+      detail: "This can't be undone.",
+      accept: "Delete",
+      is_destructive: true,
+    ) {
+      await Server.set_up.start_over(@decision.seen, clearing)
+      toasts.show("Ready for a new field day.", kind: :success)
+    }
+  }
+
+  <section>
+    <h2>"Start a new field day"</h2>
+    <div class="stack">
+      <p>
+        "After a rehearsal, clear the results. For a new school year, clear the roster too. The houses, the program and the staff all stay."
+      </p>
+      <div class="row">
+        <button disabled={contents.results == 0} on.click={clear(:results)}>
+          "Clear the results"
+        </button>
+        <button disabled={contents.children == 0} on.click={clear(:results_and_roster)}>
+          "Clear results and roster"
+        </button>
+      </div>
+    </div>
+  </section>
 }

@@ -1,0 +1,53 @@
+// The head judge's overview, and clearing the board for another field day.
+import calls { Seen }
+import server/backend { Staff }
+import ./access
+import ./children
+import ./houses { House }
+import ./state { Event, State }
+
+pub data Team { house: House, size: Int }
+
+// What starting over could throw away. `steps` goes up whenever a result is entered or decided.
+pub data Contents { results: Int, children: Int, steps: Int }
+
+pub data Overview { teams: List<Team>, contents: Contents }
+pub type Clearing = results | results_and_roster
+
+fn contents(db: State) -> Contents {
+  program = db.events.all().values()
+  Contents {
+    results: program.count(event => not event.order.is_empty()),
+    children: db.children.size(),
+    steps: program.sum(event => event.history.size),
+  }
+}
+
+export query overview(staff: Staff, db: State) -> Overview {
+  access.check_head_judge(staff, "set up the day")
+  Overview {
+    teams: houses.all(db)
+      .map(house => Team { house, size: db.children.count_by(it => it.house, house.id) }),
+    contents: contents(db),
+  }
+}
+
+// The houses, the program and the staff all stay.
+export mutation start_over(staff: Staff, edit db: State, seen: Seen<Contents>, clearing: Clearing) {
+  access.check_head_judge(staff, "start a new field day")
+  seen.check_unchanged(contents(db))
+  for (id, event) in db.events.all().to_list() {
+    db.events.put(id, Event { details: event.details })
+  }
+
+  if clearing is :results { return }
+  spec roster = db.children
+  for child in children.all(staff, db) {
+    // This shows the prover that no finisher is left off the roster.
+    invariant every id: Text {
+      if state.is_a_finisher(db.events, id) { db.children.row(id) == roster.row(id) }
+    }
+
+    children.take_off_roster(edit db, child)
+  }
+}
