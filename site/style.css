@@ -31,15 +31,23 @@ h1 { font-weight: 800 }
   print-color-adjust: exact;
 }
 
+.stats { grid-template-columns: repeat(3, minmax(0, 1fr)); margin-block-end: .75rem }
+.columns:has(> .wide) { display: flex; flex-wrap: wrap }
+.columns > .wide { flex: 2 1 30rem }
+.columns > .wide + * { flex: 1 1 16rem }
+small.success, small.warning { font-weight: 600 }
+small.success { color: var(--primary-text) }
+
 .list > li { align-items: center }
 .points { flex: none; font-weight: 700; font-variant-numeric: tabular-nums }
 .points.spare { color: var(--muted-foreground); font-weight: 400; text-decoration: line-through }
 a.quiet { color: inherit; font-weight: 600; text-decoration: none }
 a.quiet:hover { text-decoration: underline }
 
-.centered { text-align: center }
+.centered { max-width: none; text-align: center }
 .short-form { max-width: 26rem }
 
+.masthead { margin-block-start: 6vh; color: var(--primary-text); font-size: 1.3rem; font-weight: 800 }
 .sign-in { width: 100%; max-width: 24rem; margin-inline: auto }
 .signed-out { visibility: hidden }
 .sign-in-again { width: 26rem; border: 0; background: none; box-shadow: none }

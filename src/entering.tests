@@ -29,7 +29,7 @@ test "a teacher taps, types, ties and takes out finishers" with scenarios, test_
     tab.click("Tie Ben with the child above")
     expect tab.texts(css(".entry b")) == ["Ada", "Cleo", "Ben", "Finn"]
     expect tab.texts(css(".entry .place")) == ["1st", "2nd", "2nd", "4th"]
-    tab.click("Send to head judge")
+    tab.click("Submit result")
     expect tab.is_visible("With the head judge")
     expect school.event(id).order == school.order("Ada Cleo =Ben Finn")
   })
@@ -41,7 +41,7 @@ test "a finisher can be moved up" with scenarios, test_tabs {
     (tab, id) = begun(school)
     tab.focus("Move Cleo")
     for key in ["space", "arrowup", "space"] { tab.press(key) }
-    tab.click("Send to head judge")
+    tab.click("Submit result")
     expect school.event(id).order == school.order("Cleo Ada")
   })
 }
@@ -51,13 +51,13 @@ test "an order outlasts a lost signal and a reload" with scenarios, test_tabs {
     school = School()
     (tab, id) = begun(school)
     tab.set_network(:offline)
-    tab.click("Send to head judge")
+    tab.click("Submit result")
     wait(1m)
     tab.set_network(:ok)
     wait(1m)
     tab.reload()
     expect tab.texts(css(".entry b")) == ["Ada", "Cleo"] and school.event(id).stage is :to_run
-    tab.click("Send to head judge")
+    tab.click("Submit result")
     expect school.event(id).order == school.order("Ada Cleo")
   })
 }
@@ -66,7 +66,7 @@ test "an order whose reply is lost is entered once" with scenarios, test_tabs {
   play(() => {
     (tab, _) = begun(School())
     tab.set_network(:lost_reply(1))
-    tab.click("Send to head judge")
+    tab.click("Submit result")
     wait(1m)
     expect tab.texts(css(".history b")) == ["Entered by Tess"]
   })
@@ -78,12 +78,12 @@ test "two people's orders are neither mixed nor silently replaced" with scenario
     (tab, id) = begun(school)
     _ = school.judge.send(Server.results.enter(id, school.change(id, "Dev Cleo")))
     wait(2s)
-    tab.click("Send to head judge")
+    tab.click("Submit result")
     expect school.event(id).order == school.order("Dev Cleo")
     expect tab.texts(css(".entry b")) == ["Ada", "Cleo"]
     expect tab.is_visible("The saved order is 1st Dev, 2nd Cleo.")
     tab.click("Keep mine")
-    tab.click("Send to head judge")
+    tab.click("Submit result")
     expect school.event(id).order == school.order("Ada Cleo")
   })
 }
@@ -96,7 +96,7 @@ test "a teacher who is still amending when it's confirmed is told so" with scena
     tab.click("Cleo, 3A")
     school.confirm(id)
     wait(2s)
-    tab.click("Send to head judge")
+    tab.click("Submit result")
     expect tab.is_visible("This event has been confirmed, so only the head judge can change it.")
     expect totals() == ["1 Foxes 15", "2 Owls 0"]
   })

@@ -23,6 +23,7 @@ const config = site.Config {}
 // refused.
 view ErrorPage(error: CallError) at else in Layout {
   <main class="flow narrow">
+    <p class="centered masthead">"Everyone Counts Field Day"</p>
     // If a session has just ended, the layout is already offering a sign-in.
     if error.kind is :signed_out and not Server.session_ended {
       <SignInForm/>

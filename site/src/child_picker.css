@@ -26,7 +26,7 @@
 .tile:hover { border-color: var(--house) }
 .tile[aria-pressed=true] { border-color: var(--house); background-color: color-mix(in srgb, var(--house) 16%, var(--card)) }
 .who { display: grid; flex: 1; line-height: 1.25; overflow-wrap: anywhere }
-.who small { font-size: .8em }
+.who small { display: flex; flex-wrap: wrap; gap: 0 .5em; font-size: .8em }
 .mark { flex: none; width: 2.4em; text-align: center }
 .note { display: block; font-size: .72em; font-weight: 700; line-height: 1.15 }
 

@@ -71,7 +71,7 @@ view Tile(row: Progress, place: Int?, on.click) {
   >
     <span class="who">
       <b>{@child.name}</b>
-      <small>"{@child.house.name} · {@child.class_name}"</small>
+      <small><span>{@child.house.name}</span><span class="muted">{@child.class_name}</span></small>
     </span>
     <span class="mark">
       if place is some(number) {

@@ -83,7 +83,7 @@ view OrderEditor(saved: Event, roster: List<Progress>, is_correction: Bool) {
           } else if @order.is_empty() and not saved.order.is_empty() {
             "Clear the order"
           } else {
-            "Send to head judge"
+            "Submit result"
           }
         </button>
       </footer>

@@ -5,7 +5,7 @@
   width: 2.9em;
   height: 2.9em;
   border-radius: 50%;
-  background: color-mix(in srgb, currentColor 10%, transparent);
+  box-shadow: inset 0 0 0 1px color-mix(in srgb, currentColor 30%, transparent);
   font-size: .8em;
   font-weight: 700;
 }
