@@ -5,6 +5,7 @@ import ./board { totals }
 import ./main { play }
 import ./results
 import ./school { School }
+import ./children
 
 // Returns a teacher's tab in which Ada and then Cleo have been tapped, and the event's id.
 fn begun(school: School) -> (BrowserTab, Text) {
@@ -32,6 +33,20 @@ test "a teacher taps, types, ties and takes out finishers" with scenarios, test_
     tab.click("Submit result")
     expect tab.is_visible("With the head judge")
     expect school.event(id).order == school.order("Ada Cleo =Ben Finn")
+  })
+}
+
+test "Enter adds nobody if the search also matches a finisher" with scenarios, test_tabs {
+  play(() => {
+    school = School()
+    school.teacher.send(Server.children.add("Adam", "3A", school.owls))
+    (tab, _) = begun(school)
+    for typed in ["Ada", "Cleo"] {
+      tab.type("Find a child", typed)
+      tab.press("enter")
+    }
+
+    expect tab.texts(css(".entry b")) == ["Ada", "Cleo"]
   })
 }
 

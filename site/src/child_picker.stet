@@ -13,8 +13,8 @@ pub view ChildPicker(roster: List<Progress>, order: List<Finisher>, on.change: L
 
   // Someone who is copying from paper can type a few letters and press Enter.
   fn add_only_match() {
-    [only] = @offered.filter(row => place_of(order, row.child.id) is none) else return
-    if @search.is_blank() { return }
+    [only] = @offered else return
+    if @search.is_blank() or place_of(order, only.child.id) is not none { return }
     on.change(finishing.placed(order, only.child.id))
     @search = ""
   }
