@@ -3,10 +3,10 @@ import fields
 import server/backend { Staff }
 import ../share/finishing { place_of }
 import ../share/points { points_for }
-import ../share/scorecard { Scorecard }
 import ./access
 import ./children { Child }
 import ./events
+import ./scorecard { Scorecard }
 import ./scores { Scores }
 import ./state { State }
 

@@ -2,7 +2,7 @@
 // here is given a child's name.
 import ../share/finishing { place_at }
 import ../share/points { points_for }
-import ../share/scorecard { Result, Scorecard }
+import ./scorecard { Result, Scorecard }
 import ./state { Event }
 
 // What each finisher earns, in their order. An event earns nothing until it's confirmed.

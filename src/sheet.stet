@@ -2,11 +2,11 @@
 import server/backend { Staff }
 import ../share/finishing { place_at }
 import ../share/points { points_for }
-import ../share/scorecard { Result, Scorecard }
 import ./access
 import ./account
 import ./children { Child }
 import ./events { Event }
+import ./scorecard { Result, Scorecard }
 import ./scores { Scores }
 import ./state { State }
 

@@ -1,6 +1,6 @@
 // What one child has earned for their house. The claims spell out the numbers 3 and 5, so that they
 // don't take their limits from the code that they judge.
-import ./points { Points, participation_bonus, results_that_count }
+import ../share/points { Points, participation_bonus, results_that_count }
 
 pub data Result { child_id: Text, event_id: Text, place: Int, points: Points }
 
