@@ -1,0 +1,100 @@
+#!/usr/bin/env python3
+"""Runs a large school's day through the built server, with eight teachers' worth of calls at once.
+
+It has 1,200 children, 200 heats of 30, and a fun run that everyone finishes. The board has to
+match totals that are worked out here, both before and after the server is killed.
+"""
+import json
+import os
+import random
+import subprocess
+import time
+import urllib.request
+from concurrent.futures import ThreadPoolExecutor
+from contextlib import contextmanager
+
+URL = os.environ["URL"]
+JUDGE = {"email": "judge@example.com", "password": "a-long-password"}
+COLORS = ["red", "orange", "yellow", "green", "teal", "blue", "purple", "pink"]
+judge = urllib.request.build_opener(urllib.request.HTTPCookieProcessor())
+visitor = urllib.request.build_opener()
+
+
+def call(caller, route, **arguments):
+    headers = {"content-type": "application/json", "origin": URL}
+    request = urllib.request.Request(f"{URL}/_calls/{route}", json.dumps(arguments).encode(), headers)
+    with caller.open(request, timeout=30) as reply:
+        return json.loads(reply.read() or "null")
+
+
+@contextmanager
+def running_server():
+    settings = {"ADMIN_EMAIL": JUDGE["email"], "ADMIN_PASSWORD": JUDGE["password"]}
+    server = subprocess.Popen([os.environ["PROGRAM"]], env=os.environ | settings, stderr=subprocess.DEVNULL)
+    try:
+        for _ in range(300):
+            try:
+                visitor.open(f"{URL}/healthz", timeout=5).close()
+                break
+            except OSError:
+                time.sleep(0.1)
+        yield
+    finally:
+        server.kill()
+        server.wait()
+
+
+def enroll():
+    for color in COLORS:
+        house = call(judge, "houses/add", details={"name": color, "color": color})
+        for room in range(10):
+            names = "\n".join(f"Pupil {color} {n}" for n in range(15))
+            call(judge, "children/add", names=names, class_name=f"Room {room}", house_id=house)
+    return [row["child"] for row in call(judge, "progress/everyone")]
+
+
+def hold(heat):
+    event = call(judge, "events/add", details={"name": "Heat"})
+    order = [{"child_id": child["id"]} for child in heat]
+    call(judge, "results/enter", id=event, change={"was": [], "now": order})
+    call(judge, "results/confirm", seen=call(judge, "sheet/of_event", id=event)["event"])
+    return event, order
+
+
+def expected_totals(roster, heats):
+    earned = {child["id"]: [] for child in roster}
+    for heat in heats:
+        for child, points in zip(heat, [10, 7, 5, 3, 2] + [1] * len(heat)):
+            earned[child["id"]].append(points)
+    totals = dict.fromkeys(COLORS, 0)
+    for child in roster:
+        totals[child["house"]["name"]] += 5 + sum(sorted(earned[child["id"]])[-3:])
+    return totals
+
+
+def check_board(expected):
+    board = call(visitor, "board/current")
+    totals = {row["house"]["name"]: row["total"] for row in board["standings"]}
+    assert totals == expected, (totals, expected)
+    assert "Pupil" not in json.dumps(board)
+
+
+with running_server():
+    call(judge, "account/sign_in", **JUDGE)
+    roster = enroll()
+    heats = [random.Random(seed).sample(roster, 30) for seed in range(200)]
+    with ThreadPoolExecutor(8) as teachers:
+        list(teachers.map(hold, heats))
+
+    # Correcting the fun run is the largest request, since it has the whole school in it twice.
+    fun_run, order = hold(roster)
+    order = [finisher | {"is_tied": False} for finisher in order]
+    call(judge, "results/correct", id=fun_run, change={"was": order, "now": order[::-1]}, reason="Upside down")
+    expected = expected_totals(roster, heats + [roster[::-1]])
+    check_board(expected)
+
+with running_server():
+    check_board(expected)
+    contents = call(judge, "set_up/overview")["contents"]
+    call(judge, "set_up/start_over", seen=contents, clearing="results_and_roster")
+    check_board(dict.fromkeys(COLORS, 0))
