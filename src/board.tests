@@ -106,6 +106,23 @@ test "the board makes sense before anything has happened, and in a tie" with sce
   })
 }
 
+test "a family sees five of each list, until they ask for the rest" with scenarios, test_tabs {
+  play(() => {
+    school = School()
+    for n in 1..=6 {
+      _ = (school.confirmed("{n}", "Ada"), school.planned("{n}", "1{7 - n}:00"))
+    }
+
+    tab = open_tab("/")
+    expect tab.texts(css(".outcomes b")).join("") == "65432"
+    expect tab.texts(css(".upcoming b")).join("") == "65432"
+    tab.click("Show all 6 results")
+    tab.click("Show all 6 events")
+    expect tab.texts(css(".outcomes b")).join("") == "654321"
+    expect tab.texts(css(".upcoming b")).join("") == "654321"
+  })
+}
+
 // ## Against a plain model
 
 data Entry { child: u8, is_tied: Bool }

@@ -55,7 +55,9 @@ test "only the head judge edits or removes a child" with scenarios {
     removing = Server.children.remove(Seen.of(school.child("Ben")))
     expect school.teacher.send(moving) fails e and e.kind is :forbidden
     expect school.teacher.send(removing) fails e and e.kind is :forbidden
+    school.teacher.send(Server.children.set_away(ada.id, true))
     _ = school.judge.send(moving)
+    expect school.child("Ada").is_away
     school.judge.send(removing)
     expect school.child("Ada").house.name == "Owls" and school.roster().size == 5
   })

@@ -1,4 +1,5 @@
 // Entering a finishing order through the page, with what can go wrong on a field.
+import calls { Seen }
 import test_tabs { BrowserTab, css }
 import server/scenarios { wait }
 import ./board { totals }
@@ -58,6 +59,29 @@ test "a finisher can be moved up" with scenarios, test_tabs {
     for key in ["space", "arrowup", "space"] { tab.press(key) }
     tab.click("Submit result")
     expect school.event(id).order == school.order("Cleo Ada")
+  })
+}
+
+test "Cancel throws the draft away" with scenarios, test_tabs {
+  play(() => {
+    (tab, _) = begun(School())
+    tab.click("Cancel")
+    tab.click("Enter the order")
+    expect tab.count(css(".entry")) == 0 and tab.is_disabled("Submit result")
+  })
+}
+
+test "a child who leaves the roster meanwhile can be taken out" with scenarios, test_tabs {
+  play(() => {
+    school = School()
+    (tab, id) = begun(school)
+    school.judge.send(Server.children.remove(Seen.of(school.child("Ada"))))
+    wait(2s)
+    tab.click("Submit result")
+    expect tab.has_text(css("form"), "One of these children is no longer on the roster.")
+    tab.click("Take out No longer on the roster")
+    tab.click("Submit result")
+    expect school.event(id).order == school.order("Cleo")
   })
 }
 

@@ -20,8 +20,10 @@ test "a teacher adds, edits and deletes events, which are listed by time"
     tab.click("More")
     tab.click("Edit details")
     tab.type("Name", "Dash")
+    tab.type("Location (optional)", "Track")
     tab.click("Save")
     expect tab.texts(css("h1")) == ["Dash"]
+    expect tab.has_text(css("hgroup p"), "1:00") and tab.has_text(css("hgroup p"), "PM · Track")
     tab.click("More")
     tab.click("Delete event")
     tab.click("Delete")

@@ -83,3 +83,12 @@ test "marking a winner as away takes nothing from their house" with scenarios {
     expect (foxes.total, foxes.score.finishers, foxes.taking_part) == (15, 1, 2)
   })
 }
+
+test "a child who leaves after their turn is counted once" with scenarios, test_tabs {
+  play(() => {
+    school = School()
+    _ = school.entered("Dash", "Ada")
+    school.teacher.send(Server.children.set_away(school.child("Ada").id, true))
+    expect school.teacher.open_tab("/turns").texts(css(".stats dd")) == ["5", "1", "0"]
+  })
+}
