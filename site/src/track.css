@@ -50,7 +50,13 @@ ol { display: grid; margin: 0; padding: 0; border-top: 2px solid #fff6; backgrou
   .bar i { transition: width .8s ease-out }
 }
 
-@media (max-width: 44rem) {
+/* The lanes share their columns, so every bar starts after the longest name. */
+@media (width > 44rem) {
+  ol { grid-template-columns: auto fit-content(30%) 1fr auto; column-gap: 1.25em }
+  .lane { grid-column: 1 / -1; grid-template-columns: subgrid; column-gap: 1.25em }
+}
+
+@media (width <= 44rem) {
   hgroup, .lane, .legend { padding-inline: 1em }
   h1 { font-size: 1.9em }
   .lane { grid-template: "rank team total" "run run run" / auto 1fr auto; column-gap: .75em }
