@@ -1,7 +1,7 @@
 # Notes
 
 ## Open questions for the owner
-- **How many points?** The brief gives no numbers. Places earn 10, 7, 5, 3 and 2, any later finish earns 1, and the bonus is 5. They're set in share/points.stet.
+- **How many points?** The brief gives no numbers. Places earn 10, 7, 5, 3 and 2, any later finish earns 1, and the bonus is 5. They're set in share/points.stet, and the claims and tests repeat them.
 - **Should a small house get a handicap?** A larger house can earn more bonuses. Totals aren't scaled, and the Set up screen shows each house's size so that they can be evened out.
 - **Is a start without a finish a turn?** Here it isn't. The child is left out of the order, earns nothing, and stays on the list of those who need a turn.
 - **Are there relays?** Each place belongs to a child, so there are no team events.
@@ -27,3 +27,13 @@ The rules:
 - Children who tie share a place and each get its points. The next place is skipped, as in 1st, 2nd, 2nd, 4th. Houses that tie share a place too.
 - A child has had a turn as soon as they're in a finishing order, even one that isn't confirmed yet.
 - Nobody can create their own account. The head judge invites each teacher.
+- A head judge can make a deputy, who then has all the same powers.
+- Of two equal results, the one that's earlier in the program counts. The total is the same either way.
+- A correction to a confirmed event needs a reason, and takes effect at once. Reopening an event takes its points off the board until it's confirmed again. Staff see both in its history.
+- A teacher can delete an event only while it has no finishing order. They can clear an order that isn't confirmed.
+- If two people enter the same event, the second is asked which order to keep. The two are never merged.
+- A class can't have the same name twice, since that child could earn two bonuses. The same name in another class is taken for another child.
+- A child who changes house takes their points with them. One who is in a finishing order can't be removed.
+- Marking a child as away changes no points, and they can still be entered in an order. Until they've scored, the board leaves them out of their house's head count.
+- No two houses share a name or a color, so there are at most eight.
+- Starting a new field day deletes every result and its history, and the roster too if that's chosen. A roster that's kept also keeps who is away.
