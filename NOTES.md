@@ -22,6 +22,7 @@ The rules:
 7. Taking another turn never lowers what a child has earned for their house.
 8. Nobody finishes the same event twice.
 9. Every finisher is on the roster, and every child is in a house that exists.
+10. A class can't have the same name twice, since that child could earn two bonuses.
 
 ## Other rules that you'd notice
 - Children who tie share a place and each get its points. The next place is skipped, as in 1st, 2nd, 2nd, 4th. Houses that tie share a place too.
@@ -32,7 +33,8 @@ The rules:
 - A correction to a confirmed event needs a reason, and takes effect at once. Reopening an event takes its points off the board until it's confirmed again. Staff see both in its history.
 - A teacher can delete an event only while it has no finishing order. They can clear an order that isn't confirmed.
 - If two people enter the same event, the second is asked which order to keep. The two are never merged.
-- A class can't have the same name twice, since that child could earn two bonuses. The same name in another class is taken for another child.
+- Two names of children, classes or houses are the same if they differ only in capitals, spacing, invisible characters, the kind of apostrophe or dash, or a Greek or Cyrillic letter that looks like a Latin one. So "3 a" joins "3A". Accents and punctuation count, so "Zoe" isn't "Zoë", and "Ann A." isn't "Anna".
+- The same name in another class is taken for another child.
 - A child who changes house takes their points with them. One who is in a finishing order can't be removed.
 - Marking a child as away changes no points, and they can still be entered in an order. Until they've scored, the board leaves them out of their house's head count.
 - No two houses share a name or a color, so there are at most eight.

@@ -6,6 +6,7 @@ import extra/text_order
 import server/backend { Staff, Tx }
 import ./access
 import ./houses { House }
+import ./spelling
 import ./state { ChildName, ClassName, State }
 
 pub data Child { key id: Text, name: ChildName, class_name: ClassName, house: House, is_away: Bool }
@@ -110,9 +111,9 @@ fn checked(staff: Staff, db: State, id: Str, typed: Details) -> Details {
   class_name = usual_spelling(db, id, typed.class_name)
 
   // A child who was on the roster twice could earn the bonus twice, and score six times.
-  name_key = unicode.name_key(typed.name)
+  name_key = spelling.key(typed.name)
   for other in classmates(db, id, class_name) {
-    if unicode.name_key(access.child_name(staff, db, other)) == name_key {
+    if spelling.key(access.child_name(staff, db, other)) == name_key {
       fail calls.invalid(
         "{typed.name} is already in {class_name}. If that's another child, add an initial."
       )
@@ -124,7 +125,7 @@ fn checked(staff: Staff, db: State, id: Str, typed: Details) -> Details {
 
 // The ids of the other children in a class, however its name is capitalized or spaced.
 fn classmates(db: State, id: Str, class_name: Str) -> List<Text> {
-  in_class = db.children.all_with_key(it => it.class_key, unicode.name_key(class_name))
+  in_class = db.children.all_with_key(it => it.class_key, spelling.key(class_name))
   in_class.keys().filter(other => other != id)
 }
 

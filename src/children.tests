@@ -27,6 +27,35 @@ test "nobody is in a class twice, and a list that has a repeat adds nobody" with
   })
 }
 
+test "a name that only looks the same is a repeat too, when it's added or edited" with scenarios {
+  play(() => {
+    school = School()
+    school.teacher.send(Server.children.add("Zoë Hall\nO'Neil", "3A", school.owls))
+    (finn, was) =
+      (school.child("Finn"), Details { name: "Finn", class_name: "4B", house_id: school.owls })
+    repeats: List<ChildName> = ["Zoë  Hall", "Zoë\u{a0}Hall", "Zoë \u{200b}Hall", "O’Neil"]
+    for name in repeats {
+      expect school.teacher.send(Server.children.add(name, "3A", school.owls)) fails e
+        and e.message.contains("is already in 3A")
+      moving = Edit.of(was, Details { ..was, name, class_name: "3 a" })
+      expect school.judge.send(Server.children.update(finn.id, moving)) fails e
+        and e.message.contains("is already in 3A")
+    }
+
+    expect school.roster().size == 8
+  })
+}
+
+test "a class is the same however it's spaced" with scenarios {
+  play(() => {
+    school = School()
+    expect school.teacher.send(Server.children.add("Ada", "3 A", school.owls)) fails e
+      and e.message.starts_with("Ada is already in 3A")
+    school.teacher.send(Server.children.add("Gus", "3 A", school.owls))
+    expect school.child("Gus").class_name == "3A"
+  })
+}
+
 test "two people who add the same child at once add one child" with scenarios {
   play(() => {
     school = School()

@@ -1,9 +1,9 @@
 // The school's standing teams.
 import calls { Edit, Seen }
 import fields
-import unicode
 import server/backend { Staff, Tx }
 import ./access
+import ./spelling
 import ./state { HouseName, State }
 
 pub type Color = state.Color
@@ -58,7 +58,7 @@ export mutation remove(staff: Staff, edit db: State, seen: Seen<House>) {
 
 fn save(edit db: State, id: Str, details: Details) -> Details {
   for other in all(db).filter(house => house.id != id) {
-    if unicode.name_key(other.name) == unicode.name_key(details.name) {
+    if spelling.key(other.name) == spelling.key(details.name) {
       fail calls.invalid("There's already a house called {other.name}.", field: "name")
     }
 

@@ -32,7 +32,7 @@ test "no two houses share a name or a color" with scenarios, test_tabs {
     _ = judge.send(Server.houses.add(Details { name: "Foxes", color: :red }))
     tab = judge.open_tab("/set-up")
     tab.click("Add a house")
-    tab.type("Name", " FOXES ")
+    tab.type("Name", each(" FOXES ", "Fox\u{200b}es"))
     tab.click("Save")
     expect tab.is_visible("There's already a house called Foxes.")
     tab.type("Name", "Owls")

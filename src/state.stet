@@ -1,13 +1,13 @@
 // What the server saves, and the rules that it follows. Rows are held in memory, and each change is
 // synced to a log on disk before the reply is sent.
 import time
-import unicode
 import server/members
 import server/private_rows { Private }
 import server/saved_state
 import server/store
 import ../share/finishing { Order }
 import ./roles { Role }
+import ./spelling
 
 // A form shows the message that follows each `where`.
 pub type UserName = Text
@@ -34,7 +34,7 @@ pub data ChildIndexes { house: store.Index<Text>, class_key: store.Index<Text> }
 pub ChildIndexes is store.Indexes<Text, Child> {
   fn add_keys(edit self, _id: Text, child: Child) {
     @house.add(child.house_id)
-    @class_key.add(unicode.name_key(child.class_name))
+    @class_key.add(spelling.key(child.class_name))
   }
 }
 

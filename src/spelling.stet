@@ -1,0 +1,54 @@
+// Comparing names by how they look on a screen, and not by how they were typed.
+import unicode
+
+// Two names have the same key if they differ only in capitals, in spacing, in characters that can't
+// be seen, or in characters that look alike. Accents and punctuation still count, so that class
+// "1/2" isn't class "12".
+pub fn key(name: Str) -> Text { unicode.words(plain(name)).join("") }
+
+// Lookalikes go before decomposing, which would split "´" in two, and again after it, since it
+// turns up more of them.
+fn plain(text: Str) -> Text {
+  without_lookalikes(unicode.nfkd(unicode.fold_full(unicode.nfkd(without_lookalikes(text)))))
+}
+
+fn without_lookalikes(text: Str) -> Text {
+  var kept = ""
+  for character in text.chars {
+    if not is_invisible(character) { kept.push_char(usual_form(character)) }
+  }
+
+  kept
+}
+
+fn is_invisible(character: Char) -> Bool {
+  is_control = character is '\u{0}'..='\u{1f}' | '\u{7f}'..='\u{9f}'
+  unicode.is_default_ignorable(character) or (is_control and not character.is_space())
+}
+
+// The letters on the left are Cyrillic and Greek. Each looks like the Latin one, either as it is or
+// as a capital.
+table usual_form(character: Char) -> Char {
+  '‘' or '’' or '‛' or 'ʼ' or 'ʻ' or 'ʹ' or '′' or '`' or '´' => '\''
+  '“' or '”'                            => '"'
+  '\u{2010}'..='\u{2015}' or '\u{2212}' => '-'
+  '\u{2800}'                            => ' '
+  'а' or 'α'                            => 'a'
+  'в' or 'β'                            => 'b'
+  'с'                                   => 'c'
+  'е' or 'ε'                            => 'e'
+  'н' or 'η'                            => 'h'
+  'і' or 'ι'                            => 'i'
+  'ј'                                   => 'j'
+  'к' or 'κ'                            => 'k'
+  'м' or 'μ'                            => 'm'
+  'ν'                                   => 'n'
+  'о' or 'ο'                            => 'o'
+  'р' or 'ρ'                            => 'p'
+  'ѕ'                                   => 's'
+  'т' or 'τ'                            => 't'
+  'х' or 'χ'                            => 'x'
+  'у' or 'υ'                            => 'y'
+  'ζ'                                   => 'z'
+  else                                  => character
+}
