@@ -1,6 +1,7 @@
 # Notes
 
 ## Open questions for the owner
+- **Is part of a name a name?** The board can't show a name as it is on the roster, and an event can't be called "Zoë's rerun". But with Zoë Hall on the roster, "Rerun for Zoë" is accepted, as are nicknames and misspellings. Refusing every first name and surname would also refuse "Long jump" and "Sports hall".
 - **How many points?** The brief gives no numbers. Places earn 10, 7, 5, 3 and 2, any later finish earns 1, and the bonus is 5. They're set in share/points.stet, and the claims and tests repeat them.
 - **Should a small house get a handicap?** A larger house can earn more bonuses. Totals aren't scaled, and the Set up screen shows each house's size so that they can be evened out.
 - **Is a start without a finish a turn?** Here it isn't. The child is left out of the order, earns nothing, and stays on the list of those who need a turn.
@@ -34,6 +35,8 @@ The rules:
 - A teacher can delete an event only while it has no finishing order. They can clear an order that isn't confirmed.
 - If two people enter the same event, the second is asked which order to keep. The two are never merged.
 - Two names of children, classes or houses are the same if they differ only in capitals, spacing, invisible characters, the kind of apostrophe or dash, or a Greek or Cyrillic letter that looks like a Latin one. So "3 a" joins "3A". Accents and punctuation count, so "Zoe" isn't "Zoë", and "Ann A." isn't "Anna".
+- The name of an event or a house, or a location, is refused if it has a child's name in it. That ignores accents and punctuation, and includes the name with the surname first or without its middle names. A child whose name is already in such a text is refused too, until the text is changed.
+- An event's name is also refused if it has a child's first name with "'s", even in "St George's cup". That never keeps a child off the roster.
 - The same name in another class is taken for another child.
 - A child who changes house takes their points with them. One who is in a finishing order can't be removed.
 - Marking a child as away changes no points, and they can still be entered in an order. Until they've scored, the board leaves them out of their house's head count.

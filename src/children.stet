@@ -6,6 +6,7 @@ import extra/text_order
 import server/backend { Staff, Tx }
 import ./access
 import ./houses { House }
+import ./publishing
 import ./spelling
 import ./state { ChildName, ClassName, State }
 
@@ -49,6 +50,7 @@ export mutation add(
   class_name: ClassName,
   house_id: Text,
 ) {
+  published = publishing.all(db)
   for line in names.lines() {
     trimmed = unicode.trim(line)
     if trimmed.is_empty() { continue }
@@ -57,6 +59,7 @@ export mutation add(
       field: "names",
     )
 
+    publishing.check_child(published, name)
     id = tx.new_id()
     details = checked(staff, db, id, Details { name, class_name, house_id })
     db.children.insert(id, state.Child { class_name: details.class_name, house_id })
@@ -69,6 +72,7 @@ export mutation update(staff: Staff, edit db: State, id: Text, change: Edit<Deta
   child = find(staff, db, id)
   current = Details { name: child.name, class_name: child.class_name, house_id: child.house.id }
   new = checked(staff, db, id, change.over(current))
+  publishing.check_child(publishing.all(db), new.name)
   db.children.put(id, state.Child {
     class_name: new.class_name,
     house_id: new.house_id,

@@ -3,6 +3,7 @@ import calls { Edit, Seen }
 import server/backend { Staff, Tx }
 import ../share/finishing { Order }
 import ./access
+import ./publishing
 import ./state { State }
 
 pub type Details = state.EventDetails
@@ -33,7 +34,8 @@ export query list(_staff: Staff, db: State) -> List<Event> {
   in_program_order(db).map(((id, event)) => shown(id, event))
 }
 
-export mutation add(_staff: Staff, edit db: State, edit tx: Tx, details: Details) -> Text {
+export mutation add(staff: Staff, edit db: State, edit tx: Tx, details: Details) -> Text {
+  publishing.check_event(staff, db, details)
   id = tx.new_id()
   db.events.insert(id, state.Event { details })
   id
@@ -42,6 +44,7 @@ export mutation add(_staff: Staff, edit db: State, edit tx: Tx, details: Details
 export mutation update(staff: Staff, edit db: State, id: Text, change: Edit<Details>) -> Details {
   var event = access.event_for(staff, db, id, :edit_details)
   event.details = change.over(event.details)
+  publishing.check_event(staff, db, event.details)
   db.events.put(id, event)
   event.details
 }

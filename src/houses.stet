@@ -3,6 +3,7 @@ import calls { Edit, Seen }
 import fields
 import server/backend { Staff, Tx }
 import ./access
+import ./publishing
 import ./spelling
 import ./state { HouseName, State }
 
@@ -33,14 +34,14 @@ export query list(_staff: Staff, db: State) -> List<House> { all(db) }
 export mutation add(staff: Staff, edit db: State, edit tx: Tx, details: Details) -> Text {
   access.check_head_judge(staff, "set up the houses")
   id = tx.new_id()
-  _ = save(edit db, id, details)
+  _ = save(staff, edit db, id, details)
   id
 }
 
 export mutation update(staff: Staff, edit db: State, id: Text, change: Edit<Details>) -> Details {
   access.check_head_judge(staff, "set up the houses")
   house = find(db, id)
-  save(edit db, id, change.over(Details { name: house.name, color: house.color }))
+  save(staff, edit db, id, change.over(Details { name: house.name, color: house.color }))
 }
 
 export mutation remove(staff: Staff, edit db: State, seen: Seen<House>) {
@@ -56,7 +57,8 @@ export mutation remove(staff: Staff, edit db: State, seen: Seen<House>) {
   db.houses.remove(house.id)
 }
 
-fn save(edit db: State, id: Str, details: Details) -> Details {
+fn save(staff: Staff, edit db: State, id: Str, details: Details) -> Details {
+  publishing.check_house(staff, db, details.name)
   for other in all(db).filter(house => house.id != id) {
     if spelling.key(other.name) == spelling.key(details.name) {
       fail calls.invalid("There's already a house called {other.name}.", field: "name")

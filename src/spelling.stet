@@ -8,7 +8,7 @@ pub fn key(name: Str) -> Text { unicode.words(plain(name)).join("") }
 
 // Lookalikes go before decomposing, which would split "´" in two, and again after it, since it
 // turns up more of them.
-fn plain(text: Str) -> Text {
+pub fn plain(text: Str) -> Text {
   without_lookalikes(unicode.nfkd(unicode.fold_full(unicode.nfkd(without_lookalikes(text)))))
 }
 

@@ -1,0 +1,33 @@
+fn is_in(name: Str, text: Str) -> Bool { Wording.of(text).mentions(Name.of(name)) }
+
+test is_in {
+  "Zoë Hall", "Zoë Hall's rerun"      => true
+  "Zoë Hall", "Rerun (ZOE  HALL)"     => true
+  "Zoë Hall", "Zo\u{200b}ë\u{a0}Hall" => true
+  "Zoë Hall", "zoehall2"              => true
+  "Zoë Hall", "Zoë Halls rerun"       => true
+  "Zoë Hall", "Rerun: Hall, Zoë"      => true
+  "Hall, Zoë", "Zoë Hall's rerun"     => true
+  "Zoë Anne Hall", "Zoë Hall's rerun" => true
+  "Søren Łuk", "Soren Luk again"      => true
+  "O'Neil", "O’Neil's throw"          => true
+  "O'Neil", "ONeil"                   => true
+  "王芳", "王芳重赛"                  => true
+  "Zoë Hall", "Sports hall"           => false
+  "Long Tran", "Long jump"            => false
+  "Al", "Final"                       => false
+  "Al", "All comers"                  => false
+  "Robin", "Robins"                   => false
+  "?", "Dash?"                        => false
+  "Ada", ""                           => false
+}
+
+test "a name is found whatever comes around it" (before: Text, name: Text, after: Text) {
+  expect is_in("A{name}", "{before} A{name} {after}")
+}
+
+test "a first name is found as a possessive, and not as an ordinary word" {
+  expect Wording.of("Zoe’s rerun").has_possessive_of(Name.of("Zoë Hall"))
+  expect not Wording.of("Long jump").has_possessive_of(Name.of("Long Tran"))
+  expect not Wording.of("King's cup").has_possessive_of(Name.of("Amy King"))
+}

@@ -1,0 +1,95 @@
+import calls { Edit }
+import tasks
+import test_tabs
+import server/scenarios { anonymous }
+import ./board
+import ./children
+import ./events
+import ./houses
+import ./main { play }
+import ./school { School }
+
+const refusal = "This has a child's name in it, and families would see it."
+
+fn school_with_zoe() -> School {
+  school = School()
+  school.teacher.send(Server.children.add("Zoë Hall", "3A", school.owls))
+  school
+}
+
+test "an event can't be given a child's name, when it's added or later" with scenarios {
+  play(() => {
+    school = school_with_zoe()
+    harmless = EventDetails { name: "Rerun", location: "Sports hall" }
+    id = school.teacher.send(Server.events.add(harmless))
+    for details in [
+      EventDetails { name: "Zoë Hall's rerun" },
+      EventDetails { name: "Zoë's rerun" },
+      EventDetails { name: "Rerun", location: "Next to zoe hall" },
+    ] {
+      expect school.teacher.send(Server.events.add(details)) fails e and e.message == refusal
+      expect school.judge.send(Server.events.update(id, Edit.of(harmless, details))) fails e
+        and e.message == refusal
+    }
+
+    expect anonymous().send(Server.board.current()).upcoming.map(it => it.details) == [harmless]
+  })
+}
+
+test "a house can't be given a child's name, when it's added or later" with scenarios {
+  play(() => {
+    school = school_with_zoe()
+    named = houses.Details { name: "Team Zoë Hall", color: :green }
+    renaming = Edit.of(houses.Details { name: "Owls", color: :blue }, named)
+    expect school.judge.send(Server.houses.add(named)) fails e and e.message == refusal
+    expect school.judge.send(Server.houses.update(school.owls, renaming)) fails e
+      and e.message == refusal
+  })
+}
+
+test "a child can't be given a name that's already on the board" with scenarios {
+  play(() => {
+    school = School()
+    details = EventDetails { name: "Zoë Hall's rerun", location: "Ivy Lane" }
+    _ = school.teacher.send(Server.events.add(details))
+    was = children.Details { name: "Ada", class_name: "3A", house_id: school.foxes }
+    clashes: List<(state.ChildName, Text)> = [
+      ("Zoë Hall", "Zoë Hall's rerun"), ("Ivy", "Ivy Lane"), ("Owls", "Owls"),
+    ]
+    for (name, text) in clashes {
+      expect school.teacher.send(Server.children.add("Gus\n{name}", "3A", school.owls)) fails e
+        and e.message.starts_with("Families can see “{text}”")
+      renaming = Edit.of(was, children.Details { ..was, name })
+      expect school.judge.send(Server.children.update(school.child("Ada").id, renaming)) fails e
+        and e.message.starts_with("Families can see “{text}”")
+    }
+
+    school.teacher.send(Server.children.add("Ivy Cohen", "3A", school.owls))
+    expect school.roster().size == 7
+  })
+}
+
+test "of a child and an event that names them, sent at once, just one is saved" with scenarios {
+  play(() => {
+    school = School()
+    _ = tasks.all(
+      () => school.teacher.post_call(Server.children.add("Zoë Hall", "3A", school.owls)),
+      () => school.judge.post_call(Server.events.add(EventDetails { name: "Zoë Hall's rerun" })),
+    )
+    added = (school.roster().size - 6, anonymous().send(Server.board.current()).upcoming.size)
+    expect added == (1, 0) or added == (0, 1)
+  })
+}
+
+test "the event form says what's wrong, and takes another name" with scenarios, test_tabs {
+  play(() => {
+    tab = school_with_zoe().teacher.open_tab("/events")
+    tab.click("Add an event")
+    tab.type("Name", "Zoë Hall's rerun")
+    tab.click("Save")
+    expect tab.is_visible(refusal) and tab.attribute("Name", "aria-invalid") == "true"
+    tab.type("Name", "Dash, rerun")
+    tab.click("Save")
+    expect tab.texts(test_tabs.css(".event-link")) == ["Dash, rerun"]
+  })
+}
