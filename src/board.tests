@@ -4,6 +4,7 @@ import server/scenarios { anonymous, becomes_true }
 import ../share/finishing { Finisher }
 import ./children
 import ./main { play }
+import ./model { Day, numbers, position_of }
 import ./results
 import ./school { School }
 
@@ -171,4 +172,50 @@ test "the totals match a plain model of the rules" (heats: List<(Bool, List<Entr
     first = row.house.id.to_int() else panic("the houses are numbered")
     expect row.total == [first, first + 3, first + 6].sum(child => plain_score(db, child))
   }
+}
+
+test "each house's figures and place match the model, and the leader is first" (seed: u64) {
+  day = Day.drawn(seed)
+  best_first = numbers(day.house_count).sorted_by(house => -day.total(house))
+  rows = current(day.saved()).standings
+  expect rows.map(row => position_of(row.house.id)) == best_first
+
+  var place = 1
+  for at, house in best_first {
+    if at > 0 and day.total(house) != day.total(best_first[at - 1]) { place = at + 1 }
+    members = day.members(house)
+    missing = members.count(child => day.pupils[child].is_away and day.earned(child) == 0)
+    expect (rows[at].place, rows[at].total) == (place, day.total(house))
+    expect rows[at].taking_part == members.size - missing
+    expect rows[at].score == HouseScore {
+      place_points: members.sum(child => day.place_points(child)),
+      bonus: members.sum(child => day.bonus(child)),
+      finishers: members.count(child => day.earned(child) > 0),
+    }
+  }
+}
+
+test "the medals and what's still to come match the model" (seed: u64) {
+  day = Day.drawn(seed)
+  shown = current(day.saved())
+  confirmed = day.program().filter(heat => day.heats[heat].is_confirmed)
+  expect shown.outcomes.map(it => position_of(it.id))
+    == confirmed.sorted_by(heat => -day.heats[heat].changed_at)
+
+  for listed in shown.outcomes {
+    var medals = List<(Int, Int)>()
+    for group in day.heats[position_of(listed.id)].groups {
+      place = medals.size + 1
+      if place <= 3 {
+        medals += group.map(child => (Int(place), day.pupils[child].house))
+      }
+    }
+
+    expect listed.medals.map(it => (it.place, position_of(it.house.id))) == medals
+  }
+
+  expect shown.upcoming.map(it => (position_of(it.id), it.is_with_judge))
+    == day.program()
+      .filter(heat => not confirmed.has(heat))
+      .map(heat => (heat, not day.heats[heat].groups.is_empty()))
 }
