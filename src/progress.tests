@@ -2,6 +2,7 @@ import test_tabs { css }
 import server/scenarios { anonymous, becomes_true }
 import ./board
 import ./main { play }
+import ./model { Day, id_of }
 import ./school { School }
 
 // Ada gets 7, 3, 5, 10 and 5 points, and then a win that isn't confirmed.
@@ -91,4 +92,27 @@ test "a child who leaves after their turn is counted once" with scenarios, test_
     school.teacher.send(Server.children.set_away(school.child("Ada").id, true))
     expect school.teacher.open_tab("/turns").texts(css(".stats dd")) == ["5", "1", "0"]
   })
+}
+
+// ## Against the plain model
+
+test "each turn on a scorecard matches the model, and so does whether it counts" (seed: u64) {
+  day = Day.drawn(seed)
+  program = events.in_program_order(day.saved())
+  for child in day.children() {
+    expected = day.turns(child).map(heat => Turn {
+      event_id: id_of(heat),
+      event_name: "Heat {heat}",
+      place: day.place(heat, child) else panic("they had this turn"),
+      points: day.points(heat, child),
+      status: match (day.heats[heat].is_confirmed, day.counted(child).has(heat)) {
+        (_, true) => :counted
+        (true, false) => :spare
+        (false, false) => :unconfirmed
+      },
+    })
+
+    card = Scores.of(program).card(id_of(child))
+    expect program.filter_map(((id, event)) => turn_in(id, event, id_of(child), card)) == expected
+  }
 }

@@ -4,7 +4,8 @@ import ../share/points { Points, participation_bonus, results_that_count }
 
 pub data Result { child_id: Text, event_id: Text, place: Int, points: Points }
 
-// `spare` has the results that were displaced, or were never good enough to count.
+// `counted` keeps the order in which its results were added. `spare` has those that were displaced,
+// or were never good enough to count.
 pub type Scorecard {
   pub readonly counted: List<Result> = [],
   pub readonly spare: List<Result> = [],
@@ -47,7 +48,8 @@ pub fn Scorecard.add(edit self, new: Result) {
 
   lowest = position_of_lowest(@counted)
   if new.points > @counted[lowest].points {
-    @spare.push(replace(edit @counted[lowest], new))
+    @spare.push(@counted.remove(lowest))
+    @counted.push(new)
   } else {
     @spare.push(new)
   }

@@ -21,6 +21,10 @@ test "a fourth result that only equals the lowest doesn't count" {
   expect card.place_points() == 18 and card.spare.map(it => it.event_id) == ["3"]
 }
 
+test "of two equal results the later is displaced, even if it displaced one itself" {
+  expect card_of([3, 5, 10, 5, 7]).spare.map(it => it.event_id) == ["0", "3"]
+}
+
 test "it agrees with sorting the points and adding up the top three" (all_points: List<Points>) {
   best_first = all_points.sorted().reversed()
   top_three = best_first[..min(3, best_first.size)]
