@@ -31,7 +31,12 @@ pub fn Day.drawn(seed: u64) -> Day {
     }
 
     hour: Int? = if chance.below(4) == 0 { none } else { 9 + chance.below(4) }
-    day.heats.push(Heat { groups, hour, is_confirmed: not groups.is_empty() and chance.below(4) > 0, changed_at })
+    day.heats.push(Heat {
+      groups,
+      hour,
+      is_confirmed: not groups.is_empty() and chance.below(4) > 0,
+      changed_at,
+    })
   }
 
   day
@@ -66,6 +71,10 @@ pub fn Day.turns(self, child: Int) -> List<Int> {
   @program().filter(heat => @place(heat, child) is not none)
 }
 
+pub fn Day.waiting(self) -> List<Int> {
+  @children().filter(child => @turns(child).is_empty() and not @pupils[child].is_away)
+}
+
 // The heats that count for a child. The sort is stable, so the earlier of two equal ones wins.
 pub fn Day.counted(self, child: Int) -> List<Int> {
   var best_first = @turns(child).filter(heat => @heats[heat].is_confirmed)
@@ -74,8 +83,14 @@ pub fn Day.counted(self, child: Int) -> List<Int> {
   best_first
 }
 
-pub fn Day.place_points(self, child: Int) -> Int { @counted(child).sum(heat => @points(heat, child)) }
-pub fn Day.bonus(self, child: Int) -> Int { if @counted(child).is_empty() { 0 } else { 5 } }
+pub fn Day.place_points(self, child: Int) -> Int {
+  @counted(child).sum(heat => @points(heat, child))
+}
+
+pub fn Day.bonus(self, child: Int) -> Int {
+  if @counted(child).is_empty() { 0 } else { 5 }
+}
+
 pub fn Day.earned(self, child: Int) -> Int { @place_points(child) + @bonus(child) }
 pub fn Day.total(self, house: Int) -> Int { @members(house).sum(child => @earned(child)) }
 
@@ -85,17 +100,27 @@ pub fn id_of(position: Int) -> Text { position.zero_pad(2) }
 pub fn position_of(id: Str) -> Int { id.to_int() else panic("the model's ids are numbers") }
 
 pub fn Heat.order(self) -> Order {
-  @groups.flat_map(group => group.map(child => Finisher { child_id: id_of(child), is_tied: child != group[0] }))
+  @groups.flat_map(group => group.map(child => Finisher {
+    child_id: id_of(child),
+    is_tied: child != group[0],
+  }))
 }
 
 pub fn Day.saved(self) -> State {
   var db = State {}
   for house in 0..@house_count {
-    db.houses.put(id_of(house), state.House { name: "House {house}", color: state.Color.all[house] })
+    db.houses.put(id_of(house), state.House {
+      name: "House {house}",
+      color: state.Color.all[house],
+    })
   }
 
   for child, pupil in @pupils {
-    db.children.put(id_of(child), state.Child { class_name: "3A", house_id: id_of(pupil.house), is_away: pupil.is_away })
+    db.children.put(id_of(child), state.Child {
+      class_name: "3A",
+      house_id: id_of(pupil.house),
+      is_away: pupil.is_away,
+    })
   }
 
   for at, heat in @heats {
@@ -104,7 +129,11 @@ pub fn Day.saved(self) -> State {
       details: EventDetails { name: "Heat {at}", starts },
       order: heat.order(),
       is_confirmed: heat.is_confirmed,
-      history: [0, heat.changed_at].map(minutes => Step { what: :entered, staff_id: "", at: Moment.epoch() + 1m * minutes }),
+      history: [0, heat.changed_at].map(minutes => Step {
+        what: :entered,
+        staff_id: "",
+        at: Moment.epoch() + 1m * minutes,
+      }),
     })
   }
 

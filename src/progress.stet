@@ -10,18 +10,29 @@ import ./scorecard { Scorecard }
 import ./scores { Scores }
 import ./state { State }
 
+// A child who leaves after a turn has still had one.
+pub type Participation = waiting | had_turn | absent
+
 // A turn counts as soon as it's entered, so that nobody is called up again while the head judge
 // catches up. `earned` is from confirmed events only, and includes the bonus.
-pub data Progress { child: Child, turns: Int, earned: Int }
+pub data Progress { child: Child, turns: Int, participation: Participation, earned: Int }
 
 pub Progress is fields.Fields
 
 export query everyone(staff: Staff, db: State) -> List<Progress> {
-  (all_scores, turns) = (Scores.of(events.in_program_order(db)), turns_by_child(db))
-  children.all(staff, db).map(child => Progress {
-    child,
-    turns: turns.get(child.id) else 0,
-    earned: all_scores.card(child.id).total(),
+  progress_of(db, children.all(staff, db))
+}
+
+fn progress_of(db: State, roster: [Child]) -> List<Progress> {
+  (all_scores, all_turns) = (Scores.of(events.in_program_order(db)), turns_by_child(db))
+  roster.map(child => {
+    turns = all_turns.get(child.id) else 0
+    Progress {
+      child,
+      turns,
+      participation: if turns > 0 { :had_turn } else if child.is_away { :absent } else { :waiting },
+      earned: all_scores.card(child.id).total(),
+    }
   })
 }
 

@@ -1,6 +1,7 @@
 import test_tabs { css }
 import server/scenarios { anonymous, becomes_true }
 import ./board
+import ./houses
 import ./main { play }
 import ./model { Day, id_of }
 import ./school { School }
@@ -95,6 +96,26 @@ test "a child who leaves after their turn is counted once" with scenarios, test_
 }
 
 // ## Against the plain model
+
+test "who is waiting matches the model, and so do everyone's turns and points" (seed: u64) {
+  day = Day.drawn(seed)
+  house = houses.House { id: "foxes", name: "Foxes", color: :red }
+  roster = day.children().map(child => Child {
+    id: id_of(child),
+    name: "Ada",
+    class_name: "3A",
+    house,
+    is_away: day.pupils[child].is_away,
+  })
+
+  rows = progress_of(day.saved(), roster)
+  expect rows.map(row => row.child) == roster
+  for child, row in rows {
+    expect (row.turns, row.earned) == (day.turns(child).size, day.earned(child))
+    expect (row.participation is :waiting) == day.waiting().has(child)
+    expect (row.participation is :had_turn) == (day.turns(child).size > 0)
+  }
+}
 
 test "each turn on a scorecard matches the model, and so does whether it counts" (seed: u64) {
   day = Day.drawn(seed)

@@ -78,7 +78,7 @@ view Tile(row: Progress, place: Int?, on.click) {
         <PlaceBadge place={number}/>
       } else if @child.is_away {
         <span class="note muted">"Away"</span>
-      } else if row.turns == 0 {
+      } else if row.participation is :waiting {
         <span class="note warning">"Needs a turn"</span>
       }
     </span>

@@ -6,9 +6,9 @@ import ./classes { ClassSelect, class_names, in_chosen_class }
 import ./house_tag { HouseTag }
 import ./layout { Shell }
 
-fn has_had_turn(row: Progress) -> Bool { row.turns > 0 }
-fn is_waiting(row: Progress) -> Bool { row.turns == 0 and not row.child.is_away }
-fn is_absent(row: Progress) -> Bool { row.turns == 0 and row.child.is_away }
+fn has_had_turn(row: Progress) -> Bool { row.participation is :had_turn }
+fn is_waiting(row: Progress) -> Bool { row.participation is :waiting }
+fn is_absent(row: Progress) -> Bool { row.participation is :absent }
 
 view TurnsScreen() at "/turns" in Shell {
   live roster = await Server.progress.everyone()
