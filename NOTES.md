@@ -30,7 +30,7 @@ The rules:
 - A child has had a turn as soon as they're in a finishing order, even one that isn't confirmed yet.
 - Nobody can create their own account. The head judge invites each teacher.
 - A head judge can make a deputy, who then has all the same powers.
-- Of two equal results, the one that's earlier in the program counts. The total is the same either way.
+- Of two equal results, the one that was confirmed first counts. A correction doesn't change that order, but reopening does. The total is the same either way.
 - A correction to a confirmed event needs a reason, and takes effect at once. Reopening an event takes its points off the board until it's confirmed again. Staff see both in its history.
 - A teacher can delete an event only while it has no finishing order. They can clear an order that isn't confirmed.
 - If two people enter the same event, the second is asked which order to keep. The two are never merged.

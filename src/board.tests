@@ -199,8 +199,9 @@ test "the medals and what's still to come match the model" (seed: u64) {
   day = Day.drawn(seed)
   shown = current(day.saved())
   confirmed = day.program().filter(heat => day.heats[heat].is_confirmed)
-  expect shown.outcomes.map(it => position_of(it.id))
-    == confirmed.sorted_by(heat => -day.heats[heat].changed_at)
+  expect shown.outcomes.map(it => position_of(it.id)) == confirmed.sorted_by(
+    heat => -(day.heats[heat].corrected_at else day.heats[heat].confirmed_at)
+  )
 
   for listed in shown.outcomes {
     var medals = List<(Int, Int)>()

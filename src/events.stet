@@ -30,6 +30,15 @@ pub fn in_program_order(db: State) -> List<(Text, state.Event)> {
     .sorted_by(((_, event)) => event.details.starts?.ms_since_midnight() else Int.max_value())
 }
 
+// A scorecard takes its results in this order, so that a new one never displaces its equal.
+pub fn in_confirmed_order(db: State) -> List<(Text, state.Event)> {
+  db.events.all().to_list().sorted_by(((_, event)) => confirmed_at(event))
+}
+
+fn confirmed_at(event: state.Event) -> Moment {
+  event.history.last_where(step => step.what is :confirmed)?.at else Moment.epoch()
+}
+
 export query list(_staff: Staff, db: State) -> List<Event> {
   in_program_order(db).map(((id, event)) => shown(id, event))
 }

@@ -2,13 +2,22 @@
 import random
 import time
 import ../share/finishing { Finisher, Order }
+import ./children { Child }
+import ./houses { House }
 import ./state { Event, EventDetails, State, Step }
 
 // A child, a house or a heat is known by its position, which is also its id in `saved`.
 pub data Pupil { house: Int, is_away: Bool }
 
-// Each group crossed the line together. A heat with no `hour` has no start time.
-pub data Heat { groups: List<List<Int>>, hour: Int?, is_confirmed: Bool, changed_at: Int }
+// Each group crossed the line together. A heat with no `hour` has no start time. The other times
+// are in minutes, and only mean something once it's confirmed.
+pub data Heat {
+  groups: List<List<Int>>,
+  hour: Int?,
+  is_confirmed: Bool,
+  confirmed_at: Int,
+  corrected_at: Int?,
+}
 
 pub data Day { house_count: Int, pupils: List<Pupil>, heats: List<Heat> }
 
@@ -22,7 +31,7 @@ pub fn Day.drawn(seed: u64) -> Day {
 
   var moments = numbers(chance.below(16))
   chance.shuffle(edit moments)
-  for changed_at in moments {
+  for confirmed_at in moments {
     var runners = day.children(), groups = List<List<Int>>()
     chance.shuffle(edit runners)
     for child in runners[..chance.below(runners.size + 1)] {
@@ -35,7 +44,8 @@ pub fn Day.drawn(seed: u64) -> Day {
       groups,
       hour,
       is_confirmed: not groups.is_empty() and chance.below(4) > 0,
-      changed_at,
+      confirmed_at,
+      corrected_at: if chance.below(4) == 0 { 100 - confirmed_at } else { none },
     })
   }
 
@@ -75,10 +85,10 @@ pub fn Day.waiting(self) -> List<Int> {
   @children().filter(child => @turns(child).is_empty() and not @pupils[child].is_away)
 }
 
-// The heats that count for a child. The sort is stable, so the earlier of two equal ones wins.
+// The heats that count for a child.
 pub fn Day.counted(self, child: Int) -> List<Int> {
   var best_first = @turns(child).filter(heat => @heats[heat].is_confirmed)
-  best_first.sort_by(heat => -@points(heat, child))
+  best_first.sort_by(heat => (-@points(heat, child), @heats[heat].confirmed_at))
   best_first.truncate(3)
   best_first
 }
@@ -94,7 +104,7 @@ pub fn Day.bonus(self, child: Int) -> Int {
 pub fn Day.earned(self, child: Int) -> Int { @place_points(child) + @bonus(child) }
 pub fn Day.total(self, house: Int) -> Int { @members(house).sum(child => @earned(child)) }
 
-// ## As the server would save it
+// ## In the server's own types
 
 pub fn id_of(position: Int) -> Text { position.zero_pad(2) }
 pub fn position_of(id: Str) -> Int { id.to_int() else panic("the model's ids are numbers") }
@@ -104,6 +114,18 @@ pub fn Heat.order(self) -> Order {
     child_id: id_of(child),
     is_tied: child != group[0],
   }))
+}
+
+fn Heat.history(self) -> List<Step> {
+  var steps: List<(state.Happening, Int)> = [(:entered, 0)]
+  if @is_confirmed { steps.push((:confirmed, @confirmed_at)) }
+  if @is_confirmed and @corrected_at is some(minute) { steps.push((:corrected("Photo"), minute)) }
+  steps.map(((what, minute)) => Step { what, staff_id: "", at: Moment.epoch() + 1m * minute })
+}
+
+pub fn Day.shown(self, child: Int) -> Child {
+  house = House { id: id_of(@pupils[child].house), name: "Foxes", color: :red }
+  Child { id: id_of(child), name: "Ada", class_name: "3A", house, is_away: @pupils[child].is_away }
 }
 
 pub fn Day.saved(self) -> State {
@@ -129,11 +151,7 @@ pub fn Day.saved(self) -> State {
       details: EventDetails { name: "Heat {at}", starts },
       order: heat.order(),
       is_confirmed: heat.is_confirmed,
-      history: [0, heat.changed_at].map(minutes => Step {
-        what: :entered,
-        staff_id: "",
-        at: Moment.epoch() + 1m * minutes,
-      }),
+      history: heat.history(),
     })
   }
 

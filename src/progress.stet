@@ -57,15 +57,18 @@ pub data ChildPage {
 }
 
 export query of_child(staff: Staff, db: State, id: Text) -> ChildPage {
-  child = children.find(staff, db, id)
+  page_of(db, children.find(staff, db, id), access.is_head_judge(staff))
+}
+
+fn page_of(db: State, child: Child, may_edit: Bool) -> ChildPage {
   program = events.in_program_order(db)
-  card = Scores.of(program).card(id)
+  card = Scores.of(events.in_confirmed_order(db)).card(child.id)
   ChildPage {
     child,
-    turns: program.filter_map(((event_id, event)) => turn_in(event_id, event, id, card)),
+    turns: program.filter_map(((event_id, event)) => turn_in(event_id, event, child.id, card)),
     place_points: card.place_points(),
     bonus: card.bonus(),
-    may_edit: access.is_head_judge(staff),
+    may_edit,
   }
 }
 

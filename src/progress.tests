@@ -1,7 +1,6 @@
 import test_tabs { css }
 import server/scenarios { anonymous, becomes_true }
 import ./board
-import ./houses
 import ./main { play }
 import ./model { Day, id_of }
 import ./school { School }
@@ -99,15 +98,7 @@ test "a child who leaves after their turn is counted once" with scenarios, test_
 
 test "who is waiting matches the model, and so do everyone's turns and points" (seed: u64) {
   day = Day.drawn(seed)
-  house = houses.House { id: "foxes", name: "Foxes", color: :red }
-  roster = day.children().map(child => Child {
-    id: id_of(child),
-    name: "Ada",
-    class_name: "3A",
-    house,
-    is_away: day.pupils[child].is_away,
-  })
-
+  roster = day.children().map(child => day.shown(child))
   rows = progress_of(day.saved(), roster)
   expect rows.map(row => row.child) == roster
   for child, row in rows {
@@ -119,7 +110,7 @@ test "who is waiting matches the model, and so do everyone's turns and points" (
 
 test "each turn on a scorecard matches the model, and so does whether it counts" (seed: u64) {
   day = Day.drawn(seed)
-  program = events.in_program_order(day.saved())
+  db = day.saved()
   for child in day.children() {
     expected = day.turns(child).map(heat => Turn {
       event_id: id_of(heat),
@@ -133,7 +124,8 @@ test "each turn on a scorecard matches the model, and so does whether it counts"
       },
     })
 
-    card = Scores.of(program).card(id_of(child))
-    expect program.filter_map(((id, event)) => turn_in(id, event, id_of(child), card)) == expected
+    page = page_of(db, day.shown(child), may_edit: false)
+    expect page.turns == expected
+    expect (page.place_points, page.bonus) == (day.place_points(child), day.bonus(child))
   }
 }

@@ -35,10 +35,15 @@ export query of_event(staff: Staff, db: State, id: Text) -> Sheet {
 }
 
 fn lines(staff: Staff, db: State, event_id: Str, event: state.Event) -> List<Line> {
-  all_scores = Scores.of(events.in_program_order(db))
+  finishers = event.order.map(finisher => children.find(staff, db, finisher.child_id))
+  lines_of(db, event_id, event, finishers)
+}
+
+fn lines_of(db: State, event_id: Str, event: state.Event, finishers: [Child]) -> List<Line> {
+  all_scores = Scores.of(events.in_confirmed_order(db))
   var found = List<Line>()
-  for i, finisher in event.order {
-    (child, place) = (children.find(staff, db, finisher.child_id), place_at(event.order, i))
+  for i, child in finishers {
+    place = place_at(event.order, i)
     earned = Result { child_id: child.id, event_id, place, points: points_for(place) }
     effect = effect_of(earned, all_scores.card(child.id), event.is_confirmed)
     found.push(Line { child, place, points: earned.points, effect })

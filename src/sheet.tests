@@ -1,7 +1,9 @@
+import calls { Seen }
 import test_tabs { css }
 import server/scenarios { becomes_true, wait }
 import ./board { totals }
 import ./main { play }
+import ./model { Day, id_of }
 import ./results
 import ./school { School }
 
@@ -32,6 +34,30 @@ test "the head judge sees what each result would do, and confirms it" with scena
   })
 }
 
+test "an equal fourth result displaces nothing, even if it's early in the program" with scenarios {
+  play(() => {
+    school = School()
+    early = school.entered("Toss", "Ada")
+    first = school.confirmed("Dash", "Ada")
+    for _ in 0..2 { _ = school.confirmed("Dash", "Ada") }
+    expect effect_shown(school, early) is :spare
+    wait(1m)
+    school.confirm(early)
+    expect effect_shown(school, early) is :spare
+
+    // Once it's reopened, the first has to earn its way back like any other.
+    school.judge.send(Server.results.reopen(Seen.of(school.event(first))))
+    expect effect_shown(school, first) is :spare
+    wait(1m)
+    school.confirm(first)
+    expect effect_shown(school, first) is :spare and effect_shown(school, early) is :counts
+  })
+}
+
+fn effect_shown(school: School, id: Str) -> Effect {
+  school.judge.send(Server.sheet.of_event(id)).lines[0].effect
+}
+
 test "Confirm is stopped once if the order has changed on the screen" with scenarios, test_tabs {
   play(() => {
     school = School()
@@ -56,4 +82,34 @@ test "a teacher's buttons go when the event is confirmed" with scenarios, test_t
     expect becomes_true(2s, () => tab.is_visible("Only the head judge can change this now."))
     expect tab.count(css("main button, main .button")) == 0
   })
+}
+
+// ## Against the plain model
+
+// This finds out what confirming would do by doing it.
+fn real_effect(day: Day, heat: Int, child: Int) -> Effect {
+  var after = copy day
+  if not day.heats[heat].is_confirmed { after.heats[heat].confirmed_at = 1000 }
+  after.heats[heat].is_confirmed = true
+  if not after.counted(child).has(heat) { return :spare }
+  if after.bonus(child) > day.bonus(child) { return :brings_bonus }
+  lost = day.counted(child).filter(other => not after.counted(child).has(other))
+  :displaces(day.points(lost.first() else return :counts, child))
+}
+
+test "what the head judge is told is what confirming does in the model" (seed: u64) {
+  day = Day.drawn(seed)
+  db = day.saved()
+  for heat in day.program() {
+    runners = day.heats[heat].groups.flat_map(group => group)
+    expected = runners.map(child => Line {
+      child: day.shown(child),
+      place: day.place(heat, child) else panic("they ran in this heat"),
+      points: day.points(heat, child),
+      effect: real_effect(day, heat, child),
+    })
+
+    event = access.event(db, id_of(heat))
+    expect lines_of(db, id_of(heat), event, runners.map(child => day.shown(child))) == expected
+  }
 }
