@@ -25,14 +25,39 @@ pub fn has_no_repeats(order: [Finisher]) -> Bool {
 }
 
 // Children who tie share a place, and the next is skipped, as in 1, 2, 2, 4.
+pub spec fn due_place(order: [Finisher], position: Int) -> Int {
+  if 0 < position < order.size and order[position].is_tied {
+    due_place(order, position - 1)
+  } else {
+    position + 1
+  }
+}
+
+// Nobody is placed above a child who beat them, or level with one unless they tied.
+pub proof fn places_follow_the_order(order: [Finisher], ahead: Int, behind: Int) {
+  require 0 <= ahead < behind < order.size
+
+  spec are_tied = every i in ahead + 1..=behind { order[i].is_tied }
+  claim due_place(order, ahead) <= due_place(order, behind)
+  claim (due_place(order, ahead) == due_place(order, behind)) == are_tied
+}
+
 pub fn place_at(order: [Finisher], position: Size) -> Int {
   require position < order.size
+  claim result == due_place(order, position)
   claim 1 <= result <= position + 1
 
   (order[..position + 1].find_last_where(finisher => not finisher.is_tied) else 0) + 1
 }
 
 pub fn place_of(order: [Finisher], child_id: Str) -> Int? {
+  claim (result is none) == order.all(finisher => finisher.child_id != child_id)
+  claim if result is some(place) {
+    any i in 0..order.size {
+      order[i].child_id == child_id and place == due_place(order, i)
+    }
+  }
+
   place_at(order, try order.find_where(finisher => finisher.child_id == child_id))
 }
 
