@@ -1,8 +1,11 @@
 // What one child has earned for their house. The claims spell out the numbers 3 and 5, so that they
 // don't take their limits from the code that they judge.
 import ../share/points { Points, participation_bonus, results_that_count }
+import ./rulebook
 
 pub data Result { child_id: Text, event_id: Text, place: Int, points: Points }
+
+pub spec fn points_of(results: [Result]) -> [Int] { results.map(it => Int(it.points)) }
 
 // `counted` keeps the order in which its results were added. `spare` has those that were displaced,
 // or were never good enough to count.
@@ -22,10 +25,23 @@ pub fn Scorecard.new() -> Scorecard { Scorecard {} }
 // Of two equal results, the one that comes first counts.
 pub fn Scorecard.of(results: [Result]) -> Scorecard {
   claim is_permutation(result.counted + result.spare, results)
+  claim result.place_points() == rulebook.best_three(points_of(results))
 
   var card = Scorecard()
   for next in results { card.add(next) }
+  proof counts_the_best(card, results)
   card
+}
+
+proof fn counts_the_best(card: Scorecard, results: [Result]) {
+  require is_permutation(card.counted + card.spare, results)
+  claim card.counted.sum(kept => Int(kept.points)) == rulebook.best_three(points_of(results))
+
+  (top, rest) = (points_of(card.counted), points_of(card.spare))
+  permutation_map(card.counted + card.spare, results, it => Int(it.points))
+  prove is_permutation(top + rest, points_of(results))
+  rulebook.only_the_top_counts(top, rest)
+  rulebook.only_levels_matter(top + rest, points_of(results))
 }
 
 pub fn Scorecard.add(edit self, new: Result) {

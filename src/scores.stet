@@ -1,9 +1,12 @@
 // From confirmed events to each child's scorecard, and from those to each house's total. Nothing
 // here is given a child's name.
-import ../share/finishing { place_at }
+import ../share/finishing { due_place, place_at }
 import ../share/points { points_for }
-import ./scorecard { Result, Scorecard }
+import ./rulebook
+import ./scorecard { Result, Scorecard, points_of }
 import ./state { Event }
+
+part lemmas/scores
 
 // What each finisher earns, in their order. An event earns nothing until it's confirmed.
 pub fn results_of(event_id: Str, event: Event) -> List<Result> {
@@ -26,7 +29,25 @@ pub fn results_of(event_id: Str, event: Event) -> List<Result> {
 pub type Scores { by_child: Map<Text, List<Result>> }
 
 pub fn Scores.of(events: [(Text, Event)]) -> Scores {
-  Scores.from_results(events.flat_map(((id, event)) => results_of(id, event)))
+  claim every id: Text {
+    result.card(id).place_points() == rulebook.place_points(events, id)
+      and result.card(id).has_finished() == rulebook.has_finished(events, id)
+  }
+
+  var results = List<Result>()
+  for at, (event_id, event) in events {
+    invariant are_results_of(results, events[..at])
+
+    more = results_of(event_id, event)
+    proof one_more_event(results, more, events[..at + 1])
+    results.append(more)
+  }
+
+  prove every id: Text { agrees(results.filter(it => it.child_id == id), events, id) } by {
+    own_results_agree(results, events, id)
+  }
+
+  Scores.from_results(results)
 }
 
 fn Scores.from_results(results: [Result]) -> Scores {

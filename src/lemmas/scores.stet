@@ -1,0 +1,78 @@
+// Each level of points is reached by as many of a child's results as of the events.
+part of scores
+
+spec fn results_reaching(results: [Result], id: Str, level: Int) -> Int {
+  results.count(it => it.child_id == id and it.points >= level)
+}
+
+spec fn events_reaching(events: [(Text, Event)], id: Str, level: Int) -> Int {
+  events.count(entry => rulebook.points_in(entry.1, id) >= level)
+}
+
+spec fn are_results_of(results: [Result], events: [(Text, Event)]) -> Bool {
+  every id: Text {
+    every level in 1..11 {
+      results_reaching(results, id, level) == events_reaching(events, id, level)
+    }
+  }
+}
+
+spec fn come_from(results: [Result], event: Event) -> Bool {
+  results.size == (if event.is_confirmed { event.order.size } else { 0 })
+    and every i in 0..results.size {
+      results[i].child_id == event.order[i].child_id
+        and results[i].points == rulebook.worth(due_place(event.order, i))
+    }
+}
+
+spec fn agrees(own: [Result], events: [(Text, Event)], id: Str) -> Bool {
+  rulebook.best_three(points_of(own)) == rulebook.place_points(events, id)
+    and (own.size > 0) == rulebook.has_finished(events, id)
+}
+
+proof fn one_result_each(results: [Result], event: Event, id: Str, level: Int) {
+  require come_from(results, event) and level >= 1
+  claim results_reaching(results, id, level)
+    == if rulebook.points_in(event, id) >= level { 1 } else { 0 }
+
+  if event.is_confirmed
+      and event.order.find_where(finisher => finisher.child_id == id) is some(at) {
+    prove every i in 0..results.size { (results[i].child_id == id) == (i == at) }
+    prove results_reaching(results[..at], id, level) == 0
+    prove results_reaching(results[at + 1..], id, level) == 0
+    prove results == results[..at] + [results[at]] + results[at + 1..]
+  }
+}
+
+proof fn one_more_event(results: [Result], more: [Result], events: [(Text, Event)]) {
+  require events.size > 0 and are_results_of(results, events[..events.size - 1])
+  require come_from(more, events[events.size - 1].1)
+  claim are_results_of(results + more, events)
+
+  prove every id: Text {
+    every level in 1..11 {
+      results_reaching(results + more, id, level) == events_reaching(events, id, level)
+    }
+  } by {
+    one_result_each(more, events[events.size - 1].1, id, level)
+  }
+}
+
+proof fn own_results_agree(results: [Result], events: [(Text, Event)], id: Text) {
+  require are_results_of(results, events)
+  claim agrees(results.filter(it => it.child_id == id), events, id)
+
+  own = points_of(results.filter(it => it.child_id == id))
+  due = events.map(entry => rulebook.points_in(entry.1, id))
+  prove every level in 1..11 {
+    rulebook.reaching(own, level) == results_reaching(results, id, level)
+  }
+
+  prove every level in 1..11 {
+    rulebook.reaching(due, level) == events_reaching(events, id, level)
+  }
+
+  rulebook.only_levels_matter(own, due)
+  prove own.size == results_reaching(results, id, 1)
+  prove own.size == events_reaching(events, id, 1)
+}
