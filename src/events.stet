@@ -25,6 +25,8 @@ pub fn shown(id: Str, saved: state.Event) -> Event {
 
 // The events and their ids, by start time. Those that have none come last.
 pub fn in_program_order(db: State) -> List<(Text, state.Event)> {
+  claim is_permutation(result, db.events.entries())
+
   db.events.all()
     .to_list()
     .sorted_by(((_, event)) => event.details.starts?.ms_since_midnight() else Int.max_value())

@@ -19,7 +19,9 @@ fn shown(id: Str, saved: state.House) -> House {
 }
 
 // The houses, in the order that they were added.
-pub fn all(db: State) -> List<House> { db.houses.all().map(row => shown(row.key(), row.value())) }
+pub fn all(db: State) -> List<House> {
+  db.houses.all().to_list().map(((id, house)) => shown(id, house))
+}
 
 pub fn find(db: State, id: Str) -> House {
   shown(id, db.houses.get(id) else fail calls.not_found("That house has been removed."))

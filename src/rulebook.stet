@@ -1,7 +1,7 @@
 // The scoring rules of NOTES.md, for claims to compare the code with. None of this is ever run, and
 // it calls none of the code that it judges.
 import ../share/finishing { due_place }
-import ./state { Event }
+import ./state { Child, Event, State }
 
 part lemmas/rulebook
 
@@ -65,4 +65,29 @@ pub proof fn another_event_never_costs_anything(
   child_id: Str,
 ) {
   claim 0 <= earned(events, child_id) <= earned(events + [another], child_id) <= 35
+}
+
+// ## Houses
+
+pub spec fn members(db: State, house_id: Str) -> [Text] {
+  db.children.entries()
+    .map(entry => entry.0)
+    .filter(id => db.children.row(id)?.house_id == house_id)
+}
+
+pub spec fn total(db: State, house_id: Str) -> Int {
+  members(db, house_id).sum(id => earned(db.events.entries(), id))
+}
+
+pub spec fn house_place(db: State, house_id: Str) -> Int {
+  1 + db.houses.entries().count(rival => total(db, rival.0) > total(db, house_id))
+}
+
+pub spec fn finishers(db: State, house_id: Str) -> Int {
+  members(db, house_id).count(id => has_finished(db.events.entries(), id))
+}
+
+pub spec fn taking_part(db: State, house_id: Str) -> Int {
+  members(db, house_id)
+    .count(id => db.children.row(id)?.is_away == false or has_finished(db.events.entries(), id))
 }

@@ -13,6 +13,7 @@ pub fn results_of(event_id: Str, event: Event) -> List<Result> {
   claim result.size == if event.is_confirmed { event.order.size } else { 0 }
   claim every i in 0..result.size {
     result[i].child_id == event.order[i].child_id
+      and result[i].place == due_place(event.order, i)
       and result[i].points == points_for(place_at(event.order, i))
   }
 
@@ -28,11 +29,12 @@ pub fn results_of(event_id: Str, event: Event) -> List<Result> {
 
 pub type Scores { by_child: Map<Text, List<Result>> }
 
+pub spec fn Scores.follow(self, events: [(Text, Event)]) -> Bool {
+  every id: Text { agrees(@own(id), events, id) }
+}
+
 pub fn Scores.of(events: [(Text, Event)]) -> Scores {
-  claim every id: Text {
-    result.card(id).place_points() == rulebook.place_points(events, id)
-      and result.card(id).has_finished() == rulebook.has_finished(events, id)
-  }
+  claim result.follow(events)
 
   var results = List<Result>()
   for at, (event_id, event) in events {
@@ -52,18 +54,32 @@ pub fn Scores.of(events: [(Text, Event)]) -> Scores {
 
 fn Scores.from_results(results: [Result]) -> Scores {
   // Each child gets all of their own results, and nobody else's.
-  claim every id: Text {
-    result.results(id) == results.filter(it => it.child_id == id)
-  }
+  claim every id: Text { result.own(id) == results.filter(it => it.child_id == id) }
 
   var by_child = Map<Text, List<Result>>()
   for next in results { by_child.get_or_insert(next.child_id, []).push(next) }
   Scores { by_child }
 }
 
-pub fn Scores.results(self, child_id: Str) -> List<Result> { @by_child.get(child_id) else [] }
+// A claim about a sum needs this in place of `results`, whose copy isn't known to fit in memory.
+pub spec fn Scores.own(self, child_id: Str) -> [Result] { @by_child.get(child_id) else [] }
 
-pub fn Scores.card(self, child_id: Str) -> Scorecard { Scorecard.of(@results(child_id)) }
+pub fn Scores.results(self, child_id: Str) -> List<Result> {
+  claim result == @own(child_id)
+
+  @by_child.get(child_id) else []
+}
+
+pub fn Scores.card(self, child_id: Str) -> Scorecard {
+  claim result.place_points() == rulebook.best_three(points_of(@own(child_id)))
+  claim result.has_finished() == (@own(child_id).size > 0)
+
+  Scorecard.of(@results(child_id))
+}
+
+pub fn Scores.has_finished(self, child_id: Str) -> Bool {
+  @by_child.get(child_id) is some(found) and found.size > 0
+}
 
 pub data HouseScore { place_points: Int, bonus: Int, finishers: Int }
 
@@ -71,9 +87,9 @@ pub fn HouseScore.total(self) -> Int { @place_points + @bonus }
 
 pub fn Scores.of_house(self, members: [Text]) -> HouseScore {
   // A house earns one bonus for each different child who has finished something.
-  claim result.finishers == members.count(id => not @results(id).is_empty())
+  claim result.finishers == members.count(id => @own(id).size > 0)
   claim result.bonus == 5 * result.finishers
-  claim result.place_points == members.sum(id => @card(id).place_points())
+  claim result.place_points == members.sum(id => rulebook.best_three(points_of(@own(id))))
 
   // One star can't carry a house, since no child brings in more than three wins and a bonus.
   claim result.place_points + result.bonus <= 35 * result.finishers

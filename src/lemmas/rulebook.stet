@@ -50,3 +50,15 @@ pub proof fn only_levels_matter(these: [Int], those: [Int]) {
   require every level in 1..11 { reaching(these, level) == reaching(those, level) }
   claim best_three(these) == best_three(those)
 }
+
+pub proof fn order_is_ignored(these: [(Text, Event)], those: [(Text, Event)], id: Text) {
+  require is_permutation(these, those)
+  claim place_points(these, id) == place_points(those, id)
+  claim has_finished(these, id) == has_finished(those, id)
+
+  permutation_map(these, those, entry => points_in(entry.1, id))
+  only_levels_matter(
+    these.map(entry => points_in(entry.1, id)),
+    those.map(entry => points_in(entry.1, id)),
+  )
+}

@@ -76,3 +76,29 @@ proof fn own_results_agree(results: [Result], events: [(Text, Event)], id: Text)
   prove own.size == results_reaching(results, id, 1)
   prove own.size == events_reaching(events, id, 1)
 }
+
+pub proof fn follow_in_any_order(
+  all_scores: Scores,
+  these: [(Text, Event)],
+  those: [(Text, Event)],
+) {
+  require all_scores.follow(these) and is_permutation(these, those)
+  claim all_scores.follow(those)
+
+  prove every id: Text { agrees(all_scores.own(id), those, id) } by {
+    rulebook.order_is_ignored(these, those, id)
+  }
+}
+
+pub proof fn members_add_up(all_scores: Scores, events: [(Text, Event)], members: [Text]) {
+  require all_scores.follow(events)
+
+  spec finishers = members.count(id => all_scores.own(id).size > 0)
+  spec for_places = members.sum(id => rulebook.best_three(points_of(all_scores.own(id))))
+  claim finishers == members.count(id => rulebook.has_finished(events, id))
+  claim for_places + 5 * finishers == members.sum(id => rulebook.earned(events, id))
+
+  if members.size > 0 {
+    members_add_up(all_scores, events, members[..members.size - 1])
+  }
+}
