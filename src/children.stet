@@ -34,9 +34,26 @@ fn saved_child(db: State, id: Str) -> state.Child {
 }
 
 pub fn all(staff: Staff, db: State) -> List<Child> {
-  var roster = db.children.all().map(row => shown(staff, db, row.key(), row.value()))
-  text_order.sort_by(edit roster, child => child.name)
-  roster
+  claim is_permutation(result.map(child => child.id), db.children.entries().map(entry => entry.0))
+  claim every child in result { db.children.row(child.id)?.is_away == child.is_away }
+
+  roster = db.children.all().to_list().map(((id, child)) => shown(staff, db, id, child))
+  prove roster.map(child => child.id) == db.children.entries().map(entry => entry.0)
+  sorted = by_name(roster)
+  proof permutation_map(sorted, roster, child => child.id)
+  sorted
+}
+
+// text_order.sort_by gives the same order, but isn't proved to keep everyone.
+fn by_name(roster: [Child]) -> List<Child> {
+  claim is_permutation(result, roster)
+
+  var keyed = roster.map(child => (text_order.sort_key(child.name), copy child))
+  spec unsorted = keyed
+  prove unsorted.map(pair => pair.1) == roster
+  keyed.sort_by(pair => pair.0[..])
+  proof permutation_map(keyed, unsorted, pair => pair.1)
+  keyed.map(pair => pair.1)
 }
 
 pub fn find(staff: Staff, db: State, id: Str) -> Child { shown(staff, db, id, saved_child(db, id)) }

@@ -34,6 +34,8 @@ pub fn in_program_order(db: State) -> List<(Text, state.Event)> {
 
 // A scorecard takes its results in this order, so that a new one never displaces its equal.
 pub fn in_confirmed_order(db: State) -> List<(Text, state.Event)> {
+  claim is_permutation(result, db.events.entries())
+
   db.events.all().to_list().sorted_by(((_, event)) => confirmed_at(event))
 }
 

@@ -67,6 +67,11 @@ pub proof fn another_event_never_costs_anything(
   claim 0 <= earned(events, child_id) <= earned(events + [another], child_id) <= 35
 }
 
+// An event is a turn whether or not it's confirmed.
+pub spec fn turns(events: [(Text, Event)], child_id: Str) -> Int {
+  events.count(entry => entry.1.order.any(finisher => finisher.child_id == child_id))
+}
+
 // ## Houses
 
 pub spec fn members(db: State, house_id: Str) -> [Text] {

@@ -2,9 +2,10 @@
 // here is given a child's name.
 import ../share/finishing { due_place, place_at }
 import ../share/points { points_for }
+import ./events { in_confirmed_order }
 import ./rulebook
 import ./scorecard { Result, Scorecard, points_of }
-import ./state { Event }
+import ./state { Event, State }
 
 part lemmas/scores
 
@@ -31,6 +32,15 @@ pub type Scores { by_child: Map<Text, List<Result>> }
 
 pub spec fn Scores.follow(self, events: [(Text, Event)]) -> Bool {
   every id: Text { agrees(@own(id), events, id) }
+}
+
+pub fn so_far(db: State) -> Scores {
+  claim result.follow(db.events.entries())
+
+  ordered = in_confirmed_order(db)
+  all_scores = Scores.of(ordered)
+  proof follow_in_any_order(all_scores, ordered, db.events.entries())
+  all_scores
 }
 
 pub fn Scores.of(events: [(Text, Event)]) -> Scores {

@@ -7,7 +7,7 @@ import ./account
 import ./children { Child }
 import ./events { Event }
 import ./scorecard { Result, Scorecard }
-import ./scores { Scores }
+import ./scores
 import ./state { State }
 
 pub type Action = access.EventAction
@@ -40,7 +40,7 @@ fn lines(staff: Staff, db: State, event_id: Str, event: state.Event) -> List<Lin
 }
 
 fn lines_of(db: State, event_id: Str, event: state.Event, finishers: [Child]) -> List<Line> {
-  all_scores = Scores.of(events.in_confirmed_order(db))
+  all_scores = scores.so_far(db)
   var found = List<Line>()
   for i, child in finishers {
     place = place_at(event.order, i)
