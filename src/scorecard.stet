@@ -33,7 +33,7 @@ pub fn Scorecard.of(results: [Result]) -> Scorecard {
   card
 }
 
-proof fn counts_the_best(card: Scorecard, results: [Result]) {
+pub proof fn counts_the_best(card: Scorecard, results: [Result]) {
   require is_permutation(card.counted + card.spare, results)
   claim card.counted.sum(kept => Int(kept.points)) == rulebook.best_three(points_of(results))
 

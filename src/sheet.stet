@@ -6,7 +6,8 @@ import ./access
 import ./account
 import ./children { Child }
 import ./events { Event }
-import ./scorecard { Result, Scorecard }
+import ./rulebook
+import ./scorecard { Result, Scorecard, points_of }
 import ./scores
 import ./state { State }
 
@@ -21,10 +22,15 @@ pub data Step { what: Happening, staff_name: Text, at: Moment }
 pub data Sheet { event: Event, lines: List<Line>, history: List<Step>, allowed: List<Action> }
 
 export query of_event(staff: Staff, db: State, id: Text) -> Sheet {
+  // Confirming an event does what the head judge is told that it would.
+  claim if succeeds and db.events.row(id) is some(saved) and not saved.is_confirmed {
+    every line in result.lines { comes_true(line, db.events.entries(), confirmed(id, saved)) }
+  }
+
   event = access.event(db, id)
   Sheet {
     event: events.shown(id, event),
-    lines: lines(staff, db, id, event),
+    lines: lines_of(db, id, event, finishers_of(staff, db, event)),
     history: event.history.reversed().map(step => Step {
       what: step.what,
       staff_name: account.name_of(db, step.staff_id),
@@ -34,32 +40,85 @@ export query of_event(staff: Staff, db: State, id: Text) -> Sheet {
   }
 }
 
-fn lines(staff: Staff, db: State, event_id: Str, event: state.Event) -> List<Line> {
-  finishers = event.order.map(finisher => children.find(staff, db, finisher.child_id))
-  lines_of(db, event_id, event, finishers)
+fn finishers_of(staff: Staff, db: State, event: state.Event) -> List<Child> {
+  claim if succeeds {
+    result.map(child => child.id) == event.order.map(it => it.child_id)
+  }
+
+  var found = List<Child>()
+  for finisher in event.order { found.push(children.find(staff, db, finisher.child_id)) }
+  found
 }
 
 fn lines_of(db: State, event_id: Str, event: state.Event, finishers: [Child]) -> List<Line> {
+  proved require finishers.map(child => child.id) == event.order.map(it => it.child_id)
+  claim if not event.is_confirmed {
+    every line in result {
+      comes_true(line, db.events.entries(), confirmed(event_id, event))
+    }
+  }
+
   all_scores = scores.so_far(db)
   var found = List<Line>()
   for i, child in finishers {
     place = place_at(event.order, i)
     earned = Result { child_id: child.id, event_id, place, points: points_for(place) }
-    effect = effect_of(earned, all_scores.card(child.id), event.is_confirmed)
+    proof scores.one_more_result(
+      all_scores,
+      db.events.entries(),
+      confirmed(event_id, event),
+      earned,
+    )
+    effect = effect_of(earned, all_scores.results(child.id), event.is_confirmed)
     found.push(Line { child, place, points: earned.points, effect })
   }
 
   found
 }
 
-// A result is already on the card if its event is confirmed.
-fn effect_of(earned: Result, take card: Scorecard, is_confirmed: Bool) -> Effect {
+// A result is already among the child's own if its event is confirmed.
+fn effect_of(earned: Result, own: [Result], is_confirmed: Bool) -> Effect {
+  spec gain = rulebook.best_three(points_of(own + [earned])) - rulebook.best_three(points_of(own))
+  claim if not is_confirmed {
+    promised(result, earned.points) == gain + (if own.is_empty() { 5 } else { 0 })
+      and (result is :brings_bonus) == own.is_empty()
+  }
+
+  claim if result is :displaces(lower) {
+    lower < earned.points and own.any(it => it.points == lower)
+  }
+
+  var card = Scorecard.of(own)
   if is_confirmed {
     return if card.counts(earned.event_id) { :counts } else { :spare }
   }
 
-  if not card.has_finished() { return :brings_bonus }
   card.add(earned)
+  proof scorecard.counts_the_best(card, own + [earned])
+  if own.is_empty() { return :brings_bonus }
   left_out = card.spare.last() else return :counts
   if left_out == earned { :spare } else { :displaces(left_out.points) }
+}
+
+// ## What a line promises
+
+spec fn promised(effect: Effect, points: Int) -> Int {
+  match effect {
+    :counts => points
+    :brings_bonus => points + 5
+    :displaces(lower) => points - lower
+    :spare => 0
+  }
+}
+
+spec fn confirmed(id: Str, event: state.Event) -> (Text, state.Event) {
+  (id, state.Event { ..event, is_confirmed: true })
+}
+
+// `saved` still has the event unconfirmed, where it earns nothing, so `newly` isn't counted twice.
+spec fn comes_true(line: Line, saved: [(Text, state.Event)], newly: (Text, state.Event)) -> Bool {
+  gain = rulebook.earned(saved + [newly], line.child.id) - rulebook.earned(saved, line.child.id)
+  promised(line.effect, line.points) == gain
+    and (line.effect is :brings_bonus) != rulebook.has_finished(saved, line.child.id)
+    and (line.effect is :spare) == (gain == 0)
 }

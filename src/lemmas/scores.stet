@@ -28,6 +28,9 @@ spec fn come_from(results: [Result], event: Event) -> Bool {
 spec fn agrees(own: [Result], events: [(Text, Event)], id: Str) -> Bool {
   rulebook.best_three(points_of(own)) == rulebook.place_points(events, id)
     and (own.size > 0) == rulebook.has_finished(events, id)
+    and every level in 1..11 {
+      rulebook.reaching(points_of(own), level) == events_reaching(events, id, level)
+    }
 }
 
 proof fn one_result_each(results: [Result], event: Event, id: Str, level: Int) {
@@ -101,4 +104,29 @@ pub proof fn members_add_up(all_scores: Scores, events: [(Text, Event)], members
   if members.size > 0 {
     members_add_up(all_scores, events, members[..members.size - 1])
   }
+}
+
+pub proof fn one_more_result(
+  all_scores: Scores,
+  events: [(Text, Event)],
+  another: (Text, Event),
+  new: Result,
+) {
+  require all_scores.follow(events) and rulebook.points_in(another.1, new.child_id) == new.points
+  claim rulebook.earned(events + [another], new.child_id)
+    == 5 + rulebook.best_three(points_of(all_scores.own(new.child_id) + [new]))
+
+  id = new.child_id
+  own = points_of(all_scores.own(id) + [new])
+  due = (events + [another]).map(entry => rulebook.points_in(entry.1, id))
+  prove agrees(all_scores.own(id), events, id)
+  prove every level in 1..11 {
+    rulebook.reaching(due, level) == events_reaching(events + [another], id, level)
+  }
+
+  prove every level in 1..11 {
+    rulebook.reaching(own, level) == events_reaching(events + [another], id, level)
+  }
+
+  rulebook.only_levels_matter(own, due)
 }
