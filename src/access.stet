@@ -56,6 +56,15 @@ pub fn for_staff_only(name: ChildName) -> Private<ChildName> { Private(owner_of_
 // This is the only way to read a child's name, as main.stet claims. It takes a `Staff`, which only
 // the server can make, and only for someone who has signed in.
 pub fn child_name(_staff: Staff, db: State, id: Str) -> ChildName {
+  claim saved_name(db, id) == result
+
   stored = db.child_names.get(id) else panic("every child has a name")
   stored.read(private_rows.read_as(owner_of_names)) else panic("the staff own every name")
+}
+
+// This lets a claim speak of a saved name. Code can't call it.
+pub spec fn saved_name(db: State, id: Str) -> ChildName? {
+  if id.size > Size.max_items() { return none }  // Only a proof's text can be this long.
+  stored = db.child_names.row(id) else return none
+  stored.read(private_rows.read_as(owner_of_names))
 }

@@ -69,6 +69,8 @@ export mutation add(
 ) {
   published = publishing.all(db)
   for line in names.lines() {
+    invariant adds_no_namesakes(old db, db)
+
     trimmed = unicode.trim(line)
     if trimmed.is_empty() { continue }
     name = ChildName.of(trimmed) else fail calls.invalid(
@@ -79,8 +81,10 @@ export mutation add(
     publishing.check_child(published, name)
     id = tx.new_id()
     details = checked(staff, db, id, Details { name, class_name, house_id })
-    db.children.insert(id, state.Child { class_name: details.class_name, house_id })
+    spec before = db
+    db.children.insert(id, state.Child { class_name: copy details.class_name, house_id })
     db.child_names.insert(id, access.for_staff_only(name))
+    proof a_free_name_is_safe(before, db, id, details)
   }
 }
 
@@ -97,6 +101,7 @@ export mutation update(staff: Staff, edit db: State, id: Text, change: Edit<Deta
   })
 
   db.child_names.put(id, access.for_staff_only(new.name))
+  proof a_free_name_is_safe(old db, db, id, new)
   new
 }
 
@@ -132,20 +137,36 @@ fn checked(staff: Staff, db: State, id: Str, typed: Details) -> Details {
   class_name = usual_spelling(db, id, typed.class_name)
 
   // A child who was on the roster twice could earn the bonus twice, and score six times.
-  name_key = spelling.key(typed.name)
-  for other in classmates(db, id, class_name) {
-    if spelling.key(access.child_name(staff, db, other)) == name_key {
-      fail calls.invalid(
-        "{typed.name} is already in {class_name}. If that's another child, add an initial."
-      )
-    }
+  if is_taken(staff, db, id, typed.name, class_name) {
+    fail calls.invalid(
+      "{typed.name} is already in {class_name}. If that's another child, add an initial."
+    )
   }
 
   Details { ..typed, class_name }
 }
 
+fn is_taken(staff: Staff, db: State, id: Str, name: ChildName, class_name: ClassName) -> Bool {
+  claim result or is_free(db, id, name, class_name)
+
+  name_key = spelling.key(name)
+  for other in classmates(db, id, class_name) {
+    if spelling.key(access.child_name(staff, db, other)) == name_key { return true }
+  }
+
+  false
+}
+
 // The ids of the other children in a class, however its name is capitalized or spaced.
 fn classmates(db: State, id: Str, class_name: Str) -> List<Text> {
+  claim every other: Text {
+    if other != id
+        and db.children.row(other) is some(child)
+        and spelling.look_alike(child.class_name, class_name) {
+      result.has(other)
+    }
+  }
+
   in_class = db.children.all_with_key(it => it.class_key, spelling.key(class_name))
   in_class.keys().filter(other => other != id)
 }
@@ -154,4 +175,47 @@ fn classmates(db: State, id: Str, class_name: Str) -> List<Text> {
 fn usual_spelling(db: State, id: Str, typed: ClassName) -> ClassName {
   others = classmates(db, id, typed)
   saved_child(db, others.first() else return typed).class_name
+}
+
+// ## For claims
+
+pub spec fn adds_no_namesakes(before: State, after: State) -> Bool {
+  every one: Text {
+    every other: Text {
+      if are_namesakes(after, one, other) { are_namesakes(before, one, other) }
+    }
+  }
+}
+
+spec fn are_namesakes(db: State, one: Str, other: Str) -> Bool {
+  name = access.saved_name(db, one) else return false
+  one != other
+    and db.children.row(one) is some(child)
+    and goes_by(db, other, name, child.class_name)
+}
+
+spec fn is_free(db: State, id: Str, name: ChildName, class_name: ClassName) -> Bool {
+  every other: Text { other == id or not goes_by(db, other, name, class_name) }
+}
+
+spec fn goes_by(db: State, id: Str, name: ChildName, class_name: ClassName) -> Bool {
+  saved = access.saved_name(db, id) else return false
+  child = db.children.row(id) else return false
+  spelling.look_alike(saved, name) and spelling.look_alike(child.class_name, class_name)
+}
+
+proof fn a_free_name_is_safe(before: State, after: State, id: Text, details: Details) {
+  require is_free(before, id, details.name, details.class_name)
+  require after.children.differs_only_at(before.children, id)
+  require after.child_names.differs_only_at(before.child_names, id)
+  require access.saved_name(after, id) == details.name
+  require after.children.row(id)?.class_name == details.class_name
+  claim adds_no_namesakes(before, after)
+
+  prove every other: Text {
+    other == id or access.saved_name(after, other) == access.saved_name(before, other)
+  }
+
+  prove every other: Text { not are_namesakes(after, id, other) }
+  prove every other: Text { not are_namesakes(after, other, id) }
 }

@@ -6,6 +6,11 @@ import unicode
 // "1/2" isn't class "12".
 pub fn key(name: Str) -> Text { unicode.words(plain(name)).join("") }
 
+// A rule about saved data has to allow for a call that runs out of memory.
+pub spec fn look_alike(one: Text, other: Text) -> Bool {
+  key(one) returns _ and key(other) returns _ and key(one) == key(other)
+}
+
 // Lookalikes go before decomposing, which would split "´" in two, and again after it, since it
 // turns up more of them.
 pub fn plain(text: Str) -> Text {

@@ -6,6 +6,7 @@ import server/private_rows { Private }
 import server/saved_state
 import server/store
 import ../share/finishing { Order }
+import ./children { adds_no_namesakes }
 import ./roles { Role }
 import ./spelling
 
@@ -162,6 +163,12 @@ pub State is saved_state.Stored {
       is_head_judge or confirmed_stay,
     )
     proved require kept_confirmed
+
+    // These are proved and never run, since running them would need a second way to read names.
+    if tx.skips_proof { return }
+
+    // No change gives a class the same name twice.
+    proved require adds_no_namesakes(before, after)
   }
 
   // These run after every change too, and a new release tests them on the rows that it starts with.
