@@ -70,6 +70,7 @@ export mutation add(
   published = publishing.all(db)
   for line in names.lines() {
     invariant adds_no_namesakes(old db, db)
+    invariant publishing.reveals_nobody(old db, db)
 
     trimmed = unicode.trim(line)
     if trimmed.is_empty() { continue }
@@ -79,6 +80,7 @@ export mutation add(
     )
 
     publishing.check_child(published, name)
+    prove every row: Text { not publishing.shows(db, row, name) }
     id = tx.new_id()
     details = checked(staff, db, id, Details { name, class_name, house_id })
     spec before = db
@@ -94,6 +96,7 @@ export mutation update(staff: Staff, edit db: State, id: Text, change: Edit<Deta
   current = Details { name: child.name, class_name: child.class_name, house_id: child.house.id }
   new = checked(staff, db, id, change.over(current))
   publishing.check_child(publishing.all(db), new.name)
+  prove every row: Text { not publishing.shows(db, row, new.name) }
   db.children.put(id, state.Child {
     class_name: new.class_name,
     house_id: new.house_id,

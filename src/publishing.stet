@@ -5,24 +5,30 @@ import calls
 import server/backend { Staff }
 import ./access
 import ./mentions { Name, Wording }
-import ./state { EventDetails, State }
+import ./state { ChildName, EventDetails, HouseName, State }
 
 pub fn check_event(staff: Staff, db: State, details: EventDetails) {
+  claim if succeeds {
+    names_nobody(db, details.name) and names_nobody(db, details.location)
+  }
+
   (title, location) = (Wording.of(details.name), Wording.of(details.location))
-  for name in roster(staff, db) {
+  for id in db.child_names.all().keys() {
+    name = Name.of(access.child_name(staff, db, id))
+
     // Only an event's name is searched for a possessive, since places have names like "St Mary's".
     if title.mentions(name) or title.has_possessive_of(name) { fail has_a_name("name") }
     if location.mentions(name) { fail has_a_name("location") }
   }
 }
 
-pub fn check_house(staff: Staff, db: State, house_name: Str) {
-  title = Wording.of(house_name)
-  if roster(staff, db).any(name => title.mentions(name)) { fail has_a_name("name") }
-}
+pub fn check_house(staff: Staff, db: State, house_name: HouseName) {
+  claim if succeeds { names_nobody(db, house_name) }
 
-fn roster(staff: Staff, db: State) -> List<Name> {
-  db.child_names.all().keys().map(id => Name.of(access.child_name(staff, db, id)))
+  title = Wording.of(house_name)
+  for id in db.child_names.all().keys() {
+    if title.mentions(Name.of(access.child_name(staff, db, id))) { fail has_a_name("name") }
+  }
 }
 
 fn has_a_name(field: Str) -> calls.CallError {
@@ -31,19 +37,90 @@ fn has_a_name(field: Str) -> calls.CallError {
 
 pub type Published { text: Text, wording: Wording }
 
+// This is apart from `check_child`, so that it's worked out once for a whole list of children.
 pub fn all(db: State) -> List<Published> {
-  program = db.events.all().values()
-  texts = db.houses.all().values().map(house => Text(house.name))
-    + program.map(event => Text(event.details.name))
-    + program.map(event => Text(event.details.location))
-  texts.map(text => Published { text, wording: Wording.of(text) })
+  claim are_all_of(result, db)
+
+  var found = List<Published>()
+  for text in public_texts(db) { found.push(Published { text, wording: Wording.of(text) }) }
+  found
 }
 
-pub fn check_child(published: [Published], child_name: Str) {
-  name = Name.of(child_name)
-  if published.first_where(it => it.wording.mentions(name)) is some(found) {
-    fail calls.invalid(
-      "Families can see “{found.text}”, which has the name {child_name} in it. Change that first, or add a surname."
-    )
+fn public_texts(db: State) -> List<Text> {
+  claim cover(result, db)
+
+  program = db.events.all().values()
+  db.houses.all().values().map(house => Text(house.name))
+    + program.map(event => Text(event.details.name))
+    + program.map(event => Text(event.details.location))
+}
+
+pub fn check_child(published: [Published], child_name: ChildName) {
+  claim if succeeds {
+    every it in published {
+      if it.is_worded() { not has_name(it.text, child_name) }
+    }
   }
+
+  name = Name.of(child_name)
+  for it in published {
+    if it.wording.mentions(name) {
+      fail calls.invalid(
+        "Families can see “{it.text}”, which has the name {child_name} in it. Change that first, or add a surname."
+      )
+    }
+  }
+}
+
+// ## For claims
+
+pub spec fn reveals_nobody(before: State, after: State) -> Bool {
+  every id: Text {
+    every child_id: Text {
+      if reveals(after, id, child_id) { reveals(before, id, child_id) }
+    }
+  }
+}
+
+spec fn reveals(db: State, id: Str, child_id: Str) -> Bool {
+  access.saved_name(db, child_id) is some(name) and shows(db, id, name)
+}
+
+// Whether the house or the event that has this id shows a name to visitors.
+pub spec fn shows(db: State, id: Str, name: ChildName) -> Bool {
+  if id.size > Size.max_items() { return false }  // Only a proof's text can be this long.
+  (db.houses.row(id) is some(house) and has_name(house.name, name))
+    or (db.events.row(id) is some(event)
+      and (has_name(event.details.name, name) or has_name(event.details.location, name)))
+}
+
+spec fn names_nobody(db: State, text: Text) -> Bool {
+  every id: Text {
+    if access.saved_name(db, id) is some(name) { not has_name(text, name) }
+  }
+}
+
+// A rule about saved data has to allow for a call that runs out of memory.
+spec fn has_name(text: Text, name: Text) -> Bool {
+  Wording.of(text) returns _
+    and Name.of(name) returns _
+    and Wording.of(text).mentions(Name.of(name)) returns _
+    and Wording.of(text).mentions(Name.of(name))
+}
+
+spec fn Published.is_worded(self) -> Bool {
+  Wording.of(@text) returns _ and identical(@wording, Wording.of(@text))
+}
+
+spec fn cover(texts: [Text], db: State) -> Bool {
+  every id: Text {
+    (if db.houses.row(id) is some(house) { texts.has(house.name) })
+      and if db.events.row(id) is some(event) {
+        texts.has(event.details.name) and texts.has(event.details.location)
+      }
+  }
+}
+
+spec fn are_all_of(published: [Published], db: State) -> Bool {
+  cover(published.map(it => it.text), db) and every it in published { it.is_worded() }
 }

@@ -7,6 +7,7 @@ import server/saved_state
 import server/store
 import ../share/finishing { Order }
 import ./children { adds_no_namesakes }
+import ./publishing { reveals_nobody }
 import ./roles { Role }
 import ./spelling
 
@@ -164,11 +165,15 @@ pub State is saved_state.Stored {
     )
     proved require kept_confirmed
 
-    // These are proved and never run, since running them would need a second way to read names.
+    // The rest are proved and never run, since running them would need a second way to read names.
+    // Only a test can skip the proof, as package.stet says.
     if tx.skips_proof { return }
 
     // No change gives a class the same name twice.
     proved require adds_no_namesakes(before, after)
+
+    // No change leaves a child's name in a text that visitors see, unless it was there already.
+    proved require reveals_nobody(before, after)
   }
 
   // These run after every change too, and a new release tests them on the rows that it starts with.
