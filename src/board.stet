@@ -144,7 +144,8 @@ pub fn ignores_names(
 ) -> Bool fails nothing {
   claim result
 
-  before = board_of(db)
+  before = current(db) catch _ { return false }
   db.child_names = other_names
-  before == board_of(db)
+  after = current(db) catch _ { return false }
+  before == after
 }
