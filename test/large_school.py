@@ -9,6 +9,7 @@ import os
 import random
 import subprocess
 import time
+import urllib.error
 import urllib.request
 from concurrent.futures import ThreadPoolExecutor
 from contextlib import contextmanager
@@ -61,6 +62,23 @@ def hold(heat):
     return event, order
 
 
+def check_refused(reason, route, **arguments):
+    try:
+        call(judge, route, **arguments)
+    except urllib.error.HTTPError as refusal:
+        assert reason in refusal.read().decode(), route
+    else:
+        raise AssertionError(f"{route} wasn't refused")
+
+
+def check_names_stay_private(house):
+    """Each search is as long as it can be, since the clash comes last."""
+    check_refused("a child's name", "events/add", details={"name": "Pupil pink 14 again"})
+    call(judge, "events/add", details={"name": "Rerun", "location": "By Newcomer Zed"})
+    names = "\n".join([f"Newcomer {n}" for n in range(199)] + ["Newcomer Zed"])
+    check_refused("Families can see", "children/add", names=names, class_name="Room 0", house_id=house)
+
+
 def expected_totals(roster, heats):
     earned = {child["id"]: [] for child in roster}
     for heat in heats:
@@ -76,6 +94,9 @@ def check_board(expected):
     board = call(visitor, "board/current")
     totals = {row["house"]["name"]: row["total"] for row in board["standings"]}
     assert totals == expected, (totals, expected)
+    best_first = sorted(expected.values(), reverse=True)
+    places = [(row["place"], row["total"]) for row in board["standings"]]
+    assert places == [(best_first.index(total) + 1, total) for total in best_first], places
     assert "Pupil" not in json.dumps(board)
 
 
@@ -92,6 +113,7 @@ with running_server():
     call(judge, "results/correct", id=fun_run, change={"was": order, "now": order[::-1]}, reason="Upside down")
     expected = expected_totals(roster, heats + [roster[::-1]])
     check_board(expected)
+    check_names_stay_private(roster[0]["house"]["id"])
 
 with running_server():
     check_board(expected)
