@@ -14,7 +14,7 @@ NOTES.md has the rules in full, and the questions that the brief left open.
 
 Open http://127.0.0.1:8081 and sign in with those details, as the head judge. Add the houses under Set up, paste in the children, add the events, and invite the teachers. `stet run` prints each invitation's mail. It needs Node 22.15 or later, and the tests also need Chromium and Python.
 
-src/ is the server, site/ is the page, and share/ has what both use. Start reading at src/scorecard.stet for the scoring, and at src/state.stet for the data and its rules.
+src/ is the server, site/ is the page, and share/ has what both use. Start reading at src/rulebook.stet for the scoring, and at src/state.stet for the data and its rules.
 
 ## What's proved, and what's only tested
 
@@ -23,14 +23,24 @@ src/ is the server, site/ is the page, and share/ has what both use. Start readi
 | Proved | Only tested |
 |-|-|
 | No change by anyone but a head judge confirms an event, alters or deletes a confirmed one, or renames, moves or removes a child. Only staff change events or the roster. | That people can do what they're meant to, and what a refusal tells them. |
-| A scorecard counts the best three of a child's results. A fourth counts only by displacing a lower one, and no result lowers the card's total. | Working out places and ties, and what each place is worth. |
-| An event that isn't confirmed gives no results. Given a house's members, it earns one bonus for each who has a result. | Gathering the events and each house's members, adding up the totals and ranking the houses. The totals are compared with a plain model, and on a school of 1,200. |
-| The public board is the same whatever the children are called. The compiler also checks that just one function can read a saved name, and that needs a signed-in member of staff. | That no other route tells a visitor about a child. |
-| No change leaves a finisher off the roster, or a child without a house. Each order is checked for a repeated child as it arrives, and that check is proved right. | That a class can't have the same name twice. |
+| Each finisher gets the place that the order gives them, and two share one only if they tied. | The page's edits to an order, such as dragging a child out of a tie. |
+| A child earns their best three results from the confirmed events, and one bonus if they have any. A fourth counts only by displacing a lower one, and another event never lowers what they've earned. | Which of two equal results is marked as counting, and the rest of a child's own page. |
+| The board that families are sent has each house once, best first. Its total, bonus, place and head counts are what the saved events and roster give. | Which events are listed as results or as still to come, and in what order. |
+| Given a finishing order, the medals go to the houses of just the children in its top three places. | That each result on the board gets its own event's medals. |
+| Teachers are sent every child once, with their turns and points. A child is marked as waiting just when they're in no finishing order and aren't away. | Sorting that list, and grouping it by class. |
+| What the head judge is told of a result, such as "+5 bonus" or "Replaces a 7", comes to just what that child would gain if the event were confirmed next. | That the sheet lists each finisher with their place, and what it says once the event is confirmed. |
+| No change gives a class the same name twice. | Deciding whether two names look the same. |
+| No change puts a child's name in the name of an event or a house, or in a location, whichever of the two is saved first. | Finding a name in a text, and refusing "Zoë's rerun". |
+| The public board is the same whatever the children are called, and is never refused. The compiler also checks that just one function can read a saved name, and that needs a signed-in member of staff. | That no other route tells a visitor about a child. |
+| No change leaves a finisher off the roster, or a child without a house. | |
+
+The proofs about points compare the code with src/rulebook.stet, which states the rules by themselves. The tests compare it with a separate model on drawn days, and run a school of 1,200 through the built server. The proofs cover calls that return, and take the store's word for how it keeps rows.
+
+**Checked as it runs:** each order is checked for a repeated child as it arrives, and that check is proved right. The rules in the first and last rows are also checked at each save.
+
+**Where the rules about names stop:** they're about changes, and about children who are on the roster. A repeat or a public name that an earlier release saved stays until staff edit it. Nothing finds a nickname, a misspelling or a first name by itself, so the event form still asks staff to leave names out.
 
 Nothing about the page is proved. Its tests read back the figures and lists, and try stale screens, two people at once, a lost reply and a lost signal.
-
-The names of events, locations and houses are public as they're typed, so staff have to keep children's names out of them.
 
 ## Stet's parts
 The page uses the starter's look, data_table, sortable, dialog, menus, toasts, relative_time, avatar and icons. It leaves out combobox, since at a finish line it's quicker to tap tiles that stay still than to pick from a list that closes. It leaves out tabs, so that events that need the head judge are never hidden, and tooltips, since most people will be on phones.
