@@ -30,6 +30,7 @@ pub fn results_of(event_id: Str, event: Event) -> List<Result> {
 
 pub type Scores { by_child: Map<Text, List<Result>> }
 
+// Each child's results come to what the rulebook gives them for these events.
 pub spec fn Scores.follow(self, events: [(Text, Event)]) -> Bool {
   every id: Text { agrees(@own(id), events, id) }
 }
