@@ -69,6 +69,19 @@ test "a child can't be given a name that's already on the board" with scenarios 
   })
 }
 
+test "a name is refused even if the roster has it written another way" with scenarios {
+  play(() => {
+    school = School()
+    names = "12. Zoë Hall\nJosé García López\nLind, Mary-Jo"
+    school.teacher.send(Server.children.add(names, "3A", school.owls))
+    titles: List<state.EventName> = ["Zoë Hall's rerun", "Rerun for José García", "Mary-Jo's rerun"]
+    for name in titles {
+      expect school.teacher.send(Server.events.add(EventDetails { name })) fails e
+        and e.message == refusal
+    }
+  })
+}
+
 test "of a child and an event that names them, sent at once, just one is saved" with scenarios {
   play(() => {
     school = School()
