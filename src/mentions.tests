@@ -31,3 +31,47 @@ test "a first name is found as a possessive, and not as an ordinary word" {
   expect not Wording.of("Long jump").has_possessive_of(Name.of("Long Tran"))
   expect not Wording.of("King's cup").has_possessive_of(Name.of("Amy King"))
 }
+
+// ## The same child, written one way on the roster and another in the text
+
+data Person { first: Text, middle: Text, last: Text }
+
+const first_names: List<Text> = ["Zoë", "Mary-Jo", "D'Arcy", "Li", "Вера"]
+const surnames: List<Text> = ["Hall", "O'Neil", "Hall-Smith", "García López", "de la Cruz", "Ng"]
+
+fn people() -> List<Person> {
+  first_names.flat_map(first => surnames.map(last => Person { first, middle: "Anne", last }))
+}
+
+fn Person.spellings(self) -> List<Text> {
+  [
+    "{@first} {@last}",
+    "{@first} {@middle} {@last}",
+    "{@first} A. {@last}",
+    "J. {@first} {@last}",
+    "{@last}, {@first}",
+    "{@last}, {@first} {@middle}",
+    "{@first} {@last}-Okafor",
+    "{@first} {@last} K",
+    "{@first} {@last}, Jr.",
+    "12. {@first} {@last}",
+    "{@first}\t{@last}\t3A",
+  ]
+}
+
+test "a first name with a surname is found, however either side writes them" {
+  for person in people() {
+    for on_roster in person.spellings() {
+      for in_text in person.spellings() { expect is_in(on_roster, "Rerun for {in_text} (heat 2)") }
+    }
+  }
+}
+
+test "a first name is found as a possessive, however the roster writes it" {
+  for person in people() {
+    title = Wording.of("{person.first}'s rerun")
+    for on_roster in person.spellings() {
+      expect title.has_possessive_of(Name.of(on_roster)) or title.mentions(Name.of(on_roster))
+    }
+  }
+}
