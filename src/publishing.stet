@@ -66,7 +66,7 @@ pub fn check_child(published: [Published], child_name: ChildName) {
   for it in published {
     if it.wording.mentions(name) {
       fail calls.invalid(
-        "Families can see “{it.text}”, which has the name {child_name} in it. Change that first, or add a surname."
+        "Families can see “{it.text}”, which has the name {child_name} in it. Change that first, or else add a surname or leave out a middle name."
       )
     }
   }
