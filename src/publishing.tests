@@ -82,6 +82,16 @@ test "a name is refused even if the roster has it written another way" with scen
   })
 }
 
+test "Tim E can join a day that has a time trial" with scenarios {
+  play(() => {
+    school = School()
+    _ = school.planned("Time trial")
+    school.teacher.send(Server.children.add("Tim E", "3A", school.owls))
+    _ = school.planned("Second time trial")
+    expect school.child("Tim E").house.name == "Owls"
+  })
+}
+
 test "of a child and an event that names them, sent at once, just one is saved" with scenarios {
   play(() => {
     school = School()
