@@ -26,6 +26,19 @@ test "a name is found whatever comes around it" (before: Text, name: Text, after
   expect is_in("A{name}", "{before} A{name} {after}")
 }
 
+test "no word is taken for a name that has an initial" (letters: List<u8>, last: u8) {
+  (name, initial) = ("Jo{letters.map(letter).join("")}", letter(last))
+  for written in ["{name} {initial}", "{initial}. {name}"] {
+    expect is_in(written, "Rerun for {name} {initial}.")
+      and is_in(written, "{initial} {name} again")
+    for word in ["{name}{initial}", "{initial}{name}", "{name}{initial}s"] {
+      expect not is_in(written, "Sports {word}")
+    }
+  }
+}
+
+fn letter(number: u8) -> Text { "{Char('a' + number % 26)}" }
+
 test "a first name is found as a possessive, and not as an ordinary word" {
   expect Wording.of("Zoe’s rerun").has_possessive_of(Name.of("Zoë Hall"))
   expect not Wording.of("Long jump").has_possessive_of(Name.of("Long Tran"))
