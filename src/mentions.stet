@@ -10,13 +10,13 @@ pub type Wording { words: List<Text> }
 pub fn Wording.of(text: Str) -> Wording { Wording { words: words_of(folded(text)) } }
 
 // `forms` has the whole name, starting from each of its parts, and the first name beside each other
-// one. Their words are run together.
+// one. Their words are run together, except that a space keeps "Tim E" from being "time".
 pub type Name { first_names: List<Text>, all_names: List<Text>, forms: List<Text> }
 
 pub fn Name.of(name: Str) -> Name {
   line = folded(name)
   (_list_number, written) = unicode.split_prefix_where(line, it => not unicode.is_letter(it))
-  parts = parts_of(written)
+  parts = parts_of(written).map(part => if part.char_count() == 1 { " {part} " } else { part })
   var forms = List.filled_by(parts.size, at => (parts[at..] + parts[..at]).join(""))
 
   // A first name can be on either side of a comma, as in "Hall, Zoë" and "Sam Hall, Jr."
@@ -64,9 +64,9 @@ pub fn Wording.has_possessive_of(self, name: Name) -> Bool {
 fn after(words: [Text], form: Str) -> [Text]? {
   from words
 
-  var rest = form
+  var rest = form.trim()
   for at, word in words {
-    rest = try rest.strip_prefix(word)
+    rest = (try rest.strip_prefix(word)).trim()
     if rest.is_empty() { return words[at + 1..] }
   }
 
