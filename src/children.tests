@@ -46,6 +46,17 @@ test "a name that only looks the same is a repeat too, when it's added or edited
   })
 }
 
+test "a Turkish name in capitals is a repeat" with scenarios {
+  play(() => {
+    school = School()
+    school.teacher.send(Server.children.add("Ali Yılmaz", "3A", school.owls))
+    for name in ["ALİ YILMAZ", "Ali YILMAZ"] {
+      expect school.teacher.send(Server.children.add(name, "3A", school.owls)) fails e
+        and e.message.contains("is already in 3A")
+    }
+  })
+}
+
 test "a class is the same however it's spaced" with scenarios {
   play(() => {
     school = School()
