@@ -13,6 +13,15 @@ test "names that look the same have one key" {
   expect key(typed) == key("Zoë Hall")
 }
 
+test "every character has the same key as its capital and its small letter" {
+  for code in 0..0x20000 {
+    character = Char.of(code) else continue
+    for other in [unicode.upper_char(character), unicode.lower_char(character)] {
+      if other != character { expect key("{other}") == key("{character}") }
+    }
+  }
+}
+
 test "every kind of apostrophe is the same, and so is every dash" {
   for typed in ["O’Neil", "O‘Neil", "OʼNeil", "O`Neil", "O´Neil", "O＇Neil"] {
     expect key(typed) == key("O'Neil")
