@@ -12,9 +12,11 @@ pub spec fn look_alike(one: Text, other: Text) -> Bool {
 }
 
 // Lookalikes go before decomposing, which would split "´" in two, and again after it, since it
-// turns up more of them.
+// turns up more of them. Turkish pairs ı with I and i with İ, so all four are one letter here.
 pub fn plain(text: Str) -> Text {
   without_lookalikes(unicode.nfkd(unicode.fold_full(unicode.nfkd(without_lookalikes(text)))))
+    .replace("ı", "i")
+    .replace("i\u{307}", "i")
 }
 
 fn without_lookalikes(text: Str) -> Text {
