@@ -13,6 +13,14 @@ test "a pasted list is trimmed, and joins the class that's already there" with s
   })
 }
 
+test "a pasted line that has only a direction mark adds nobody" with scenarios {
+  play(() => {
+    school = School()
+    school.teacher.send(Server.children.add("Gus\n\u{200e}\nHal", "3A", school.owls))
+    expect school.roster().size == 8
+  })
+}
+
 test "nobody is in a class twice, and a list that has a repeat adds nobody" with scenarios {
   play(() => {
     school = School()
