@@ -21,6 +21,23 @@ test "a pasted line that has only a direction mark adds nobody" with scenarios {
   })
 }
 
+test "a pasted list adds just the names that can be seen" with scenarios {
+  var unseen = List<Text>()
+  for code in 0..0x10000 {
+    character = Char.of(code) else continue
+    if unicode.is_default_ignorable(character) or "{character}".is_blank() or code < 32 {
+      unseen.push("{character}")
+    }
+  }
+
+  play(() => {
+    school = School()
+    school.teacher.send(Server.children.add("Gus\n{unseen.join("\n")}\nHal", "5C", school.owls))
+    added = school.roster().filter(child => child.class_name == "5C")
+    expect added.map(child => child.name) == ["Gus", "Hal"]
+  })
+}
+
 test "nobody is in a class twice, and a list that has a repeat adds nobody" with scenarios {
   play(() => {
     school = School()
