@@ -72,9 +72,8 @@ export mutation add(
     invariant adds_no_namesakes(old db, db)
     invariant publishing.reveals_nobody(old db, db)
 
-    trimmed = unicode.trim(line)
-    if trimmed.is_empty() { continue }
-    name = ChildName.of(trimmed) else fail calls.invalid(
+    if spelling.key(line).is_empty() { continue }
+    name = ChildName.of(unicode.trim(line)) else fail calls.invalid(
       "Put each name on its own line, in up to 60 characters.",
       field: "names",
     )
