@@ -72,6 +72,18 @@ test "a child who is away isn't waiting, until they're back" with scenarios, tes
   })
 }
 
+test "a latecomer who goes straight into a race can be marked here" with scenarios, test_tabs {
+  play(() => {
+    school = School()
+    tab = school.teacher.open_tab("/turns")
+    tab.click("Mark Ben away")
+    _ = school.entered("Dash", "Ben")
+    tab.reload()
+    tab.click("Mark Ben here")
+    expect not school.child("Ben").is_away
+  })
+}
+
 test "marking a winner as away takes nothing from their house" with scenarios {
   play(() => {
     school = School()
