@@ -84,6 +84,22 @@ test "a latecomer who goes straight into a race can be marked here" with scenari
   })
 }
 
+test "just those who are away can be marked here, whatever they've done" with scenarios, test_tabs {
+  play(() => {
+    school = School()
+    _ = (school.confirmed("Dash", "Ada Ben"), school.entered("Toss", "Cleo Dev"))
+    away = each("Ada Cleo Esme", "Ben Dev Finn", "Ada Ben Cleo Dev Esme Finn")
+    for name in away.words() {
+      school.teacher.send(Server.children.set_away(school.child(name).id, true))
+    }
+
+    tab = school.teacher.open_tab("/turns")
+    expect tab.texts(css(".absent b")).join(" ") == away
+    for name in away.words() { tab.click("Mark {name} here") }
+    expect school.roster().all(child => not child.is_away)
+  })
+}
+
 test "marking a winner as away takes nothing from their house" with scenarios {
   play(() => {
     school = School()
