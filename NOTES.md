@@ -39,6 +39,6 @@ The rules:
 - An event's name is also refused if it has a child's first name with "'s", even in "St George's cup". That never keeps a child off the roster.
 - The same name in another class is taken for another child.
 - A child who changes house takes their points with them. One who is in a finishing order can't be removed.
-- Marking a child as away changes no points, and they can still be entered in an order. Until they've scored, the board leaves them out of their house's head count.
+- Marking a child as away changes no points, and they can still be entered in an order. They then count as having had a turn, but stay on the away list until they're marked here. Until they've scored, the board leaves them out of their house's head count.
 - No two houses share a name or a color, so there are at most eight.
 - Starting a new field day deletes every result and its history, and the roster too if that's chosen. A roster that's kept also keeps who is away.

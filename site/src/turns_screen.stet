@@ -1,6 +1,6 @@
 // Who hasn't had a turn yet, class by class.
 import icons { Icon }
-import ../../src/children { Child }
+import ../../src/children
 import ../../src/progress { Progress }
 import ./classes { ClassSelect, class_names, in_chosen_class }
 import ./house_tag { HouseTag }
@@ -13,7 +13,7 @@ fn is_absent(row: Progress) -> Bool { row.participation is :absent }
 view TurnsScreen() at "/turns" in Shell {
   live roster = await Server.progress.everyone()
   live shown = in_chosen_class(@roster)
-  live absent = @shown.filter(is_absent).map(row => row.child)
+  live marked_away = @shown.filter(row => row.child.is_away)
 
   <title>"Turns"</title>
   <header>
@@ -26,7 +26,7 @@ view TurnsScreen() at "/turns" in Shell {
   <dl class="stats">
     <div><dt>"Still waiting"</dt><dd>"{@shown.count(is_waiting)}"</dd></div>
     <div><dt>"Had a turn"</dt><dd>"{@shown.count(has_had_turn)}"</dd></div>
-    <div><dt>"Away"</dt><dd>"{@absent.size}"</dd></div>
+    <div><dt>"Away"</dt><dd>"{@shown.count(is_absent)}"</dd></div>
   </dl>
   if @roster.is_empty() {
     <p class="empty">"There are no children on the roster yet."</p>
@@ -36,7 +36,7 @@ view TurnsScreen() at "/turns" in Shell {
       <ClassCard name={name} members={@shown.filter(row => row.child.class_name == name)}/>
     }
   </div>
-  if not @absent.is_empty() { <Absences absent={@absent}/> }
+  if not @marked_away.is_empty() { <Absences rows={@marked_away}/> }
 }
 
 view ClassCard(name: Str, members: List<Progress>) {
@@ -74,15 +74,17 @@ view ClassCard(name: Str, members: List<Progress>) {
   </article>
 }
 
-view Absences(absent: List<Child>) {
+view Absences(rows: List<Progress>) {
   <section>
     <h2>"Away today"</h2>
     <ul class="list absent">
-      for child in absent {
+      for row in rows key row.child.id {
+        child = row.child
         <li>
           <div>
             <b>{child.name}</b><small><HouseTag house={child.house}/>" · {child.class_name}"</small>
           </div>
+          if has_had_turn(row) { <span class="badge">"Had a turn"</span> }
           <button
             class="small"
             aria-label="Mark {child.name} here"
