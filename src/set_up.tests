@@ -2,6 +2,7 @@ import test_tabs { css }
 import server/scenarios
 import ./board { totals }
 import ./children
+import ./events
 import ./main { play }
 import ./school { School }
 
@@ -38,5 +39,19 @@ test "nothing is cleared for a teacher, or by a request that's out of date" with
     _ = school.confirmed("Toss", "Cleo")
     expect school.judge.send(clearing) fails e and e.message.contains("changed since you saw it")
     expect totals() == ["1 Foxes 15", "1 Owls 15"]
+  })
+}
+
+test "a result that's confirmed while the head judge is being asked isn't cleared"
+    with scenarios, test_tabs {
+  play(() => {
+    school = School()
+    rehearsal = school.confirmed("Rehearsal", "Ada")
+    tab = school.judge.open_tab("/set-up")
+    tab.click("Clear the results")
+    school.judge.send(Server.events.remove(Seen.of(school.event(rehearsal))))
+    _ = school.confirmed("Dash", "Cleo")
+    tab.click("Delete")
+    expect totals() == ["1 Owls 15", "2 Foxes 0"]
   })
 }
