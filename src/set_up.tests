@@ -4,6 +4,7 @@ import ./board { totals }
 import ./children
 import ./events
 import ./main { play }
+import ./results
 import ./school { School }
 
 test "the head judge clears a rehearsal's results, and later the roster" with scenarios, test_tabs {
@@ -54,4 +55,43 @@ test "a result that's confirmed while the head judge is being asked isn't cleare
     tab.click("Delete")
     expect totals() == ["1 Owls 15", "2 Foxes 0"]
   })
+}
+
+type Meanwhile = hold_event | delete_event | add_child | remove_child | clear_results
+
+test "starting over never takes a result or a child that came after the judge looked"
+    with scenarios {
+  set_time_limit(2m)
+  (addition, other) = (each(Meanwhile.hold_event, Meanwhile.add_child), each(Meanwhile.all))
+  steps = each([addition, other], [other, addition])
+  play(() => {
+    school = School()
+    _ = (school.confirmed("Dash", "Ada"), school.planned("Hop"))
+    seen = look(school)
+    for at, step in steps { act(school, step, "Gus {at}") }
+
+    expect school.judge.send(Server.set_up.start_over(seen, :results_and_roster)) fails e
+      and e.message.contains("changed since you saw it")
+    school.judge.send(Server.set_up.start_over(look(school), :results_and_roster))
+    expect school.roster().is_empty()
+  })
+}
+
+fn look(school: School) -> Seen<Contents> {
+  Seen.of(school.judge.send(Server.set_up.overview()).contents)
+}
+
+fn act(school: School, step: Meanwhile, new_name: Text) {
+  (judge, program) = (school.judge, school.judge.send(Server.events.list()))
+  match step {
+    :hold_event => {
+      next = program.first_where(it => it.stage is :to_run)?.id else school.planned("Skip")
+      _ = judge.send(Server.results.enter(next, school.change(next, "Ada")))
+      school.confirm(next)
+    }
+    :delete_event => judge.send(Server.events.remove(Seen.of(program[0])))
+    :add_child => judge.send(Server.children.add(new_name, "3A", school.owls))
+    :remove_child => judge.send(Server.children.remove(Seen.of(school.roster()[1])))
+    :clear_results => judge.send(Server.set_up.start_over(look(school), :results))
+  }
 }
