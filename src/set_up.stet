@@ -9,7 +9,14 @@ import ./state { Event, State }
 pub data Team { house: House, size: Int }
 
 // What starting over could throw away. `steps` goes up whenever a result is entered or decided.
-pub data Contents { results: Int, children: Int, steps: Int }
+// A deletion can bring a count back down, so this also says what was added last.
+pub data Contents {
+  results: Int,
+  children: Int,
+  steps: Int,
+  latest_step: Moment?,
+  newest_child_id: Text?,
+}
 
 pub data Overview { teams: List<Team>, contents: Contents }
 pub type Clearing = results | results_and_roster
@@ -20,6 +27,8 @@ fn contents(db: State) -> Contents {
     results: program.count(event => not event.order.is_empty()),
     children: db.children.size(),
     steps: program.sum(event => event.history.size),
+    latest_step: program.filter_map(event => event.history.last()?.at).max(),
+    newest_child_id: db.children.all().keys().last(),
   }
 }
 
