@@ -1,6 +1,6 @@
 import tasks
 import test_tabs { css }
-import server/scenarios
+import server/scenarios { wait }
 import ./main { play }
 import ./school { School }
 
@@ -168,5 +168,20 @@ test "the head judge moves a child to another house, and removes them" with scen
     tab.click("Remove")
     tab.click("Remove child")
     expect tab.texts(css("tbody a")) == ["Ada", "Cleo", "Dev", "Esme", "Finn"]
+  })
+}
+
+test "a refusal doesn't leave a name on a screen that has been signed out"
+    with scenarios, test_tabs {
+  play(() => {
+    school = School()
+    _ = school.entered("Dash", "Ada")
+    tab = school.judge.open_tab("/children/{school.child("Ada").id}")
+    tab.click("Remove")
+    tab.click("Remove child")
+    expect tab.is_visible("Ada has finished an event. Take them out of its order first.")
+    _ = school.judge.post("/_calls/sign_out", "")
+    wait(5s)
+    expect tab.is_visible("Your session has ended.") and not tab.screen().contains("Ada")
   })
 }
