@@ -3,6 +3,7 @@ import calls { Seen }
 import test_tabs { BrowserTab, css }
 import server/scenarios { wait }
 import ./board { totals }
+import ./events
 import ./main { play }
 import ./results
 import ./school { School }
@@ -138,6 +139,19 @@ test "a teacher who is still amending when it's confirmed is told so" with scena
     tab.click("Submit result")
     expect tab.is_visible("This event has been confirmed, so only the head judge can change it.")
     expect totals() == ["1 Foxes 15", "2 Owls 0"]
+  })
+}
+
+test "a teacher can still read their order if the event is deleted" with scenarios, test_tabs {
+  play(() => {
+    school = School()
+    (tab, id) = begun(school)
+    school.judge.send(Server.events.remove(Seen.of(school.event(id))))
+    wait(2s)
+    expect tab.texts(css(".entry b")) == ["Ada", "Cleo"]
+    expect tab.has_text(css(".alert"), "This event has been deleted.")
+    tab.click("Submit result")
+    expect tab.has_text(css("form"), "That event has been deleted.")
   })
 }
 
