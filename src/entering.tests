@@ -1,7 +1,8 @@
 // Entering a finishing order through the page, with what can go wrong on a field.
-import calls { Seen }
+import calls { Edit, Seen }
 import test_tabs { BrowserTab, css }
 import server/scenarios { wait }
+import ./access { EventAction }
 import ./board { totals }
 import ./events
 import ./main { play }
@@ -153,6 +154,36 @@ test "a teacher can still read their order if the event is deleted" with scenari
     tab.click("Submit result")
     expect tab.has_text(css("form"), "That event has been deleted.")
   })
+}
+
+test "an unsent order outlasts anything that's done to its event" with scenarios, test_tabs {
+  set_time_limit(2m)
+  action = each(EventAction.all)
+  play(() => {
+    school = School()
+    id = school.entered("Dash", "Ada")
+    tab = school.teacher.open_tab("/events/{id}/order")
+    tab.click("Cleo, 3A")
+    interfere(school, id, action)
+    wait(2s)
+    expect tab.texts(css(".entry b")) == ["Ada", "Cleo"]
+    tab.reload()
+    expect tab.texts(css(".entry b")) == ["Ada", "Cleo"]
+  })
+}
+
+fn interfere(school: School, id: Text, action: EventAction) {
+  if action is :correct | :reopen { school.confirm(id) }
+  (judge, event, change) = (school.judge, school.event(id), school.change(id, "Dev"))
+  renaming = Edit.of(event.details, events.Details { name: "Walk" })
+  match action {
+    :edit_details => _ = judge.send(Server.events.update(id, renaming))
+    :delete => judge.send(Server.events.remove(Seen.of(event)))
+    :enter => _ = judge.send(Server.results.enter(id, change))
+    :confirm => school.confirm(id)
+    :correct => _ = judge.send(Server.results.correct(id, change, "Photo"))
+    :reopen => judge.send(Server.results.reopen(Seen.of(event)))
+  }
 }
 
 test "the head judge's correction needs a reason, which is kept" with scenarios, test_tabs {
