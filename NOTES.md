@@ -33,7 +33,7 @@ The rules:
 - Of two equal results, the one that was confirmed first counts. A correction doesn't change that order, but reopening does. The total is the same either way.
 - A correction to a confirmed event needs a reason, and takes effect at once. Reopening an event takes its points off the board until it's confirmed again. Staff see both in its history.
 - A teacher can delete an event only while it has no finishing order. They can clear an order that isn't confirmed.
-- If two people enter the same event, the second is asked which order to keep. The two are never merged.
+- If two people enter the same event, the second is asked which order to keep. The two are never merged. If the event is deleted meanwhile, an unsent order stays on the screen to be copied.
 - Two names of children, classes or houses are the same if they differ only in capitals, spacing, invisible characters, the kind of apostrophe or dash, or a Greek or Cyrillic letter that looks like a Latin one. So "3 a" joins "3A". Turkish ı and İ both count as i. Accents and punctuation count, so "Zoe" isn't "Zoë", and "Ann A." isn't "Anna".
 - The name of an event or a house, or a location, is refused if it has a child's name in it. That means the whole name, or the first name beside any other part of it, in either order. One word may come between a first name and what follows it. Accents, punctuation and a list's numbering are ignored. A child whose name is already in such a text is refused too, until the text is changed.
 - An event's name is also refused if it has a child's first name with "'s", even in "St George's cup". That never keeps a child off the roster.

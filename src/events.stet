@@ -6,6 +6,7 @@ import ./access
 import ./publishing
 import ./state { State }
 
+pub type Action = access.EventAction
 pub type Details = state.EventDetails
 pub type Kind = state.EventKind
 pub type Stage = state.Stage
@@ -45,6 +46,15 @@ fn confirmed_at(event: state.Event) -> Moment {
 
 export query list(_staff: Staff, db: State) -> List<Event> {
   in_program_order(db).map(((id, event)) => shown(id, event))
+}
+
+pub data Found { event: Event, allowed: List<Action> }
+
+// A refusal would take away the screen, along with an order that's being entered on it. So for an
+// event that has been deleted, this gives none.
+export query find(staff: Staff, db: State, id: Text) -> Found? {
+  saved = try db.events.get(id)
+  Found { event: shown(id, saved), allowed: access.allowed_actions(staff, saved) }
 }
 
 export mutation add(staff: Staff, edit db: State, edit tx: Tx, details: Details) -> Text {

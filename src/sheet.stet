@@ -5,13 +5,12 @@ import ../share/points { points_for }
 import ./access
 import ./account
 import ./children { Child }
-import ./events { Event }
+import ./events { Action, Event }
 import ./rulebook
 import ./scorecard { Result, Scorecard, points_of }
 import ./scores
 import ./state { State }
 
-pub type Action = access.EventAction
 pub type Happening = state.Happening
 
 // What a result does for the child's house, or would do once it's confirmed.

@@ -5,9 +5,9 @@ import router
 import widgets/dialog
 import widgets/menus
 import widgets/toasts
-import ../../src/events { Event }
+import ../../src/events { Action, Event }
 import ../../src/results
-import ../../src/sheet { Action }
+import ../../src/sheet
 import ./event_forms { EventEditor }
 import ./event_parts { StageBadge, when_and_where }
 import ./layout { Shell }

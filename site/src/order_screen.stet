@@ -3,37 +3,53 @@
 import drafts
 import editing { Draft }
 import router
-import ../../share/finishing { Finisher }
-import ../../src/events { Event }
+import ../../share/finishing { Finisher, Order }
+import ../../src/events { Details }
 import ../../src/progress { Progress }
 import ../../src/results
-import ../../src/sheet
 import ./child_picker { ChildPicker }
 import ./layout { Field, Shell }
 import ./order_list { OrderList, SavedOrder }
 
 view OrderScreen(id: Text) at "/events/{id}/order" in Shell {
-  live page = await Server.sheet.of_event(id)
+  live found = await Server.events.find(id)
   live roster = await Server.progress.everyone()
 
-  <title>"Finishing order · {@page.event.details.name}"</title>
+  if @found is some(found) {
+    <Heading details={found.event.details} is_locked={found.allowed.is_empty()}/>
+  } else {
+    <title>"Deleted event"</title>
+    <h1>"Deleted event"</h1>
+    <p class="alert warning" role="alert">
+      "This event has been deleted. If you need this order, note it down before you leave."
+    </p>
+  }
+  <OrderEditor
+    id={id}
+    saved={@found?.event.order else []}
+    roster={@roster}
+    is_correction={@found?.allowed.has(:correct) == true}
+  />
+}
+
+view Heading(details: Details, is_locked: Bool) {
+  <title>"Finishing order · {details.name}"</title>
   <hgroup>
-    <h1>{@page.event.details.name}</h1>
-    match @page.event.details.kind {
+    <h1>{details.name}</h1>
+    match details.kind {
       :race => <p>"Tap the children in the order that they cross the line."</p>
       :throw => <p>"Tap the children in order, starting with the best throw."</p>
     }
   </hgroup>
-  if @page.allowed.is_empty() {
+  if is_locked {
     <p class="alert warning" role="alert">
       "This event has been confirmed. Ask the head judge if it needs correcting."
     </p>
   }
-  <OrderEditor saved={@page.event} roster={@roster} is_correction={@page.allowed.has(:correct)}/>
 }
 
-view OrderEditor(saved: Event, roster: List<Progress>, is_correction: Bool) {
-  var draft = Draft.of(saved.order)
+view OrderEditor(id: Text, saved: Order, roster: List<Progress>, is_correction: Bool) {
+  var draft = Draft.of(saved)
   live order: List<Finisher> = @draft.filter_map(finisher => finisher.value())
 
   <div class="editor">
@@ -41,21 +57,21 @@ view OrderEditor(saved: Event, roster: List<Progress>, is_correction: Bool) {
     <form
       class="card"
       edits={edit @draft}
-      key={saved.id}
+      key={id}
       on.submit={
         if is_correction {
-          await Server.results.correct(saved.id, form)
+          await Server.results.correct(id, form)
         } else {
-          await Server.results.enter(saved.id, form)
+          await Server.results.enter(id, form)
         }
 
-        router.return_to("/events/{saved.id}")
+        router.return_to("/events/{id}")
       }
     >
       <h2>"Finishing order"</h2>
       <OrderList roster={roster} order={@order} on.change={@draft.set(value)}/>
-      if not saved.order.is_empty() and saved.order != @order {
-        <SavedOrder roster={roster} order={saved.order}/>
+      if not saved.is_empty() and saved != @order {
+        <SavedOrder roster={roster} order={saved}/>
       }
       if is_correction {
         <Field
@@ -72,15 +88,15 @@ view OrderEditor(saved: Event, roster: List<Progress>, is_correction: Bool) {
           type="button"
           on.click={
             form.reset()
-            router.return_to("/events/{saved.id}")
+            router.return_to("/events/{id}")
           }
         >
           "Cancel"
         </button>
-        <button class="primary" disabled={@order.is_empty() and saved.order.is_empty()}>
+        <button class="primary" disabled={@order.is_empty() and saved.is_empty()}>
           if is_correction {
             "Save correction"
-          } else if @order.is_empty() and not saved.order.is_empty() {
+          } else if @order.is_empty() and not saved.is_empty() {
             "Clear the order"
           } else {
             "Submit result"
