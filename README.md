@@ -28,7 +28,7 @@ src/ is the server, site/ is the page, and share/ has what both use. Start readi
 | The board that families are sent has each house once, best first. Its total, bonus, place and head counts are what the saved events and roster give. | Which events are listed as results or as still to come, and in what order. |
 | Given a finishing order, the medals go to the houses of just the children in its top three places. | That each result on the board gets its own event's medals. |
 | Teachers are sent every child once, with their turns and points. A child is marked as waiting just when they're in no finishing order and aren't away. | Sorting that list, and grouping it by class. |
-| What the head judge is told of a result, such as "+5 bonus" or "Replaces a 7", comes to just what that child would gain if the event were confirmed next. | That the sheet lists each finisher with their place, and what it says once the event is confirmed. |
+| An event's sheet has each finisher in order, with their place and points. What the head judge is told of a result, such as "+5 bonus" or "Replaces a 7", comes to just what that child would gain if the event were confirmed next. | The name and house beside each finisher, and whether a result is said to count once the event is confirmed. |
 | No change gives a class the same name twice. | Deciding whether two names look the same. |
 | No change puts a child's name in the name of an event or a house, or in a location, whichever of the two is saved first. | Finding a name in a text, and refusing "Zoë's rerun". |
 | The public board is the same whatever the children are called, and is never refused. The compiler also checks that just one function can read a saved name, and that needs a signed-in member of staff. | That no other route tells a visitor about a child. |

@@ -1,6 +1,6 @@
 // An event as the staff see it: who finished where, what that's worth, and who has done what to it.
 import server/backend { Staff }
-import ../share/finishing { place_at }
+import ../share/finishing { Finisher, due_place, place_at }
 import ../share/points { points_for }
 import ./access
 import ./account
@@ -21,6 +21,11 @@ pub data Step { what: Happening, staff_name: Text, at: Moment }
 pub data Sheet { event: Event, lines: List<Line>, history: List<Step>, allowed: List<Action> }
 
 export query of_event(staff: Staff, db: State, id: Text) -> Sheet {
+  // The head judge is shown the very order that they would confirm.
+  claim if succeeds {
+    db.events.row(id)?.order == result.event.order and spell_out(result.lines, result.event.order)
+  }
+
   // Confirming an event does what the head judge is told that it would.
   claim if succeeds and db.events.row(id) is some(saved) and not saved.is_confirmed {
     every line in result.lines { comes_true(line, db.events.entries(), confirmed(id, saved)) }
@@ -51,6 +56,7 @@ fn finishers_of(staff: Staff, db: State, event: state.Event) -> List<Child> {
 
 fn lines_of(db: State, event_id: Str, event: state.Event, finishers: [Child]) -> List<Line> {
   proved require finishers.map(child => child.id) == event.order.map(it => it.child_id)
+  claim spell_out(result, event.order)
   claim if not event.is_confirmed {
     every line in result {
       comes_true(line, db.events.entries(), confirmed(event_id, event))
@@ -100,6 +106,14 @@ fn effect_of(earned: Result, own: [Result], is_confirmed: Bool) -> Effect {
 }
 
 // ## What a line promises
+
+spec fn spell_out(lines: [Line], order: [Finisher]) -> Bool {
+  lines.size == order.size and every i in 0..order.size {
+    lines[i].child.id == order[i].child_id
+      and lines[i].place == due_place(order, i)
+      and lines[i].points == rulebook.worth(lines[i].place)
+  }
+}
 
 spec fn promised(effect: Effect, points: Int) -> Int {
   match effect {
