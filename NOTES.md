@@ -1,7 +1,12 @@
 # Notes
 
 ## Open questions for the owner
-- **Is part of a name a name?** The board can't show a name as it is on the roster, and an event can't be called "Zoë's rerun". But with Zoë Hall on the roster, "Rerun for Zoë" is accepted, as are nicknames and misspellings. Refusing every first name and surname would also refuse "Long jump" and "Sports hall".
+Please answer the first three before the board goes public, since each is a way round rule 1 or 6.
+- **Is part of a name a name?** With Zoë Hall on the roster, "Rerun for Zoë", "Zoë H.", "Z. Hall" and "ZoeHallRerun" are accepted, as are nicknames and misspellings. So is "Zoë's" in a location or a house's name, or in an event that was added before she was. Refusing every first name and surname would also refuse "Long jump" and "Sports hall". The alternative that we'd suggest is to ask "Is this a child?" whenever one matches, and let staff say no.
+- **Should the head judge be warned of names that are already saved?** If an earlier release let in a public name or a repeated child, it stays until staff edit it, and nothing points it out. Until then, read through the board and the roster after an upgrade.
+- **When are two entries the same child?** "Zoë Hall" and "Hall, Zoë" are two children, who each earn a bonus. So are "Ada K" and "Ada K.", "Νίκος" and "ΝΙΚΟΣ", and one name in both "3A" and "Class 3A". The alternative is to ask about near matches.
+- **May a teacher erase an event that has been run?** They can clear its order and then delete it, even if the head judge had confirmed and reopened it. Its history goes too. The alternative is that only the head judge deletes an event that has a history.
+- **Should a new field day forget who was away?** It doesn't, so a child who missed the rehearsal is under "Away today", and isn't shown as needing a turn.
 - **How many points?** The brief gives no numbers. Places earn 10, 7, 5, 3 and 2, any later finish earns 1, and the bonus is 5. They're set in share/points.stet, and the claims and tests repeat them.
 - **Should a small house get a handicap?** A larger house can earn more bonuses. Totals aren't scaled, and the Set up screen shows each house's size so that they can be evened out.
 - **Is a start without a finish a turn?** Here it isn't. The child is left out of the order, earns nothing, and stays on the list of those who need a turn.
@@ -30,6 +35,7 @@ The rules:
 - A child has had a turn as soon as they're in a finishing order, even one that isn't confirmed yet.
 - Nobody can create their own account. The head judge invites each teacher.
 - A head judge can make a deputy, who then has all the same powers.
+- An account that ADMIN_EMAIL added is called "Head judge", in an event's history too, even once it has been made a teacher.
 - Of two equal results, the one that was confirmed first counts. A correction doesn't change that order, but reopening does. The total is the same either way.
 - A correction to a confirmed event needs a reason, and takes effect at once. Reopening an event takes its points off the board until it's confirmed again. Staff see both in its history.
 - A teacher can delete an event only while it has no finishing order. They can clear an order that isn't confirmed.

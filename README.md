@@ -22,15 +22,15 @@ src/ is the server, site/ is the page, and share/ has what both use. Start readi
 
 | Proved | Only tested |
 |-|-|
-| No change by anyone but a head judge confirms an event, alters or deletes a confirmed one, or renames, moves or removes a child. Only staff change events or the roster. | That people can do what they're meant to, and what a refusal tells them. |
+| No change by anyone but a head judge confirms an event, alters or deletes a confirmed one, or renames, moves or removes a child. Only staff change events or the roster. | That only a head judge gives roles, that people can do what they're meant to, what a refusal tells them, and what an event's history records. |
 | Each finisher gets the place that the order gives them, and two share one only if they tied. | The page's edits to an order, such as dragging a child out of a tie. |
 | A child earns their best three results from the confirmed events, and one bonus if they have any. A fourth counts only by displacing a lower one, and another event never lowers what they've earned. | Which of two equal results is marked as counting, and the rest of a child's own page. |
 | The board that families are sent has each house once, best first. Its total, bonus, place and head counts are what the saved events and roster give. | Which events are listed as results or as still to come, and in what order. |
 | Given a finishing order, the medals go to the houses of just the children in its top three places. | That each result on the board gets its own event's medals. |
 | Teachers are sent every child once, with their turns and points. A child is marked as waiting just when they're in no finishing order and aren't away. | Sorting that list, and grouping it by class. |
 | An event's sheet has each finisher in order, with their place and points. What the head judge is told of a result, such as "+5 bonus" or "Replaces a 7", comes to just what that child would gain if the event were confirmed next. | The name and house beside each finisher, and whether a result is said to count once the event is confirmed. |
-| No change gives a class the same name twice. | Deciding whether two names look the same. |
-| No change puts a child's name in the name of an event or a house, or in a location, whichever of the two is saved first. | Finding a name in a text, and refusing "Zoë's rerun". |
+| No change gives a class two names that are judged to look the same. | Deciding whether two names look the same. |
+| If the search finds a child's name in the name of an event or a house, or in a location, no change saves whichever of the two comes second. | Finding a name in a text, and refusing "Zoë's rerun". |
 | The public board is the same whatever the children are called, and is never refused. The compiler also checks that just one function can read a saved name, and that needs a signed-in member of staff. | That no other route tells a visitor about a child. |
 | No change leaves a finisher off the roster, or a child without a house. | |
 
@@ -38,9 +38,9 @@ The proofs about points compare the code with src/rulebook.stet, which states th
 
 **Checked as it runs:** each order is checked for a repeated child as it arrives, and that check is proved right. The rules in the first and last rows are also checked at each save.
 
-**Where the rules about names stop:** they're about changes, and about children who are on the roster. A repeat or a public name that an earlier release saved stays until staff edit it. Nothing finds a nickname, a misspelling or a first name by itself, so the event form still asks staff to leave names out.
+**Where the rules about names stop:** they're about changes, and about children who are on the roster. A repeat or a public name that an earlier release saved stays until staff edit it. Their claims use the code's own search and comparison, so they allow whatever those miss. Nothing finds a nickname, a misspelling, or one part of a longer name by itself or with an initial, so the event form still asks staff to leave names out.
 
-Nothing about the page is proved. Its tests read back the figures and lists, and try stale screens, two people at once, a lost reply and a lost signal.
+Nothing about the page is proved. Its tests read back the figures and lists, and try stale screens, two people at once, a lost reply, a lost signal and a session that ends.
 
 ## Stet's parts
 The page uses the starter's look, data_table, sortable, dialog, menus, toasts, relative_time, avatar and icons. It leaves out combobox, since at a finish line it's quicker to tap tiles that stay still than to pick from a list that closes. It leaves out tabs, so that events that need the head judge are never hidden, and tooltips, since most people will be on phones.
