@@ -45,18 +45,22 @@ export query overview(staff: Staff, db: State) -> Overview {
 export mutation start_over(staff: Staff, edit db: State, seen: Seen<Contents>, clearing: Clearing) {
   access.check_head_judge(staff, "start a new field day")
   seen.check_unchanged(contents(db))
-  for (id, event) in db.events.all().to_list() {
+  program = db.events.all().to_list()
+  for at, (id, event) in program {
+    invariant every other: Text {
+      has_no_order(db, other) or any i in at..program.size { program[i].0 == other }
+    }
+
     db.events.put(id, Event { details: event.details })
   }
 
+  // So no finisher can be left off the roster.
+  prove every id: Text { has_no_order(db, id) }
+  prove every id: Text { not state.is_a_finisher(db.events, id) }
   if clearing is :results { return }
-  spec roster = db.children
-  for child in children.all(staff, db) {
-    // This shows the prover that no finisher is left off the roster.
-    invariant every id: Text {
-      if state.is_a_finisher(db.events, id) { db.children.row(id) == roster.row(id) }
-    }
+  for child in children.all(staff, db) { children.take_off_roster(edit db, child) }
+}
 
-    children.take_off_roster(edit db, child)
-  }
+spec fn has_no_order(db: State, id: Text) -> Bool {
+  if db.events.row(id) is some(event) { event.order.is_empty() }
 }
