@@ -50,8 +50,8 @@ a.quiet:hover { text-decoration: underline }
 .masthead { margin-block-start: 6vh; color: var(--primary-text); font-size: 1.3rem; font-weight: 800 }
 .sign-in { width: 100%; max-width: 24rem; margin-inline: auto }
 .signed-out { visibility: hidden }
-/* The notices are outside the layout, and a refusal may name a child. */
-body:has(.signed-out) #notices { visibility: hidden }
+/* The notices move into the top dialog, and a refusal may name a child. */
+.sign-in-again #notices { visibility: hidden }
 .sign-in-again { width: 26rem; border: 0; background: none; box-shadow: none }
 .sign-in-again[open] { display: grid; gap: 1rem }
 .sign-in-again > .row { order: -1 }
