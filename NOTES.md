@@ -1,16 +1,8 @@
 # Notes
 
 ## Open questions for the owner
-Please answer the first three before the board goes public, since each is a way round rule 1 or 6.
-- **Is part of a name a name?** With Zoë Hall on the roster, "Rerun for Zoë", "Zoë H.", "Z. Hall" and "ZoeHallRerun" are accepted, as are nicknames and misspellings. So is "Zoë's" in a location or a house's name, or in an event that was added before she was. Refusing every first name and surname would also refuse "Long jump" and "Sports hall". The alternative that we'd suggest is to ask "Is this a child?" whenever one matches, and let staff say no.
-- **Should the head judge be warned of names that are already saved?** If an earlier release let in a public name or a repeated child, it stays until staff edit it, and nothing points it out. Until then, read through the board and the roster after an upgrade.
-- **When are two entries the same child?** "Zoë Hall" and "Hall, Zoë" are two children, who each earn a bonus. So are "Ada K" and "Ada K.", "Νίκος" and "ΝΙΚΟΣ", and one name in both "3A" and "Class 3A". The alternative is to ask about near matches.
 - **May a teacher erase an event that has been run?** They can clear its order and then delete it, even if the head judge had confirmed and reopened it. Its history goes too. The alternative is that only the head judge deletes an event that has a history.
 - **Should a new field day forget who was away?** It doesn't, so a child who missed the rehearsal is under "Away today", and isn't shown as needing a turn.
-- **How many points?** The brief gives no numbers. Places earn 10, 7, 5, 3 and 2, any later finish earns 1, and the bonus is 5. They're set in share/points.stet, and the claims and tests repeat them.
-- **Should a small house get a handicap?** A larger house can earn more bonuses. Totals aren't scaled, and the Set up screen shows each house's size so that they can be evened out.
-- **Is a start without a finish a turn?** Here it isn't. The child is left out of the order, earns nothing, and stays on the list of those who need a turn.
-- **Are there relays?** Each place belongs to a child, so there are no team events.
 
 ## Rules that must always hold
 Who may see and do what:

@@ -16,6 +16,17 @@ Open http://127.0.0.1:8081 and sign in with those details, as the head judge. Ad
 
 src/ is the server, site/ is the page, and share/ has what both use. Start reading at src/rulebook.stet for the scoring, and at src/state.stet for the data and its rules.
 
+## Scoring and its limits
+- Places earn 10, 7, 5, 3 and 2 points, any later finish earns 1, and the bonus is 5. They're set in share/points.stet, and the claims and tests repeat them.
+- Totals aren't scaled by house size, so a larger house can earn more bonuses. Set up shows each house's size, so that they can be evened out.
+- A start without a finish isn't a turn. The child is left out of the order, earns nothing, and still needs a turn.
+- There are no relays, since each place belongs to one child.
+
+## Limits on names
+- **Leave children's names out of events, locations and houses,** as the event form advises. A full name is refused, but part of one usually isn't, and staff aren't asked "Is this a child?" With Zoë Hall on the roster, "Rerun for Zoë", "Zoë H.", "Z. Hall" and "ZoeHallRerun" all reach the public board, as do nicknames and misspellings. So does "Zoë's" in a location or a house's name, or in an event that was added before she was.
+- **Write the roster one way,** such as first name and then surname. Staff aren't asked about near matches, so "Zoë Hall" and "Hall, Zoë" are two children, who each earn a bonus. So are "Ada K" and "Ada K.", "Νίκος" and "ΝΙΚΟΣ", and one name in both "3A" and "Class 3A".
+- **There's no warning about names that an earlier release saved.** A public name or a repeated child that it let in stays until staff edit it.
+
 ## What's proved, and what's only tested
 
     stet prove --thorough && stet test --thorough --scripts
@@ -38,7 +49,7 @@ The proofs about points compare the code with src/rulebook.stet, which states th
 
 **Checked as it runs:** each order is checked for a repeated child as it arrives, and that check is proved right. The rules in the first and last rows are also checked at each save.
 
-**Where the rules about names stop:** they're about changes, and about children who are on the roster. A repeat or a public name that an earlier release saved stays until staff edit it. Their claims use the code's own search and comparison, so they allow whatever those miss. Nothing finds a nickname, a misspelling, or one part of a longer name by itself or with an initial, so the event form still asks staff to leave names out.
+**Where the rules about names stop:** they're about changes, and about children who are on the roster. Their claims use the code's own search and comparison, so they allow whatever those miss, including everything under "Limits on names".
 
 Nothing about the page is proved. Its tests read back the figures and lists, and try stale screens, two people at once, a lost reply, a lost signal and a session that ends.
 
