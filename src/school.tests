@@ -29,12 +29,26 @@ pub fn School.new() -> School {
   School { judge, teacher: people.teacher("Tess"), foxes, owls }
 }
 
+// An even smaller school, with three children in one house.
+pub fn School.red_only() -> School {
+  judge = head_judge()
+  red = judge.send(Server.houses.add(houses.Details { name: "Red", color: :red }))
+  judge.send(Server.children.add("Ada King\nBen Shaw\nCleo Diaz", "3A", red))
+  School { judge, teacher: people.teacher("Tess"), foxes: red, owls: red }
+}
+
 pub fn School.roster(self) -> List<Child> {
   @judge.send(Server.progress.everyone()).map(it => it.child)
 }
 
+// A first name is enough.
 pub fn School.child(self, name: Str) -> Child {
-  @roster().first_where(child => child.name == name) else panic("there's no such child")
+  found = @roster().first_where(child => child.name == name or child.name.starts_with("{name} "))
+  found else panic("there's no such child")
+}
+
+pub fn School.set_away(self, name: Str, is_away: Bool) {
+  @teacher.send(Server.children.set_away(@child(name).id, is_away))
 }
 
 pub fn School.event(self, id: Str) -> Event { @judge.send(Server.sheet.of_event(id)).event }

@@ -1,4 +1,4 @@
-import test_tabs { css }
+import test_tabs { css, open_tab }
 import server/scenarios
 import ./board { totals }
 import ./children
@@ -94,4 +94,34 @@ fn act(school: School, step: Meanwhile, new_name: Text) {
     :remove_child => judge.send(Server.children.remove(Seen.of(school.roster()[1])))
     :clear_results => judge.send(Server.set_up.start_over(look(school), :results))
   }
+}
+
+// ## Away marks
+
+test "a child who missed the rehearsal needs a turn on the day" with scenarios, test_tabs {
+  play(() => {
+    school = rehearsed_without_cleo()
+    expect totals() == ["1 Red 27"] and turnout() == ["2 of 2 children scored"]
+    tab = school.judge.open_tab("/set-up")
+    tab.click("Clear the results")
+    tab.click("Delete")
+    expect_a_fresh_day(school)
+  })
+}
+
+fn rehearsed_without_cleo() -> School {
+  school = School.red_only()
+  school.set_away("Cleo", true)
+  _ = school.confirmed("Sack race", "Ada Ben")
+  school
+}
+
+fn turnout() -> List<Text> { open_tab("/", browser: "family").texts(css(".turnout")) }
+
+fn expect_a_fresh_day(school: School) {
+  expect totals() == ["1 Red 0"]
+  expect turnout() == ["0 of 3 children scored"]
+  tab = school.teacher.open_tab("/turns")
+  expect tab.texts(css(".waiting a")) == ["Ada King", "Ben Shaw", "Cleo Diaz"]
+  expect not tab.is_visible("Away today")
 }
