@@ -4,6 +4,7 @@ import server/backend { Staff }
 import ./access
 import ./children
 import ./houses { House }
+import ./rulebook
 import ./state { Event, State }
 
 pub data Team { house: House, size: Int }
@@ -43,6 +44,23 @@ export query overview(staff: Staff, db: State) -> Overview {
 
 // The houses, the program and the staff all stay.
 export mutation start_over(staff: Staff, edit db: State, seen: Seen<Contents>, clearing: Clearing) {
+  // When a new field day starts, every child on the roster needs a turn.
+  claim if succeeds {
+    every id: Text {
+      if db.children.row(id) is some(child) {
+        not child.is_away and rulebook.turns(db.events.entries(), id) == 0
+      }
+    }
+  }
+
+  // A roster that's kept has the same children, in the same classes and houses.
+  claim if succeeds and clearing is :results {
+    every id: Text {
+      db.children.row(id)?.class_name == (old db).children.row(id)?.class_name
+        and db.children.row(id)?.house_id == (old db).children.row(id)?.house_id
+    }
+  }
+
   access.check_head_judge(staff, "start a new field day")
   seen.check_unchanged(contents(db))
   program = db.events.all().to_list()
