@@ -2,7 +2,6 @@
 
 ## Open questions for the owner
 - **May a teacher erase an event that has been run?** They can clear its order and then delete it, even if the head judge had confirmed and reopened it. Its history goes too. The alternative is that only the head judge deletes an event that has a history.
-- **Should a new field day forget who was away?** It doesn't, so a child who missed the rehearsal is under "Away today", and isn't shown as needing a turn.
 
 ## Rules that must always hold
 Who may see and do what:
@@ -21,6 +20,7 @@ The rules:
 8. Nobody finishes the same event twice.
 9. Every finisher is on the roster, and every child is in a house that exists.
 10. A class can't have the same name twice, since that child could earn two bonuses.
+11. When a new field day starts, every child on the roster needs a turn.
 
 ## Other rules that you'd notice
 - Children who tie share a place and each get its points. The next place is skipped, as in 1st, 2nd, 2nd, 4th. Houses that tie share a place too.
@@ -39,4 +39,5 @@ The rules:
 - A child who changes house takes their points with them. One who is in a finishing order can't be removed.
 - Marking a child as away changes no points, and they can still be entered in an order. They then count as having had a turn, but stay on the away list until they're marked here. Until they've scored, the board leaves them out of their house's head count.
 - No two houses share a name or a color, so there are at most eight.
-- Starting a new field day deletes every result and its history, and the roster too if that's chosen. A roster that's kept also keeps who is away.
+- Starting a new field day deletes every result, history and away mark, and the roster too if that's chosen. "Clear the results" is offered whenever there's a finishing order or an away mark to clear.
+- Before starting over, the head judge is told how many children are marked away, if any are, counting those who have had a turn. If that number has changed since, starting over is refused, as it is for a new result or child.

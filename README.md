@@ -39,6 +39,7 @@ src/ is the server, site/ is the page, and share/ has what both use. Start readi
 | The board that families are sent has each house once, best first. Its total, bonus, place and head counts are what the saved events and roster give. | Which events are listed as results or as still to come, and in what order. |
 | Given a finishing order, the medals go to the houses of just the children in its top three places. | That each result on the board gets its own event's medals. |
 | Teachers are sent every child once, with their turns and points. A child is marked as waiting just when they're in no finishing order and aren't away. | Sorting that list, and grouping it by class. |
+| When a new field day starts, every child on the roster needs a turn, since nobody is away or in a finishing order. A roster that's kept has the same children, classes and houses. | When starting over is offered, what the head judge is asked, and refusing it if things have changed since. |
 | An event's sheet has each finisher in order, with their place and points. What the head judge is told of a result, such as "+5 bonus" or "Replaces a 7", comes to just what that child would gain if the event were confirmed next. | The name and house beside each finisher, and whether a result is said to count once the event is confirmed. |
 | No change gives a class two names that are judged to look the same. | Deciding whether two names look the same. |
 | If the search finds a child's name in the name of an event or a house, or in a location, no change saves whichever of the two comes second. | Finding a name in a text, and refusing "Zoë's rerun". |

@@ -14,6 +14,7 @@ pub data Team { house: House, size: Int }
 pub data Contents {
   results: Int,
   children: Int,
+  away: Int,
   steps: Int,
   latest_step: Moment?,
   newest_child_id: Text?,
@@ -27,6 +28,7 @@ fn contents(db: State) -> Contents {
   Contents {
     results: program.count(event => not event.order.is_empty()),
     children: db.children.size(),
+    away: db.children.all().values().count(child => child.is_away),
     steps: program.sum(event => event.history.size),
     latest_step: program.filter_map(event => event.history.last()?.at).max(),
     newest_child_id: db.children.all().keys().last(),
@@ -75,8 +77,18 @@ export mutation start_over(staff: Staff, edit db: State, seen: Seen<Contents>, c
   // So no finisher can be left off the roster.
   prove every id: Text { has_no_order(db, id) }
   prove every id: Text { not state.is_a_finisher(db.events, id) }
-  if clearing is :results { return }
-  for child in children.all(staff, db) { children.take_off_roster(edit db, child) }
+
+  roster = db.children.all().keys()
+  for at, id in roster {
+    invariant every other: Text {
+      if db.children.row(other)?.is_away == true { roster[at..].has(other) }
+    }
+
+    match clearing {
+      :results => children.set_away(staff, edit db, id, false)
+      :results_and_roster => children.take_off_roster(edit db, children.find(staff, db, id))
+    }
+  }
 }
 
 spec fn has_no_order(db: State, id: Text) -> Bool {

@@ -1,5 +1,5 @@
 import test_tabs { css, open_tab }
-import server/scenarios
+import server/scenarios { becomes_true, wait }
 import ./board { totals }
 import ./children
 import ./events
@@ -104,8 +104,88 @@ test "a child who missed the rehearsal needs a turn on the day" with scenarios, 
     expect totals() == ["1 Red 27"] and turnout() == ["2 of 2 children scored"]
     tab = school.judge.open_tab("/set-up")
     tab.click("Clear the results")
+    expect tab.is_visible(
+      "1 child is marked away. A new field day clears every away mark. This can't be undone."
+    )
     tab.click("Delete")
     expect_a_fresh_day(school)
+  })
+}
+
+test "an away mark can be cleared though nothing has been run" with scenarios, test_tabs {
+  play(() => {
+    school = School.red_only()
+    _ = school.planned("Sack race")
+    school.set_away("Cleo", true)
+    tab = school.judge.open_tab("/set-up")
+    tab.click("Clear the results")
+    expect tab.is_visible("Delete the away marks and any event history?")
+    tab.click("Delete")
+    expect tab.is_disabled("Clear the results")
+    expect_a_fresh_day(school)
+  })
+}
+
+test "a latecomer who won the rehearsal isn't away on the day" with scenarios, test_tabs {
+  play(() => {
+    school = School.red_only()
+    school.set_away("Cleo", true)
+    _ = school.confirmed("Sack race", "Cleo")
+    tab = school.judge.open_tab("/set-up")
+    tab.click("Clear the results")
+    expect tab.has_text(css("dialog"), "1 child is marked away.")
+    tab.click("Delete")
+    expect_a_fresh_day(school)
+  })
+}
+
+test "either question says how many are away, if any are" with scenarios, test_tabs {
+  button = each("Clear the results", "Clear results and roster")
+  play(() => {
+    school = School.red_only()
+    _ = school.confirmed("Sack race", "Ada Ben")
+    tab = school.judge.open_tab("/set-up")
+    tab.click(button)
+    expect tab.is_visible("This can't be undone.") and not tab.has_text(css("dialog"), "away")
+    for name in ["Ben", "Cleo"] { school.set_away(name, true) }
+    tab.reload()
+    tab.click(button)
+    expect tab.has_text(css("dialog"), "2 children are marked away.")
+  })
+}
+
+test "starting over is refused if the number away changes during the question"
+    with scenarios, test_tabs {
+  (name, is_away, still_away) = each(("Ben", true, "Ben Shaw, Cleo Diaz"), ("Cleo", false, ""))
+  page_hears = each(true, false)
+  play(() => {
+    school = rehearsed_without_cleo()
+    tab = school.judge.open_tab("/set-up")
+    tab.click("Clear the results")
+    if not page_hears { tab.set_network(:offline) }
+    school.set_away(name, is_away)
+    wait(2s)
+    tab.click("Delete")
+    tab.set_network(:ok)
+    expect becomes_true(20s, () => tab.has_text(css("body"), "changed since"))
+    expect totals() == ["1 Red 27"]
+    expect school.roster().filter(it => it.is_away).map(it => it.name).join(", ") == still_away
+  })
+}
+
+test "the number that counts is the question's, and not the one that the screen opened with"
+    with scenarios, test_tabs {
+  play(() => {
+    school = rehearsed_without_cleo()
+    tab = school.judge.open_tab("/set-up")
+    school.set_away("Cleo", false)
+    wait(2s)
+    tab.click("Clear the results")
+    school.set_away("Ben", true)
+    wait(2s)
+    tab.click("Delete")
+    expect tab.has_text(css("body"), "changed since")
+    expect totals() == ["1 Red 27"] and school.child("Ben").is_away
   })
 }
 

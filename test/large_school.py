@@ -62,6 +62,16 @@ def hold(heat):
     return event, order
 
 
+def mark_away(child):
+    call(judge, "children/set_away", id=child["id"], is_away=True)
+
+
+def start_over(clearing):
+    contents = call(judge, "set_up/overview")["contents"]
+    call(judge, "set_up/start_over", seen=contents, clearing=clearing)
+    check_board(dict.fromkeys(COLORS, 0))
+
+
 def check_refused(reason, route, **arguments):
     try:
         call(judge, route, **arguments)
@@ -117,6 +127,11 @@ with running_server():
 
 with running_server():
     check_board(expected)
-    contents = call(judge, "set_up/overview")["contents"]
-    call(judge, "set_up/start_over", seen=contents, clearing="results_and_roster")
-    check_board(dict.fromkeys(COLORS, 0))
+    with ThreadPoolExecutor(8) as teachers:
+        list(teachers.map(mark_away, roster))
+    start_over("results")
+    assert [row["participation"] for row in call(judge, "progress/everyone")] == ["waiting"] * 1200
+
+    with ThreadPoolExecutor(8) as teachers:
+        list(teachers.map(hold, heats + [roster]))
+    start_over("results_and_roster")

@@ -23,6 +23,12 @@ view SetUpScreen() at "/set-up" in Shell {
   </div>
 }
 
+fn warning(away: Int) -> Text {
+  if away == 0 { return "This can't be undone." }
+  who = away.with_noun("child is", "children are")
+  "{who} marked away. A new field day clears every away mark. This can't be undone."
+}
+
 view StartOver(contents: Contents) {
   live decision = calls.deciding_on(contents)
 
@@ -31,6 +37,7 @@ view StartOver(contents: Contents) {
 
     results = "the results of {contents.results.with_noun("event", "events")}"
     question = match clearing {
+      :results if contents.results == 0 => "Delete the away marks and any event history?"
       :results => "Delete {results}?"
       :results_and_roster =>
         "Delete {contents.children.with_noun("child", "children")} and {results}?"
@@ -38,7 +45,7 @@ view StartOver(contents: Contents) {
 
     if await dialog.confirm(
       question,
-      detail: "This can't be undone.",
+      detail: warning(contents.away),
       accept: "Delete",
       is_destructive: true,
     ) {
@@ -54,7 +61,7 @@ view StartOver(contents: Contents) {
         "After a rehearsal, clear the results. For a new school year, clear the roster too. The houses, the program and the staff all stay."
       </p>
       <div class="row">
-        <button disabled={contents.results == 0} on.click={clear(:results)}>
+        <button disabled={contents.results == 0 and contents.away == 0} on.click={clear(:results)}>
           "Clear the results"
         </button>
         <button disabled={contents.children == 0} on.click={clear(:results_and_roster)}>
