@@ -74,6 +74,9 @@ pub fn Event.stage(self) -> Stage {
   if @is_confirmed { :confirmed } else if @order.is_empty() { :to_run } else { :to_confirm }
 }
 
+// This stays true when the event is reopened, until a new field day wipes its history.
+pub fn Event.has_been_confirmed(self) -> Bool { @history.any(step => step.what is :confirmed) }
+
 pub fn Event.has_finisher(self, child_id: Str) -> Bool {
   @order.any(finisher => finisher.child_id == child_id)
 }
@@ -164,6 +167,18 @@ pub State is saved_state.Stored {
       is_head_judge or confirmed_stay,
     )
     proved require kept_confirmed
+
+    histories_only_grow = events.all_changes(before.events, (_, old_event, new_event) => {
+      was = old_event else return true
+      not was.has_been_confirmed()
+        or (new_event is some(now) and now.history.starts_with(was.history))
+    })
+
+    kept_histories = tx.keeps_rule(
+      "only the head judge removes or rewrites the history of an event that has been confirmed",
+      is_head_judge or histories_only_grow,
+    )
+    proved require kept_histories
 
     // The rest are proved and never run, since running them would need a second way to read names.
     // Only a test can skip the proof, as package.stet says.

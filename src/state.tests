@@ -22,7 +22,16 @@ fn small_school() -> State {
   put_child(edit school, "ben", "foxes")
   school.events.insert("entered", won_by("ada", is_confirmed: false))
   school.events.insert("confirmed", won_by("ada", is_confirmed: true))
+  school.events.insert("reopened", with_history([:entered, :confirmed, :reopened, :cleared]))
+  school.events.insert("cleared", with_history([:entered, :cleared]))
   school
+}
+
+fn with_history(happenings: [Happening], staff_id: Str = "ann") -> Event {
+  Event {
+    details: EventDetails { name: "Dash" },
+    history: happenings.map(what => Step { what, staff_id, at: Moment.epoch() }),
+  }
 }
 
 fn won_by(child_id: Str, is_confirmed: Bool) -> Event {
@@ -90,6 +99,23 @@ test "only the head judge changes a confirmed event" {
   changed = each(won_by("ben", is_confirmed: true), won_by("ada", is_confirmed: false))
   expect who_may(db => db.events.put("confirmed", changed)) == only_head_judge
   expect who_may(db => db.events.remove("confirmed")) == only_head_judge
+}
+
+test "only the head judge removes or rewrites the history of an event that has been confirmed" {
+  expect who_may(db => db.events.remove("reopened")) == only_head_judge
+  rewritten = each(
+    with_history([]),
+    with_history([:entered, :confirmed, :reopened]),
+    with_history([:entered, :cleared, :entered, :cleared, :entered]),
+    with_history([:entered, :confirmed, :reopened, :cleared], staff_id: "bo"),
+  )
+  expect who_may(db => db.events.put("reopened", rewritten)) == only_head_judge
+}
+
+test "a teacher can add to a reopened event's history, or remove one that was never confirmed" {
+  longer = with_history([:entered, :confirmed, :reopened, :cleared, :entered])
+  expect who_may(db => db.events.put("reopened", longer)) == only_staff
+  expect who_may(db => db.events.remove("cleared")) == only_staff
 }
 
 fn remove_child(edit db: State, id: Str) {
