@@ -1,7 +1,8 @@
 # Notes
 
 ## Open questions for the owner
-- **May a teacher erase an event that has been run?** They can clear its order and then delete it, even if the head judge had confirmed and reopened it. Its history goes too. The alternative is that only the head judge deletes an event that has a history.
+- **Should a history keep the order that was confirmed?** It says who did what and when, but not who finished where. So once a teacher amends or clears a reopened order, the disputed one is gone. A teacher can also rename a reopened event, which its history doesn't show.
+- **Is a history alone something to clear?** If every order has been cleared and nobody is away, "Clear the results" isn't offered. An event that was confirmed at the rehearsal then keeps its history, and only the head judge can delete it.
 
 ## Rules that must always hold
 Who may see and do what:
@@ -21,6 +22,7 @@ The rules:
 9. Every finisher is on the roster, and every child is in a house that exists.
 10. A class can't have the same name twice, since that child could earn two bonuses.
 11. When a new field day starts, every child on the roster needs a turn.
+12. Nothing that a teacher does removes or rewrites the history of an event that has been confirmed on this field day.
 
 ## Other rules that you'd notice
 - Children who tie share a place and each get its points. The next place is skipped, as in 1st, 2nd, 2nd, 4th. Houses that tie share a place too.
@@ -30,7 +32,7 @@ The rules:
 - An account that ADMIN_EMAIL added is called "Head judge", in an event's history too, even once it has been made a teacher.
 - Of two equal results, the one that was confirmed first counts. A correction doesn't change that order, but reopening does. The total is the same either way.
 - A correction to a confirmed event needs a reason, and takes effect at once. Reopening an event takes its points off the board until it's confirmed again. Staff see both in its history.
-- A teacher can delete an event only while it has no finishing order. They can clear an order that isn't confirmed.
+- A teacher can delete an event only if it has no finishing order, and hasn't been confirmed on this field day. Otherwise they aren't offered Delete, and if they try, they're told that only the head judge can. They can clear an order that isn't confirmed, including a reopened one.
 - If two people enter the same event, the second is asked which order to keep. The two are never merged. If the event is deleted meanwhile, an unsent order stays on the screen to be copied.
 - Two names of children, classes or houses are the same if they differ only in capitals, spacing, invisible characters, the kind of apostrophe or dash, or a Greek or Cyrillic letter that looks like a Latin one. So "3 a" joins "3A". Turkish ı and İ both count as i. Accents and punctuation count, so "Zoe" isn't "Zoë", and "Ann A." isn't "Anna".
 - The name of an event or a house, or a location, is refused if it has a child's name in it. That means the whole name, or the first name beside any other part of it, in either order. One word may come between a first name and what follows it. Accents, punctuation and a list's numbering are ignored. A child whose name is already in such a text is refused too, until the text is changed.

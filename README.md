@@ -34,6 +34,7 @@ src/ is the server, site/ is the page, and share/ has what both use. Start readi
 | Proved | Only tested |
 |-|-|
 | No change by anyone but a head judge confirms an event, alters or deletes a confirmed one, or renames, moves or removes a child. Only staff change events or the roster. | That only a head judge gives roles, that people can do what they're meant to, what a refusal tells them, and what an event's history records. |
+| Once an event's history has a confirmation in it, nobody but a head judge deletes the event, or removes or alters a step of that history. | That confirming adds that step, that reopening keeps it, and that a new field day wipes it. |
 | Each finisher gets the place that the order gives them, and two share one only if they tied. | The page's edits to an order, such as dragging a child out of a tie. |
 | A child earns their best three results from the confirmed events, and one bonus if they have any. A fourth counts only by displacing a lower one, and another event never lowers what they've earned. | Which of two equal results is marked as counting, and the rest of a child's own page. |
 | The board that families are sent has each house once, best first. Its total, bonus, place and head counts are what the saved events and roster give. | Which events are listed as results or as still to come, and in what order. |

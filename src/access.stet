@@ -22,25 +22,30 @@ pub fn event(db: State, id: Str) -> Event {
 pub type EventAction = edit_details | delete | enter | confirm | correct | reopen
 
 // Says why an action is refused, or none if it isn't. The first row that matches wins.
-table refusal(action: EventAction, stage: Stage, by_head_judge: Bool) -> Str? {
-  :confirm            | _                      | false => "Only the head judge can confirm an event."
-  _                   | :confirmed             | false => "This event has been confirmed, so only the head judge can change it."
-  :confirm            | :to_run                | _     => "There's no finishing order to confirm."
-  :confirm or :enter  | :confirmed             | _     => "This event has already been confirmed."
-  :correct or :reopen | :to_run or :to_confirm | _     => "This event is no longer confirmed."
-  :delete             | :to_confirm            | false => "Only the head judge can delete an event that has been run."
-  _                   | _                      | _     => none
+table refusal(action: EventAction, stage: Stage, was_confirmed: Bool, by_head_judge: Bool) -> Str? {
+  :confirm            | _                      | _    | false => "Only the head judge can confirm an event."
+  _                   | :confirmed             | _    | false => "This event has been confirmed, so only the head judge can change it."
+  :confirm            | :to_run                | _    | _     => "There's no finishing order to confirm."
+  :confirm or :enter  | :confirmed             | _    | _     => "This event has already been confirmed."
+  :correct or :reopen | :to_run or :to_confirm | _    | _     => "This event is no longer confirmed."
+  :delete             | :to_confirm            | _    | false => "Only the head judge can delete an event that has been run."
+  :delete             | :to_run                | true | false => "Only the head judge can delete an event that has been confirmed."
+  _                   | _                      | _    | _     => none
+}
+
+fn refusal_for(staff: Staff, saved: Event, action: EventAction) -> Str? {
+  refusal(action, saved.stage(), saved.has_been_confirmed(), is_head_judge(staff))
 }
 
 // The page asks this, so that it offers only what the server would allow.
 pub fn allowed_actions(staff: Staff, saved: Event) -> List<EventAction> {
-  EventAction.all.filter(action => refusal(action, saved.stage(), is_head_judge(staff)) is none)
+  EventAction.all.filter(action => refusal_for(staff, saved, action) is none)
 }
 
 // Returns the event if `staff` may do `action` to it, and otherwise tells them why not.
 pub fn event_for(staff: Staff, db: State, id: Str, action: EventAction) -> Event {
   saved = event(db, id)
-  if refusal(action, saved.stage(), is_head_judge(staff)) is some(reason) {
+  if refusal_for(staff, saved, action) is some(reason) {
     fail calls.forbidden(reason)
   }
 

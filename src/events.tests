@@ -1,9 +1,10 @@
 import test_tabs { css }
-import server/scenarios { kill, start }
+import server/scenarios { TestClient, becomes_true, kill, start, wait }
 import ./main { play }
 import ./people { teacher }
 import ./results
 import ./school { School }
+import ./set_up
 
 test "a teacher adds, edits and deletes events, which are listed by time"
     with scenarios, test_tabs {
@@ -60,13 +61,76 @@ test "only the head judge deletes an event that was confirmed, reopened and clea
   })
 }
 
+test "a teacher who deletes from a stale screen is told that only the head judge can"
+    with scenarios, test_tabs {
+  (page_catches_up, told) =
+    each((false, was_judged), (true, "Only the head judge can delete this event now."))
+  play(() => {
+    school = School.red_only()
+    id = school.planned("Sack race")
+    tab = school.teacher.open_tab("/events/{id}")
+    tab.click("More")
+    tab.click("Delete event")
+    tab.set_network(:offline)
+    _ = school.judge.send(Server.results.enter(id, school.change(id, "Ada Ben")))
+    confirm_reopen_and_clear(school, id)
+    before = school.event(id)
+    if page_catches_up {
+      tab.set_network(:ok)
+      wait(1m)
+    }
+
+    tab.click("Delete")
+    tab.set_network(:ok)
+    expect becomes_true(20s, () => tab.is_visible(told))
+    expect school.event(id) == before
+  })
+}
+
+test "the head judge is told if an event changes during the question, and can still delete it"
+    with scenarios, test_tabs {
+  play(() => {
+    school = School.red_only()
+    id = school.entered("Sack race", "Ada Ben")
+    tab = school.judge.open_tab("/events/{id}")
+    tab.click("More")
+    tab.click("Delete event")
+    confirm_reopen_and_clear(school, id)
+    wait(2s)
+    tab.click("Delete")
+    expect tab.has_text(css("body"), "has changed since")
+    expect_to_delete(school.judge, id)
+  })
+}
+
+test "a teacher deletes an event that was cleared before anyone confirmed it"
+    with scenarios, test_tabs {
+  play(() => {
+    school = School.red_only()
+    id = school.entered("Sack race", "Ada Ben")
+    _ = school.teacher.send(Server.results.enter(id, school.change(id, "")))
+    expect_to_delete(school.teacher, id)
+  })
+}
+
+test "a teacher deletes an event that was confirmed on an earlier field day"
+    with scenarios, test_tabs {
+  play(() => {
+    school = School.red_only()
+    id = school.confirmed("Sack race", "Ada Ben")
+    contents = school.judge.send(Server.set_up.overview()).contents
+    school.judge.send(Server.set_up.start_over(Seen.of(contents), :results))
+    expect_to_delete(school.teacher, id)
+  })
+}
+
 fn confirm_reopen_and_clear(school: School, id: Text) {
   school.confirm(id)
   school.judge.send(Server.results.reopen(Seen.of(school.event(id))))
   _ = school.teacher.send(Server.results.enter(id, school.change(id, "")))
 }
 
-fn expect_to_delete(person: scenarios.TestClient, id: Str) {
+fn expect_to_delete(person: TestClient, id: Str) {
   tab = person.open_tab("/events/{id}")
   tab.click("More")
   tab.click("Delete event")

@@ -87,7 +87,15 @@ view EventMenu(saved: Event, allowed: List<Action>) {
       accept: "Delete",
       is_destructive: true,
     ) {
-      await Server.events.remove(@decision.seen)
+      await Server.events.remove(@decision.seen) catch e {
+        if e.code != "changed_elsewhere" { fail e }
+
+        // That says to try again, which is no help if the change has taken Delete away.
+        latest = await Server.events.find(saved.id)
+        if latest?.allowed.has(:delete) != false { fail e }
+        fail calls.forbidden("Only the head judge can delete this event now.")
+      }
+
       router.push("/events")
     }
   }
