@@ -45,9 +45,7 @@ pub fn allowed_actions(staff: Staff, saved: Event) -> List<EventAction> {
 // Returns the event if `staff` may do `action` to it, and otherwise tells them why not.
 pub fn event_for(staff: Staff, db: State, id: Str, action: EventAction) -> Event {
   saved = event(db, id)
-  if refusal_for(staff, saved, action) is some(reason) {
-    fail calls.forbidden(reason)
-  }
+  if refusal_for(staff, saved, action) is some(reason) { fail calls.forbidden(reason) }
 
   saved
 }
