@@ -1,28 +1,31 @@
 # Notes
 
 ## Open questions for the owner
-- **Should a history keep the order that was confirmed?** It says who did what and when, but not who finished where. So once a teacher amends or clears a reopened order, the disputed one is gone. A teacher can also rename a reopened event, which its history doesn't show.
-- **Is a history alone something to clear?** If every order has been cleared and nobody is away, "Clear the results" isn't offered. An event that was confirmed at the rehearsal then keeps its history, and only the head judge can delete it.
+- **Should a teacher be able to move a child who missed a confirmed heat?** The ticket says no, since that changes a confirmed line-up. So the child shows "No event to come" until they're lined up in something else, though a teacher can still tap them into a later heat's order.
+- **Should a whole draw be deleted or redrawn at once?** For now a draw that was made by mistake is deleted a heat at a time, and a heat can't be added to one.
 
 ## Rules that must always hold
 Who may see and do what:
 - **A visitor** needs no account. They see house totals, the program, and which houses took the top places. They change nothing.
-- **A teacher** also sees the children, their results and who hasn't had a turn. They add children and events, mark a child as away, and enter or amend an event until it's confirmed.
+- **A teacher** also sees the children, their results and who hasn't had a turn. They add children and events, draw heats, mark a child as away, and change an event's line-up or order until it's confirmed.
 - **The head judge** also confirms, corrects and reopens events, sets up the houses, edits and removes children, invites staff, and starts a new field day.
 
 The rules:
 1. Visitors never see a child's name.
 2. Only the head judge can confirm an event, and only confirmed events earn points.
-3. Only the head judge can change a confirmed event. That includes deleting it, and renaming one of its children or moving them to another house.
+3. Only the head judge can change a confirmed event. That includes deleting it, changing its line-up, and renaming one of its children or moving them to another house.
 4. Only a child's best three results count.
 5. A child's fourth result counts only by displacing a lower one.
 6. Each child earns the participation bonus just once, by finishing something.
 7. Taking another turn never lowers what a child has earned for their house.
 8. Nobody finishes the same event twice.
-9. Every finisher is on the roster, and every child is in a house that exists.
+9. Every finisher is on the roster, as is everyone who is lined up, and every child is in a house that exists.
 10. A class can't have the same name twice, since that child could earn two bonuses.
 11. When a new field day starts, every child on the roster needs a turn.
 12. Nothing that a teacher does removes or rewrites the history of an event that has been confirmed on this field day.
+13. Nobody finishes two heats of one draw, and nobody is lined up in two.
+14. A new draw has each chosen child who isn't away exactly once, overfills no heat, and is even in sizes and houses to within one.
+15. Line-ups change nobody's points or turns, and visitors never see them.
 
 ## Other rules that you'd notice
 - Children who tie share a place and each get its points. The next place is skipped, as in 1st, 2nd, 2nd, 4th. Houses that tie share a place too.
@@ -41,5 +44,17 @@ The rules:
 - A child who changes house takes their points with them. One who is in a finishing order can't be removed.
 - Marking a child as away changes no points, and they can still be entered in an order. They then count as having had a turn, but stay on the away list until they're marked here. Until they've scored, the board leaves them out of their house's head count.
 - No two houses share a name or a color, so there are at most eight.
-- Starting a new field day deletes every result, history and away mark, and the roster too if that's chosen. "Clear the results" is offered whenever there's a finishing order or an away mark to clear.
+- Starting a new field day deletes every result, history and away mark, and the roster too if that's chosen. It keeps the draws, and every line-up if it keeps the roster. "Clear the results" is offered whenever there's a finishing order, a history or an away mark to clear.
 - Before starting over, the head judge is told how many children are marked away, if any are, counting those who have had a turn. If that number has changed since, starting over is refused, as it is for a new result or child.
+- The board lists an event that has an order but isn't confirmed under "With the head judge", and one that has no order under "Still to come".
+
+Heats and line-ups:
+- A draw takes one or more classes and 3 to 12 lanes, and makes the fewest heats that fit. Within rule 14 it's random. Staff see the numbers of children and heats first, and the draw takes the roster as it is when it's saved.
+- Each heat is an ordinary event. They're named "Sack race, heat 1" and so on, and a lone heat keeps the plain name. Fewer than two children, or a name that any heat couldn't have, refuses the whole draw.
+- A renamed heat stays in its draw, and deleting one leaves the others alone. Two draws with the same name have nothing to do with each other.
+- Any event can have a line-up, of any children and any size. It's listed by name, and changing it isn't a step in the history.
+- Adding a child to a heat moves them out of their other line-up in that draw. It's refused if they've finished another of its heats, or if a teacher would be changing a confirmed one.
+- A child who is marked away stays lined up, and is shown as away. One who is removed from the roster leaves every line-up.
+- Entering an order starts with just the line-up's tiles, if there are any, whichever class was last chosen. A search from there covers the whole roster. An order never changes a line-up.
+- An order or a correction is refused if one of its children is in the order of another heat of that draw, confirmed or not. The refusal names the child and the heat.
+- Turns shows each waiting child's next event, which is the first in the program that has them lined up and has no order. Those with "No event to come" are first in their class, and can be lined up there in any event that has no order.

@@ -21,6 +21,7 @@ src/ is the server, site/ is the page, and share/ has what both use. Start readi
 - Totals aren't scaled by house size, so a larger house can earn more bonuses. Set up shows each house's size, so that they can be evened out.
 - A start without a finish isn't a turn. The child is left out of the order, earns nothing, and still needs a turn.
 - There are no relays, since each place belongs to one child.
+- An event's history says who did what and when, but keeps no old orders or renamings. Once an order is corrected, amended or cleared, the earlier one is gone.
 
 ## Limits on names
 - **Leave children's names out of events, locations and houses,** as the event form advises. A full name is refused, but part of one usually isn't, and staff aren't asked "Is this a child?" With Zoë Hall on the roster, "Rerun for Zoë", "Zoë H.", "Z. Hall" and "ZoeHallRerun" all reach the public board, as do nicknames and misspellings. So does "Zoë's" in a location or a house's name, or in an event that was added before she was.
