@@ -28,6 +28,19 @@ test "the head judge clears a rehearsal's results, and later the roster" with sc
   })
 }
 
+test "a history alone is something to clear" with scenarios, test_tabs {
+  play(() => {
+    school = School()
+    id = school.entered("Dash", "Ada")
+    _ = school.teacher.send(Server.results.enter(id, school.change(id, "")))
+    tab = school.judge.open_tab("/set-up")
+    tab.click("Clear the results")
+    expect tab.is_visible("Delete every event's history?")
+    tab.click("Delete")
+    expect school.event(id).revision == 0 and tab.is_disabled("Clear the results")
+  })
+}
+
 test "nothing is cleared for a teacher, or by a request that's out of date" with scenarios {
   play(() => {
     school = School()

@@ -31,12 +31,14 @@ fn warning(away: Int) -> Text {
 
 view StartOver(contents: Contents) {
   live decision = calls.deciding_on(contents)
+  live is_fresh = contents.results == 0 and contents.away == 0 and contents.steps == 0
 
   action clear(clearing: Clearing) {
     skip if running
 
     results = "the results of {contents.results.with_noun("event", "events")}"
     question = match clearing {
+      :results if contents.results == 0 and contents.away == 0 => "Delete every event's history?"
       :results if contents.results == 0 => "Delete the away marks and any event history?"
       :results => "Delete {results}?"
       :results_and_roster =>
@@ -61,7 +63,7 @@ view StartOver(contents: Contents) {
         "After a rehearsal, clear the results. For a new school year, clear the roster too. The houses, the program and the staff all stay."
       </p>
       <div class="row">
-        <button disabled={contents.results == 0 and contents.away == 0} on.click={clear(:results)}>
+        <button disabled={@is_fresh} on.click={clear(:results)}>
           "Clear the results"
         </button>
         <button disabled={contents.children == 0} on.click={clear(:results_and_roster)}>
