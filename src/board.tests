@@ -74,12 +74,12 @@ test "a family sees the totals change, and is never sent a child" with scenarios
     tab = open_tab("/")
     expect tab.texts(css("h1")) == ["Foxes in the lead"]
       and tab.texts(css(".total")) == ["25", "12"]
-    expect tab.texts(css(".upcoming b")) == ["Toss", "Hop"]
-      and tab.count(css(".upcoming .badge")) == 1
+    expect tab.texts(css(".with-judge h2, .with-judge b")) == ["With the head judge", "Toss"]
+    expect tab.texts(css(".upcoming h2, .upcoming b")) == ["Still to come", "Hop"]
 
     school.confirm(toss)
     expect becomes_true(2s, () => tab.is_visible("Owls in the lead"))
-    expect tab.is_visible("2 of 3 events confirmed")
+    expect tab.is_visible("2 of 3 events confirmed") and not tab.is_visible("With the head judge")
     expect tab.texts(css(".lane h2")) == ["Owls", "Foxes"]
       and tab.texts(css(".total")) == ["47", "28"]
     expect tab.texts(css(".sum")) == ["32 for places + 15 bonus", "18 for places + 10 bonus"]

@@ -13,11 +13,16 @@ const first_rows = 5
 
 view BoardScreen() at "/" in Shell {
   live current = await Server.board.current()
+  live with_judge = @current.upcoming.filter(it => it.is_with_judge)
+  live to_come = @current.upcoming.filter(it => not it.is_with_judge)
 
   <Track current={@current}/>
   <div class="columns">
     <LatestResults outcomes={@current.outcomes}/>
-    <StillToCome upcoming={@current.upcoming}/>
+    if not @with_judge.is_empty() {
+      <EventList class="with-judge" heading="With the head judge" listed={@with_judge}/>
+    }
+    <EventList class="upcoming" heading="Still to come" listed={@to_come}/>
   </div>
   <HowScoringWorks/>
 }
@@ -60,23 +65,22 @@ view LatestResults(outcomes: List<Outcome>) {
   </section>
 }
 
-view StillToCome(upcoming: List<Upcoming>) {
+view EventList(heading: Str, listed: List<Upcoming>, ...section) {
   var shows_all = false
 
-  <section>
-    <h2>"Still to come"</h2>
-    if upcoming.is_empty() { <p class="empty">"No events are waiting to be run."</p> }
-    <ul class="list upcoming">
-      for i, next in upcoming if @shows_all or i < first_rows {
+  <section ...>
+    <h2>{heading}</h2>
+    if listed.is_empty() { <p class="empty">"No events are waiting to be run."</p> }
+    <ul class="list">
+      for i, next in listed if @shows_all or i < first_rows {
         <li>
           <KindIcon kind={next.details.kind}/>
           <div><b>{next.details.name}</b><small>{when_and_where(next.details)}</small></div>
-          if next.is_with_judge { <span class="badge warning">"With the judge"</span> }
         </li>
       }
     </ul>
-    if upcoming.size > first_rows and not @shows_all {
-      <p><button on.click={@shows_all = true}>"Show all {upcoming.size} events"</button></p>
+    if listed.size > first_rows and not @shows_all {
+      <p><button on.click={@shows_all = true}>"Show all {listed.size} events"</button></p>
     }
   </section>
 }
