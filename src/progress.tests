@@ -60,6 +60,19 @@ test "a child stops waiting as soon as someone enters them in an order" with sce
   })
 }
 
+test "on a laptop, the figures don't head the columns of classes" with scenarios, test_tabs {
+  play(() => {
+    tab = School().teacher.open_tab("/turns")
+    tab.resize(1280, 800)
+    figures = tab.bounding_box(css(".stats"))
+    heading = tab.bounding_box(css("h2", text: "Still waiting, by class"))
+    second_class = tab.bounding_box(css(".classes .card:nth-child(2)"))
+    expect figures.y + figures.height < heading.y < second_class.y
+    had_a_turn = tab.bounding_box(css("dt", text: "Had a turn"))
+    expect had_a_turn.x + had_a_turn.width < second_class.x
+  })
+}
+
 test "a child who is away isn't waiting, until they're back" with scenarios, test_tabs {
   play(() => {
     tab = School().teacher.open_tab("/turns")

@@ -23,19 +23,22 @@ view TurnsScreen() at "/turns" in Shell {
     </hgroup>
     <div><ClassSelect roster={@roster}/></div>
   </header>
-  <dl class="stats">
+  <dl class="stats figures">
     <div><dt>"Still waiting"</dt><dd>"{@shown.count(is_waiting)}"</dd></div>
     <div><dt>"Had a turn"</dt><dd>"{@shown.count(has_had_turn)}"</dd></div>
     <div><dt>"Away"</dt><dd>"{@shown.count(is_absent)}"</dd></div>
   </dl>
-  if @roster.is_empty() {
-    <p class="empty">"There are no children on the roster yet."</p>
-  }
-  <div class="classes">
-    for name in class_names(@shown) {
-      <ClassCard name={name} members={@shown.filter(row => row.child.class_name == name)}/>
+  <section>
+    <h2>"Still waiting, by class"</h2>
+    if @roster.is_empty() {
+      <p class="empty">"There are no children on the roster yet."</p>
     }
-  </div>
+    <div class="classes">
+      for name in class_names(@shown) {
+        <ClassCard name={name} members={@shown.filter(row => row.child.class_name == name)}/>
+      }
+    </div>
+  </section>
   if not @marked_away.is_empty() { <Absences rows={@marked_away}/> }
 }
 
@@ -46,7 +49,7 @@ view ClassCard(name: Str, members: List<Progress>) {
 
   <article class="card stack">
     <header class="row">
-      <h2>{name}</h2><span class="end muted tally">"{@done} of {@here} had a turn"</span>
+      <h3>{name}</h3><span class="end muted tally">"{@done} of {@here} had a turn"</span>
     </header>
     <progress aria-label="Turns in {name}" value={@done} max={max(1, @here)}></progress>
     if @here == 0 {
