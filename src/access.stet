@@ -19,7 +19,7 @@ pub fn event(db: State, id: Str) -> Event {
   db.events.get(id) else fail calls.not_found("That event has been deleted.")
 }
 
-pub type EventAction = edit_details | delete | enter | confirm | correct | reopen
+pub type EventAction = edit_details | delete | enter | confirm | correct | reopen | line_up
 
 // Says why an action is refused, or none if it isn't. The first row that matches wins.
 table refusal(action: EventAction, stage: Stage, was_confirmed: Bool, by_head_judge: Bool) -> Str? {

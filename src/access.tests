@@ -9,6 +9,7 @@ import ./main { play }
 import ./people { invited, teacher }
 import ./results
 import ./school { School }
+import ./line_ups
 
 // The staff all work on the same data, so this is a test of roles. It finds each export by itself.
 test "each route refuses those whom it isn't for" with scenarios {
@@ -26,6 +27,7 @@ const not_for_teachers = """
   /_calls/* except /_calls/account/* /_calls/reset/* /_calls/session /_calls/sign_out
   /_calls/houses/list /_calls/children/add /_calls/children/set_away /_calls/progress/*
   /_calls/events/* /_calls/results/enter /_calls/sheet/of_event /_calls/board/current
+  /_calls/line_ups/*
   """
 
 fn set_up_staff(name: Str) -> Customer {
@@ -52,6 +54,7 @@ fn hold_events(judge: TestClient, colleague: TestClient, name: Str) {
   school = School { judge, teacher: colleague, foxes: house, owls: house }
   _ = (school.planned("{name} walk", "09:30"), school.entered("{name} hop", "{name}2"))
   id = school.confirmed("{name} dash", "{name}2")
+  school.line_up(id, "{name}1 {name}2")
   _ = judge.send(Server.results.correct(id, school.change(id, "{name}3 {name}2"), "Photo"))
   judge.send(Server.results.reopen(Seen.of(school.event(id))))
   school.confirm(id)
@@ -84,5 +87,19 @@ test "a visitor can't tell what a winner's name or class is" with scenarios {
     )
     winner = if school.roster()[0].name == "Abe" { "Abe" } else { "Zuleika" }
     _ = (school.confirmed("Dash", "{winner} =Ada Ben"), school.entered("Toss", winner))
+  })
+}
+
+test "a visitor can't tell who is lined up" with scenarios {
+  set_time_limit(5m)
+  two_worlds.run(play, worlds => {
+    school = School()
+    (id, ada, finn) = (school.planned("Dash"), school.child("Ada"), school.child("Finn"))
+    _ = worlds.secretly_either(
+      owner: school.teacher,
+      outsiders: [anonymous()],
+      () => school.teacher.post_call(Server.line_ups.add(id, ada.id)),
+      () => school.teacher.post_call(Server.line_ups.add(id, finn.id)),
+    )
   })
 }

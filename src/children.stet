@@ -45,7 +45,7 @@ pub fn all(staff: Staff, db: State) -> List<Child> {
 }
 
 // text_order.sort_by gives the same order, but isn't proved to keep everyone.
-fn by_name(roster: [Child]) -> List<Child> {
+pub fn by_name(roster: [Child]) -> List<Child> {
   claim is_permutation(result, roster)
 
   var keyed = roster.map(child => (text_order.sort_key(child.name), copy child))
@@ -131,6 +131,7 @@ pub fn take_off_roster(edit db: State, child: Child) {
 
   db.children.remove(child.id)
   db.child_names.remove(child.id)
+  _ = db.line_ups.remove_range(:under(child.id))
 }
 
 // Returns the details to save for the child who has this id, or refuses them.

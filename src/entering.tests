@@ -183,6 +183,7 @@ fn interfere(school: School, id: Text, action: EventAction) {
     :confirm => school.confirm(id)
     :correct => _ = judge.send(Server.results.correct(id, change, "Photo"))
     :reopen => judge.send(Server.results.reopen(Seen.of(event)))
+    :line_up => school.line_up(id, "Dev")
   }
 }
 

@@ -76,4 +76,5 @@ export mutation remove(staff: Staff, edit db: State, seen: Seen<Event>) {
   id = seen.value.id
   seen.check_unchanged(shown(id, access.event_for(staff, db, id, :delete)))
   db.events.remove(id)
+  for spot in db.line_ups.all_with_key(it => it.event, id).keys() { db.line_ups.remove(spot) }
 }

@@ -7,6 +7,7 @@ import ./board
 import ./children
 import ./events
 import ./houses
+import ./line_ups
 import ./people
 import ./progress
 import ./reset
@@ -29,6 +30,7 @@ pub fn add(edit router: backend.Router) {
   children.add_routes(edit router)
   events.add_routes(edit router)
   houses.add_routes(edit router)
+  line_ups.add_routes(edit router)
   people.add_routes(edit router)
   progress.add_routes(edit router)
   reset.add_routes(edit router)

@@ -11,6 +11,7 @@ import ./account { head_judge }
 import ./children { Child }
 import ./events { Event }
 import ./houses
+import ./line_ups
 import ./people
 import ./progress
 import ./results
@@ -85,3 +86,12 @@ pub fn School.confirmed(self, name: Str, names: Str) -> Text {
 }
 
 pub fn School.confirm(self, id: Str) { @judge.send(Server.results.confirm(Seen.of(@event(id)))) }
+
+pub fn School.line_up(self, id: Str, names: Str) {
+  for name in names.words() { @judge.send(Server.line_ups.add(id, @child(name).id)) }
+}
+
+// The first names in an event's line-up, as in "Ada Ben".
+pub fn School.lined_up(self, id: Str) -> Text {
+  @teacher.send(Server.line_ups.of_event(id)).map(child => Text(child.name.cut(' ').0)).join(" ")
+}

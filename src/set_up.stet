@@ -44,7 +44,7 @@ export query overview(staff: Staff, db: State) -> Overview {
   }
 }
 
-// The houses, the program and the staff all stay.
+// The houses, the program, its draws and the staff all stay. Line-ups go only with the roster.
 export mutation start_over(staff: Staff, edit db: State, seen: Seen<Contents>, clearing: Clearing) {
   // When a new field day starts, every child on the roster needs a turn.
   claim if succeeds {
@@ -71,7 +71,7 @@ export mutation start_over(staff: Staff, edit db: State, seen: Seen<Contents>, c
       has_no_order(db, other) or any i in at..program.size { program[i].0 == other }
     }
 
-    db.events.put(id, Event { details: event.details })
+    db.events.put(id, Event { details: event.details, draw_id: event.draw_id })
   }
 
   // So no finisher can be left off the roster.

@@ -66,7 +66,11 @@ pub data Event {
   order: Order = [],
   is_confirmed: Bool = false,
   history: List<Step> = [],
+  draw_id: Text? = none,  // Heats that were drawn together share this.
 }
+
+// An event that was added by hand is like a draw of one heat.
+pub fn draw_of(id: Text, event: Event) -> Text { event.draw_id else id }
 
 pub type Stage = to_run | to_confirm | confirmed
 
@@ -81,13 +85,23 @@ pub fn Event.has_finisher(self, child_id: Str) -> Bool {
   @order.any(finisher => finisher.child_id == child_id)
 }
 
-// Each table's key is an id.
+pub data LineUpIndexes { event: store.Index<Text> }
+
+pub LineUpIndexes is store.Indexes<(Text, Text), Text> {
+  fn add_keys(edit self, _spot: (Text, Text), event_id: Text) { @event.add(event_id) }
+}
+
+// Each table's key is an id, or two.
 pub type State {
   pub names: store.Table<Text, UserName> = store.Table(),  // of the staff
   pub houses: store.Table<Text, House> = store.Table(),
   pub children: store.Table<Text, Child, store.InMemory, ChildIndexes> = store.Table(),
   pub child_names: store.Table<Text, Private<ChildName>> = store.Table(),
   pub events: store.Table<Text, Event> = store.Table(),
+
+  // From a child and a draw to the event that they're lined up in. So there's no way to save a
+  // child in two heats of one draw.
+  pub line_ups: store.Table<(Text, Text), Text, store.InMemory, LineUpIndexes> = store.Table(),
 }
 
 pub State is store.Tables
@@ -117,7 +131,7 @@ pub State is saved_state.Stored {
   // nothing is saved. Each `proved require` also has `stet prove` show that no mutation tries to.
   fn rules(before: State, after: State, edit tx: saved_state.Tx) {
     // A new table won't compile until it's listed here.
-    State { names, houses, children, child_names, events } = after
+    State { names, houses, children, child_names, events, line_ups } = after
     is_staff = tx.role >= Role.teacher.rank()
     is_head_judge = tx.role >= Role.head_judge.rank()
 
@@ -180,6 +194,25 @@ pub State is saved_state.Stored {
     )
     proved require kept_histories
 
+    line_ups_stay = line_ups.all_changes(before.line_ups, (_, _, _) => false)
+    kept_line_ups = tx.keeps_rule("only staff change line-ups", is_staff or line_ups_stay)
+    proved require kept_line_ups
+
+    confirmed_line_ups_stay = line_ups.all_old_rows(
+      before.line_ups,
+      id => events.get(id)?.is_confirmed != true,
+    )
+      and line_ups.all_new_values(
+        before.line_ups,
+        id => id,
+        id => events.get(id)?.is_confirmed != true,
+      )
+    kept_confirmed_line_ups = tx.keeps_rule(
+      "only the head judge changes a confirmed event's line-up",
+      is_head_judge or confirmed_line_ups_stay,
+    )
+    proved require kept_confirmed_line_ups
+
     // The rest are proved and never run, since running them would need a second way to read names.
     // Only a test can skip the proof, as package.stet says.
     if tx.skips_proof { return }
@@ -193,7 +226,7 @@ pub State is saved_state.Stored {
 
   // These run after every change too, and a new release tests them on the rows that it starts with.
   fn invariants(before: State, after: State, edit checks: saved_state.Checks) {
-    State { houses, children, child_names, events, .. } = after
+    State { houses, children, child_names, events, line_ups, .. } = after
 
     in_a_house = children.all_new_values(
       before.children,
@@ -229,5 +262,34 @@ pub State is saved_state.Stored {
       )
     kept_finishers = checks.keeps_rule("every finisher is on the roster", on_the_roster)
     proved require kept_finishers
+
+    lined_up_from_roster = line_ups.all_changes(
+      before.line_ups,
+      (spot, _, event_id) => event_id is none or children.has(spot.0),
+    )
+      and children.all_changes(
+        before.children,
+        (id, _, _) => children.has(id) or line_ups.count_under(id) == 0,
+      )
+    kept_lined_up =
+      checks.keeps_rule("everyone who is lined up is on the roster", lined_up_from_roster)
+    proved require kept_lined_up
+
+    // With the table's key, this is why nobody is lined up in two heats of one draw.
+    under_own_draw = line_ups.all_changes(before.line_ups, (spot, _, event_id) => {
+      id = event_id else return true
+      events.get(id) is some(event) and draw_of(id, event) == spot.1
+    })
+      and events.all_changes(before.events, (id, old_event, new_event) => {
+        was = old_event else return true
+        (new_event is some(now) and now.draw_id == was.draw_id)
+          or line_ups.count_by(it => it.event, id) == 0
+      })
+
+    kept_draws = checks.keeps_rule(
+      "a line-up's event exists, in the draw that it's saved under",
+      under_own_draw,
+    )
+    proved require kept_draws
   }
 }

@@ -24,6 +24,8 @@ fn small_school() -> State {
   school.events.insert("confirmed", won_by("ada", is_confirmed: true))
   school.events.insert("reopened", with_history([:entered, :confirmed, :reopened, :cleared]))
   school.events.insert("cleared", with_history([:entered, :cleared]))
+  put_child(edit school, "cleo", "foxes")
+  for id in ["entered", "confirmed"] { school.line_ups.insert(("cleo", id), id) }
   school
 }
 
@@ -98,7 +100,10 @@ test "a teacher can amend an event, but only the head judge confirms one" {
 test "only the head judge changes a confirmed event" {
   changed = each(won_by("ben", is_confirmed: true), won_by("ada", is_confirmed: false))
   expect who_may(db => db.events.put("confirmed", changed)) == only_head_judge
-  expect who_may(db => db.events.remove("confirmed")) == only_head_judge
+  expect who_may(db => {
+    db.events.remove("confirmed")
+    db.line_ups.remove(("cleo", "confirmed"))
+  }) == only_head_judge
 }
 
 test "only the head judge removes or rewrites the history of an event that has been confirmed" {
@@ -127,4 +132,24 @@ test "every finisher is on the roster" {
   expect who_may(db => db.events.put("new", won_by("gus", is_confirmed: false))).is_empty()
   expect who_may(db => remove_child(edit db, "ada")).is_empty()
   expect who_may(db => remove_child(edit db, "ben")) == only_head_judge
+}
+
+test "only staff change a line-up, and only the head judge changes a confirmed one" {
+  (id, allowed) = each(("entered", only_staff), ("confirmed", only_head_judge))
+  expect who_may(db => db.line_ups.put(("ben", id), id)) == allowed
+  expect who_may(db => db.line_ups.remove(("cleo", id))) == allowed
+}
+
+test "everyone who is lined up is on the roster" {
+  expect who_may(db => db.line_ups.put(("gus", "entered"), "entered")).is_empty()
+  expect who_may(db => remove_child(edit db, "cleo")).is_empty()
+}
+
+test "a line-up's event exists, in the draw that it's saved under" {
+  expect who_may(db => db.line_ups.put(("ben", "gone"), "gone")).is_empty()
+  expect who_may(db => db.line_ups.put(("cleo", "another"), "entered")).is_empty()
+  expect who_may(db => db.events.remove("entered")).is_empty()
+  expect who_may(db => {
+    _ = db.events.update("entered", event => { event.draw_id = "another" })
+  }).is_empty()
 }

@@ -63,9 +63,7 @@ view StartOver(contents: Contents) {
         "After a rehearsal, clear the results. For a new school year, clear the roster too. The houses, the program and the staff all stay."
       </p>
       <div class="row">
-        <button disabled={@is_fresh} on.click={clear(:results)}>
-          "Clear the results"
-        </button>
+        <button disabled={@is_fresh} on.click={clear(:results)}>"Clear the results"</button>
         <button disabled={contents.children == 0} on.click={clear(:results_and_roster)}>
           "Clear results and roster"
         </button>
