@@ -49,6 +49,7 @@ const ways_to_show_a_name: List<Text> = [
   "/children>Ada>Remove",
   "/children>Ada>Remove>Remove child",
   "/events>Dash",
+  "/events>Dash>Add a child>Child to line up",
   "/events>Dash>Amend>Cleo, 3A",
 ]
 

@@ -1,5 +1,6 @@
 import calls { Seen }
-import server/scenarios
+import test_tabs { css }
+import server/scenarios { wait }
 import ./board { totals }
 import ./events
 import ./main { play }
@@ -48,5 +49,27 @@ test "a line-up loses a child who is removed, and goes with its event" with scen
       and e.message == "That child is no longer on the roster."
     school.teacher.send(Server.events.remove(Seen.of(school.event(hop))))
     expect school.lined_up(dash) == "Cleo" and school.lined_up(hop) == ""
+  })
+}
+
+test "a teacher changes a line-up on its event's screen, until it's confirmed"
+    with scenarios, test_tabs {
+  play(() => {
+    school = School()
+    id = school.entered("Dash", "Dev")
+    tab = school.teacher.open_tab("/events/{id}")
+    expect tab.is_visible("Nobody is lined up.")
+    tab.click("Add a child")
+    for typed in ["fin", "ada", "ben"] {
+      tab.type("Child to line up", typed)
+      tab.press("enter")
+    }
+
+    tab.click("Remove Ben from the line-up")
+    school.set_away("Finn", true)
+    school.confirm(id)
+    wait(2s)
+    expect tab.texts(css(".line-up b, .line-up .badge")) == ["Ada", "Finn", "Away"]
+    expect tab.count(css(".line-up button")) == 0 and not tab.is_visible("Child to line up")
   })
 }

@@ -1,4 +1,4 @@
-// One event: its finishing order, its history, and the head judge's decisions about it.
+// One event: its finishing order, line-up and history, and the head judge's decisions about it.
 import calls
 import icons { Icon }
 import router
@@ -6,15 +6,18 @@ import widgets/dialog
 import widgets/menus
 import widgets/toasts
 import ../../src/events { Action, Event }
+import ../../src/line_ups
 import ../../src/results
 import ../../src/sheet
 import ./event_forms { EventEditor }
 import ./event_parts { StageBadge, when_and_where }
 import ./layout { Shell }
+import ./line_up { LineUp }
 import ./result_sheet { FinishingOrder, History }
 
 view EventScreen(id: Text) at "/events/{id}" in Shell {
   live page = await Server.sheet.of_event(id)
+  live members = await Server.line_ups.of_event(id)
   live details = @page.event.details
 
   <title>{@details.name}</title>
@@ -31,7 +34,10 @@ view EventScreen(id: Text) at "/events/{id}" in Shell {
   </header>
   <div class="columns">
     <FinishingOrder lines={@page.lines}/>
-    if not @page.history.is_empty() { <History steps={@page.history}/> }
+    <div class="columns">
+      <LineUp event_id={id} members={@members} may_change={@page.allowed.has(:line_up)}/>
+      if not @page.history.is_empty() { <History steps={@page.history}/> }
+    </div>
   </div>
 }
 
