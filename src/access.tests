@@ -27,7 +27,7 @@ const not_for_teachers = """
   /_calls/* except /_calls/account/* /_calls/reset/* /_calls/session /_calls/sign_out
   /_calls/houses/list /_calls/children/add /_calls/children/set_away /_calls/progress/*
   /_calls/events/* /_calls/results/enter /_calls/sheet/of_event /_calls/board/current
-  /_calls/line_ups/*
+  /_calls/line_ups/* /_calls/draws/add
   """
 
 fn set_up_staff(name: Str) -> Customer {
@@ -46,13 +46,14 @@ fn set_up_staff(name: Str) -> Customer {
   }
 }
 
-// The test can't make up a finishing order, so this leaves it an event at each stage.
+// The test can't make up a draw or a finishing order, so this leaves it an event at each stage.
 fn hold_events(judge: TestClient, colleague: TestClient, name: Str) {
   color: houses.Color = if name == access_test.names[0] { :red } else { :blue }
   house = judge.send(Server.houses.add(houses.Details { name, color }))
   judge.send(Server.children.add("{name}1\n{name}2\n{name}3", "3A", house))
   school = School { judge, teacher: colleague, foxes: house, owls: house }
   _ = (school.planned("{name} walk", "09:30"), school.entered("{name} hop", "{name}2"))
+  _ = school.drawn("{name} skip", ["3A"], 3)
   id = school.confirmed("{name} dash", "{name}2")
   school.line_up(id, "{name}1 {name}2")
   _ = judge.send(Server.results.correct(id, school.change(id, "{name}3 {name}2"), "Photo"))
@@ -72,6 +73,7 @@ test "only the head judge can tell what a teacher's email address is" with scena
       () => judge.post_call(Server.people.invite("Ann", "ann@example.com", :teacher)),
       () => judge.post_call(Server.people.invite("Ann", "amy@example.com", :teacher)),
     )
+    hold_events(judge, bo, "bo")
   })
 }
 

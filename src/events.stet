@@ -58,7 +58,7 @@ export query find(staff: Staff, db: State, id: Text) -> Found? {
 }
 
 export mutation add(staff: Staff, edit db: State, edit tx: Tx, details: Details) -> Text {
-  publishing.check_event(staff, db, details)
+  publishing.check_events(staff, db, [details])
   id = tx.new_id()
   db.events.insert(id, state.Event { details })
   id
@@ -67,7 +67,7 @@ export mutation add(staff: Staff, edit db: State, edit tx: Tx, details: Details)
 export mutation update(staff: Staff, edit db: State, id: Text, change: Edit<Details>) -> Details {
   var event = access.event_for(staff, db, id, :edit_details)
   event.details = change.over(event.details)
-  publishing.check_event(staff, db, event.details)
+  publishing.check_events(staff, db, [event.details])
   db.events.put(id, event)
   event.details
 }

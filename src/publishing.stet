@@ -7,18 +7,22 @@ import ./access
 import ./mentions { Name, Wording }
 import ./state { ChildName, EventDetails, HouseName, State }
 
-pub fn check_event(staff: Staff, db: State, details: EventDetails) {
+// This takes all of a draw's heats together, so that each child's name is worked out once.
+pub fn check_events(staff: Staff, db: State, program: [EventDetails]) {
   claim if succeeds {
-    names_nobody(db, details.name) and names_nobody(db, details.location)
+    every details in program {
+      names_nobody(db, details.name) and names_nobody(db, details.location)
+    }
   }
 
-  (title, location) = (Wording.of(details.name), Wording.of(details.location))
-  for id in db.child_names.all().keys() {
-    name = Name.of(access.child_name(staff, db, id))
-
-    // Only an event's name is searched for a possessive, since places have names like "St Mary's".
-    if title.mentions(name) or title.has_possessive_of(name) { fail has_a_name("name") }
-    if location.mentions(name) { fail has_a_name("location") }
+  names = db.child_names.all().keys().map(id => Name.of(access.child_name(staff, db, id)))
+  for details in program {
+    (title, location) = (Wording.of(details.name), Wording.of(details.location))
+    for name in names {
+      // Only an event's name is searched for a possessive, since a place may be "St Mary's".
+      if title.mentions(name) or title.has_possessive_of(name) { fail has_a_name("name") }
+      if location.mentions(name) { fail has_a_name("location") }
+    }
   }
 }
 

@@ -5,6 +5,7 @@ import ./account
 import ./account_mail
 import ./board
 import ./children
+import ./draws
 import ./events
 import ./houses
 import ./line_ups
@@ -28,6 +29,7 @@ pub fn add(edit router: backend.Router) {
   account.add_routes(edit router)
   board.add_routes(edit router)
   children.add_routes(edit router)
+  draws.add_routes(edit router)
   events.add_routes(edit router)
   houses.add_routes(edit router)
   line_ups.add_routes(edit router)

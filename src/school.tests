@@ -7,8 +7,10 @@ import calls { Edit, Seen }
 import time
 import server/scenarios { TestClient }
 import ../share/finishing { Finisher, Order }
+import ../share/heats { Lanes }
 import ./account { head_judge }
 import ./children { Child }
+import ./draws
 import ./events { Event }
 import ./houses
 import ./line_ups
@@ -16,6 +18,7 @@ import ./people
 import ./progress
 import ./results
 import ./sheet
+import ./state { ClassName }
 
 pub data School { judge: TestClient, teacher: TestClient, foxes: Text, owls: Text }
 
@@ -37,6 +40,20 @@ pub fn School.red_only() -> School {
   judge.send(Server.children.add("Ada King\nBen Shaw\nCleo Diaz", "3A", red))
   School { judge, teacher: people.teacher("Tess"), foxes: red, owls: red }
 }
+
+//         3A                     3B
+//   Red   Ada, Ben, Cleo, Dev
+//   Blue  Esme, Finn, Gus        Hana
+pub fn School.red_and_blue() -> School {
+  school = School.red_only()
+  blue = school.judge.send(Server.houses.add(houses.Details { name: "Blue", color: :blue }))
+  school.judge.send(Server.children.add("Dev Rao", "3A", school.foxes))
+  school.judge.send(Server.children.add("Esme Cole\nFinn Wood\nGus Hart", "3A", blue))
+  school.judge.send(Server.children.add("Hana Ito", "3B", blue))
+  School { ..school, owls: blue }
+}
+
+pub fn School.program(self) -> List<Event> { @judge.send(Server.events.list()) }
 
 pub fn School.roster(self) -> List<Child> {
   @judge.send(Server.progress.everyone()).map(it => it.child)
@@ -94,4 +111,11 @@ pub fn School.line_up(self, id: Str, names: Str) {
 // The first names in an event's line-up, as in "Ada Ben".
 pub fn School.lined_up(self, id: Str) -> Text {
   @teacher.send(Server.line_ups.of_event(id)).map(child => Text(child.name.cut(' ').0)).join(" ")
+}
+
+// Returns the ids of the new heats, in the program's order.
+pub fn School.drawn(self, name: Str, classes: List<ClassName>, lanes: Lanes) -> List<Text> {
+  before = @program()
+  @teacher.send(Server.draws.add(events.Details { name }, classes, lanes))
+  @program().filter(event => not before.has(event)).map(event => event.id)
 }

@@ -1,0 +1,64 @@
+// Drawing an event's heats. Each is an ordinary event, which starts with a line-up.
+import calls
+import unicode
+import server/backend { After, Staff, Tx }
+import ../share/heats { Lanes, fewest_children }
+import ./dealing { Entrant }
+import ./events { Details }
+import ./publishing
+import ./spelling
+import ./state { ClassName, Event, EventName, State }
+
+// Picking a seed needs a port, which a transaction can't use. So Draw's `save` is the transaction.
+export mutation add(
+  _staff: Staff,
+  details: Details,
+  classes: List<ClassName>,
+  lanes: Lanes,
+) -> After<Draw, ()> {
+  After(Draw { details, classes, lanes, seed: Random.bytes(8).load_le64(0) })
+}
+
+data Draw { details: Details, classes: List<ClassName>, lanes: Lanes, seed: u64 }
+
+Draw is backend.Change {
+  fn save(self, staff: Staff, edit db: State, edit tx: Tx) {
+    entrants = entrants_in(db, @classes)
+    if entrants.size < fewest_children {
+      fail calls.invalid("A draw needs at least two children who aren't away.", field: "classes")
+    }
+
+    dealt = dealing.into_heats(entrants, @lanes, @seed)
+    program = details_of_heats(@details, dealt.size)
+    publishing.check_events(staff, db, program)
+    draw_id = tx.new_id()
+    for at, details in program {
+      id = tx.new_id()  // Later ids sort last, which keeps heat 10 after heat 9.
+      db.events.insert(id, Event { details, draw_id })
+      for entrant in dealt[at] { db.line_ups.insert((entrant.child_id, draw_id), id) }
+    }
+  }
+}
+
+fn entrants_in(db: State, classes: [ClassName]) -> List<Entrant> {
+  chosen = Set.of(classes.map(name => spelling.key(name)))
+  db.children.all()
+    .to_list()
+    .filter(((_, child)) => not child.is_away and chosen.has(spelling.key(child.class_name)))
+    .map(((child_id, child)) => Entrant { child_id, house_id: child.house_id })
+}
+
+fn details_of_heats(shared: Details, count: Size) -> List<Details> {
+  if count == 1 { return [shared] }
+  var program = List<Details>()
+  for at in 0..count {
+    name = EventName.of("{unicode.trim(shared.name)}, heat {at + 1}") else fail calls.invalid(
+      "Shorten this, so that it's up to 60 characters with “, heat {count}” added.",
+      field: "name",
+    )
+
+    program.push(Details { ..shared, name })
+  }
+
+  program
+}
