@@ -50,6 +50,14 @@ pub fn event_for(staff: Staff, db: State, id: Str, action: EventAction) -> Event
   saved
 }
 
+// Moving a child to another heat also changes the one that they leave.
+pub fn check_may_move(staff: Staff, name: ChildName, former: Event) {
+  if refusal_for(staff, former, :line_up) is none { return }
+  fail calls.forbidden(
+    "{name} is lined up in “{former.details.name}”, which has been confirmed, so only the head judge can move them."
+  )
+}
+
 // ## Children's names
 
 const owner_of_names = "staff"

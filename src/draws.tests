@@ -1,9 +1,14 @@
+import calls { Edit, Seen }
+import tasks
+import test_tabs { css }
 import time
-import server/scenarios { anonymous }
+import server/scenarios { anonymous, kill, start }
+import ./board { totals }
 import ./children
 import ./houses
 import ./line_ups
 import ./main { play }
+import ./results
 import ./school { School }
 
 // Each heat's houses by their initials, as in "BBRR".
@@ -97,5 +102,135 @@ test "four houses of 30 make 15 even heats, which differ from draw to draw" with
     expect event_names(school) == List.filled_by(15, at => "Dash, heat {at + 1}")
     groups = first.map(id => school.lined_up(id))
     expect school.drawn("Dash", ["5C"], 8).all(id => not groups.has(school.lined_up(id)))
+  })
+}
+
+// ## One heat each
+
+test "a child who missed a confirmed heat can finish another, but no finisher can" with scenarios {
+  play(() => {
+    school = School.red_and_blue()
+    (first, second) = school.sack_race()
+    school.enter(first, "Ada Esme Ben")
+    school.confirm(first)
+    expect totals() == ["1 Red 25", "2 Blue 12"]
+    moving_finn = Server.line_ups.add(second, school.child("Finn").id)
+    expect school.teacher.send(moving_finn) fails e
+      and e.kind is :forbidden
+      and e.message.starts_with("Finn Wood is lined up in “Sack race, heat 1”")
+
+    school.enter(second, "Finn Cleo Gus Dev")
+    school.confirm(second)
+    expect totals() == ["1 Red 45", "2 Blue 37"]
+    expect school.lined_up(first) == "Ada Ben Esme Finn"
+      and school.lined_up(second) == "Cleo Dev Gus"
+    adding_ada = school.change(second, "Finn Cleo Gus Dev Ada")
+    expect school.judge.send(Server.results.correct(second, adding_ada, "Photo")) fails e
+      and e.message.starts_with("Ada King has already finished “Sack race, heat 1”")
+
+    school.judge.send(moving_finn)
+    expect school.lined_up(first) == "Ada Ben Esme"
+      and school.lined_up(second) == "Cleo Dev Finn Gus"
+  })
+}
+
+test "a renamed heat that isn't confirmed still keeps its finishers out of the others"
+    with scenarios, test_tabs {
+  restarts = each(false, true)
+  play(() => {
+    school = School.red_and_blue()
+    (first, second) = school.sack_race()
+    school.enter(first, "Ada Esme Ben")
+    renaming = Edit.of(school.event(first).details, Details { name: "First sacks" })
+    _ = school.teacher.send(Server.events.update(first, renaming))
+    if restarts {
+      kill()
+      start([])
+    }
+
+    tab = school.teacher.open_tab("/events/{second}/order")
+    tab.click("Cleo Diaz, 3A")
+    tab.type("Find a child", "ada")
+    tab.click("Ada King, 3A")
+    tab.click("Submit result")
+    expect tab.has_text(css("form"), "Ada King has already finished “First sacks”")
+    expect tab.texts(css(".entry b")) == ["Cleo Diaz", "Ada King"]
+      and school.event(second).stage is :to_run
+
+    school.enter(school.drawn("Sack race", ["3A"], 4)[1], "Ada")
+    school.enter(first, "Esme Ben")
+    tab.click("Submit result")
+    expect school.event(second).order == school.order("Cleo Ada")
+  })
+}
+
+test "a finisher can't be lined up in another heat, even if they were in no line-up"
+    with scenarios {
+  play(() => {
+    school = School.red_and_blue()
+    (first, second) = school.sack_race()
+    school.enter(first, "Ada Hana")
+    for name in ["Ada", "Hana"] {
+      expect school.line_up(second, name) fails e and e.message.contains("has already finished")
+    }
+
+    expect school.lined_up(first) == "Ada Ben Esme Finn"
+      and school.lined_up(second) == "Cleo Dev Gus"
+  })
+}
+
+test "removing a child from a heat that they've left changes nothing" with scenarios {
+  play(() => {
+    school = School.red_and_blue()
+    (first, second) = school.sack_race()
+    school.line_up(second, "Ben")
+    school.teacher.send(Server.line_ups.remove(first, school.child("Ben").id))
+    expect school.lined_up(second) == "Ben Cleo Dev Gus"
+  })
+}
+
+test "of two heats that are given a child at the same moment, just one has them" with scenarios {
+  set_time_limit(5m)
+  simulate(only: [], () => play(() => {
+    school = School()
+    (ids, esme) = (school.drawn("Dash", ["3A"], 3), school.child("Esme"))
+    order = school.change(ids[0], "Esme")
+    _ = tasks.all(
+      () => school.teacher.post_call(Server.line_ups.add(ids[0], esme.id)),
+      () => school.judge.post_call(Server.line_ups.add(ids[1], esme.id)),
+    )
+    _ = tasks.all(
+      () => school.teacher.post_call(Server.results.enter(ids[0], order)),
+      () => school.judge.post_call(Server.results.enter(ids[1], order)),
+    )
+    expect ids.count(id => school.lined_up(id).contains("Esme")) == 1
+    expect school.program().count(heat => heat.stage is :to_confirm) == 1
+  }))
+}
+
+test "a new field day keeps the draws, and their line-ups if it keeps the roster"
+    with scenarios, test_tabs {
+  play(() => {
+    school = School.red_and_blue()
+    (first, second) = school.sack_race()
+    school.enter(first, "Ada Esme")
+    school.confirm(first)
+    school.judge.send(Server.results.reopen(Seen.of(school.event(first))))
+    school.enter(first, "")
+    tab = school.judge.open_tab("/set-up")
+    tab.click("Clear the results")
+    tab.click("Delete")
+    expect school.event(first).revision == 0
+    expect school.lined_up(first) == "Ada Ben Esme Finn"
+      and school.lined_up(second) == "Cleo Dev Gus"
+    expect school.teacher.open_tab("/turns").texts(css(".stats dd")) == ["8", "0", "0"]
+    school.enter(first, "Ada")
+    expect school.enter(second, "Ada") fails e and e.message.contains("has already finished")
+
+    tab.reload()
+    tab.click("Clear results and roster")
+    tab.click("Delete")
+    expect event_names(school) == ["Sack race, heat 1", "Sack race, heat 2"]
+    expect school.lined_up(first) == "" and school.lined_up(second) == ""
   })
 }

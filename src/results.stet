@@ -3,6 +3,7 @@ import calls { Edit, Seen }
 import server/backend { Staff, Tx }
 import ../share/finishing { Order }
 import ./access
+import ./draws
 import ./events { Event }
 import ./state { Happening, Reason, State, Step }
 
@@ -19,6 +20,7 @@ export mutation enter(
   if order == event.order { return order }
   check_on_roster(db, order)
   event.order = order
+  draws.check_no_other_finish(staff, db, id, event, event.finisher_ids())
   event.history.push(step(tx, if order.is_empty() { :cleared } else { :entered }))
   db.events.put(id, event)
   order
@@ -54,6 +56,7 @@ export mutation correct(
 
   check_on_roster(db, order)
   event.order = order
+  draws.check_no_other_finish(staff, db, id, event, event.finisher_ids())
   event.history.push(step(tx, :corrected(reason)))
   db.events.put(id, event)
   order

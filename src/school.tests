@@ -85,6 +85,10 @@ pub fn School.change(self, id: Str, names: Str) -> Edit<Order> {
   Edit.of(@event(id).order, @order(names))
 }
 
+pub fn School.enter(self, id: Str, names: Str) {
+  _ = @teacher.send(Server.results.enter(id, @change(id, names)))
+}
+
 // This and the next two add an event, take it as far as their names say, and return its id.
 pub fn School.planned(self, name: Str, starts: Str = "") -> Text {
   @teacher.send(Server.events.add(events.Details { name, starts: time.TimeOfDay.parse(starts) }))
@@ -92,7 +96,7 @@ pub fn School.planned(self, name: Str, starts: Str = "") -> Text {
 
 pub fn School.entered(self, name: Str, names: Str) -> Text {
   id = @planned(name)
-  _ = @teacher.send(Server.results.enter(id, @change(id, names)))
+  @enter(id, names)
   id
 }
 
@@ -118,4 +122,12 @@ pub fn School.drawn(self, name: Str, classes: List<ClassName>, lanes: Lanes) -> 
   before = @program()
   @teacher.send(Server.draws.add(events.Details { name }, classes, lanes))
   @program().filter(event => not before.has(event)).map(event => event.id)
+}
+
+// Draws two heats in the red and blue school, and moves the children into known ones.
+pub fn School.sack_race(self) -> (Text, Text) {
+  [first, second] = @drawn("Sack race", ["3A"], 4) else panic("seven children make two heats")
+  @line_up(first, "Ada Ben Esme Finn")
+  @line_up(second, "Cleo Dev Gus")
+  (first, second)
 }

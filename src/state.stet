@@ -85,6 +85,8 @@ pub fn Event.has_finisher(self, child_id: Str) -> Bool {
   @order.any(finisher => finisher.child_id == child_id)
 }
 
+pub fn Event.finisher_ids(self) -> List<Text> { @order.map(finisher => finisher.child_id) }
+
 pub data LineUpIndexes { event: store.Index<Text> }
 
 pub LineUpIndexes is store.Indexes<(Text, Text), Text> {
@@ -108,6 +110,25 @@ pub State is store.Tables
 
 pub fn is_a_finisher(events: store.Table<Text, Event>, child_id: Str) -> Bool {
   events.all().values().any(event => event.has_finisher(child_id))
+}
+
+pub data Finish { child_id: Text, heat_name: EventName }
+
+// Finds one of these children in the order of another heat of this event's draw.
+pub fn finish_in_another_heat(
+  events: store.Table<Text, Event>,
+  id: Str,
+  event: Event,
+  child_ids: [Text],
+) -> Finish? {
+  if event.draw_id is none or child_ids.is_empty() { return none }
+  for (other_id, other) in events.all().to_list() {
+    if other_id == id or other.draw_id != event.draw_id { continue }
+    child_id = child_ids.first_where(it => other.has_finisher(it)) else continue
+    return Finish { child_id, heat_name: other.details.name }
+  }
+
+  none
 }
 
 pub const database = saved_state.Database<State>.new()
@@ -262,6 +283,13 @@ pub State is saved_state.Stored {
       )
     kept_finishers = checks.keeps_rule("every finisher is on the roster", on_the_roster)
     proved require kept_finishers
+
+    one_heat_each = events.all_changes(before.events, (id, _, new_event) => {
+      event = new_event else return true
+      finish_in_another_heat(events, id, event, event.finisher_ids()) is none
+    })
+
+    checks.guard_rule("nobody finishes two heats of one draw", one_heat_each)
 
     lined_up_from_roster = line_ups.all_changes(
       before.line_ups,

@@ -153,3 +153,15 @@ test "a line-up's event exists, in the draw that it's saved under" {
     _ = db.events.update("entered", event => { event.draw_id = "another" })
   }).is_empty()
 }
+
+test "nobody finishes two heats of one draw" {
+  (draw_id, winner, allowed) = each(
+    ("sacks", "ada", List<Caller>()),
+    ("sacks", "ben", only_staff),
+    ("spoons", "ada", only_staff),
+  )
+  expect who_may(db => {
+    db.events.put("one", Event { ..won_by("ada", is_confirmed: false), draw_id: "sacks" })
+    db.events.put("two", Event { ..won_by(winner, is_confirmed: false), draw_id })
+  }) == allowed
+}

@@ -60,7 +60,7 @@ view StartOver(contents: Contents) {
     <h2>"Start a new field day"</h2>
     <div class="stack">
       <p>
-        "After a rehearsal, clear the results. For a new school year, clear the roster too. The houses, the program and the staff all stay."
+        "After a rehearsal, clear the results. For a new school year, clear the roster too, which empties the line-ups. The houses, the program and the staff all stay."
       </p>
       <div class="row">
         <button disabled={@is_fresh} on.click={clear(:results)}>"Clear the results"</button>
