@@ -7,7 +7,6 @@ import ./access
 import ./dealing { Entrant }
 import ./events { Details }
 import ./publishing
-import ./spelling
 import ./state { ClassName, Event, EventName, State }
 
 // Picking a seed needs a port, which a transaction can't use. So Draw's `save` is the transaction.
@@ -41,11 +40,11 @@ Draw is backend.Change {
   }
 }
 
+// Classes go by their exact names, as on the page, so that this is who its preview counted.
 fn entrants_in(db: State, classes: [ClassName]) -> List<Entrant> {
-  chosen = Set.of(classes.map(name => spelling.key(name)))
   db.children.all()
     .to_list()
-    .filter(((_, child)) => not child.is_away and chosen.has(spelling.key(child.class_name)))
+    .filter(((_, child)) => not child.is_away and classes.has(child.class_name))
     .map(((child_id, child)) => Entrant { child_id, house_id: child.house_id })
 }
 

@@ -1,8 +1,8 @@
 import calls { Edit, Seen }
 import tasks
-import test_tabs { css }
+import test_tabs { BrowserTab, css, open_tab, role }
 import time
-import server/scenarios { anonymous, kill, start }
+import server/scenarios { anonymous, kill, start, wait }
 import ./board { totals }
 import ./children
 import ./houses
@@ -27,7 +27,7 @@ test "a draw takes each chosen class once, and leaves out a child who is away" w
   play(() => {
     school = School.red_and_blue()
     school.set_away("Gus", true)
-    drawn = school.drawn("Sack race", ["3A", "3B", "3 a"], 3)
+    drawn = school.drawn("Sack race", ["3A", "3B", "3A"], 3)
     expect houses_in(school, drawn) == ["BR", "BR", "BRR"]
     expect drawn.all(id => not school.lined_up(id).contains("Gus"))
     lone = school.drawn("Sack race", ["3A", "3B"], 7)
@@ -102,6 +102,70 @@ test "four houses of 30 make 15 even heats, which differ from draw to draw" with
     expect event_names(school) == List.filled_by(15, at => "Dash, heat {at + 1}")
     groups = first.map(id => school.lined_up(id))
     expect school.drawn("Dash", ["5C"], 8).all(id => not groups.has(school.lined_up(id)))
+  })
+}
+
+// ## Through the page
+
+fn begun(school: School, classes: [Str]) -> BrowserTab {
+  tab = school.teacher.open_tab("/events")
+  tab.click("Draw heats")
+  tab.type("Name", "Sack race")
+  for name in classes {
+    tab.type("Classes", name)
+    tab.click(role(:option, name))
+  }
+
+  tab
+}
+
+test "a teacher is told what a draw makes, and visitors aren't sent who is in it"
+    with scenarios, test_tabs {
+  play(() => {
+    school = School.red_and_blue()
+    tab = begun(school, ["3A"])
+    tab.type("Lanes", "4")
+    expect tab.is_visible("7 children in 2 heats.")
+    tab.set_network(each(:ok, :lost_reply(1)))
+    tab.click("Save")
+    wait(1m)
+    expect tab.texts(css(".event-link")) == ["Sack race, heat 1", "Sack race, heat 2"]
+    expect houses_in(school, school.program().map(it => it.id)) == ["BBRR", "BRR"]
+    expect totals() == ["1 Red 0", "1 Blue 0"]
+    family = open_tab("/", browser: "family")
+    expect family.texts(css(".upcoming b")) == ["Sack race, heat 1", "Sack race, heat 2"]
+    sent = family.received_text()
+    expect school.roster()
+      .all(child => not sent.contains(child.id) and not sent.contains(child.name))
+  })
+}
+
+test "the numbers follow the lanes, and who is away" with scenarios, test_tabs {
+  play(() => {
+    school = School.red_and_blue()
+    tab = begun(school, ["3A", "3B"])
+    tab.type("Lanes", "7")
+    expect tab.is_visible("8 children in 2 heats.")
+    school.set_away("Gus", true)
+    wait(2s)
+    expect tab.is_visible("7 children in 1 heat, leaving out 1 away.")
+  })
+}
+
+test "the form says why a draw is refused" with scenarios, test_tabs {
+  (name, class_name, lanes, why) = each(
+    ("Dash", "3A", "2", "Choose from 3 to 12 lanes."),
+    ("Dash", "3A", "13", "Choose from 3 to 12 lanes."),
+    ("Dash", "3B", "4", "A draw needs at least two children"),
+    ("Ada King dash", "3A", "4", "This has a child's name in it"),
+  )
+  play(() => {
+    school = School.red_and_blue()
+    tab = begun(school, [class_name])
+    tab.type("Name", name)
+    tab.type("Lanes", lanes)
+    tab.click("Save")
+    expect tab.has_text(css(".field-error"), why) and school.program().is_empty()
   })
 }
 

@@ -1,7 +1,13 @@
-// The dialogs that add an event and edit one.
+// The dialogs that add an event, draw its heats and edit one.
 import editing { Draft }
+import text_search
+import widgets/combobox { Option }
 import widgets/dialog
+import ../../share/heats { Lanes, fewest_children, heat_count }
+import ../../src/draws
 import ../../src/events { Details, Event, Kind }
+import ../../src/progress { Progress }
+import ./classes { class_names }
 import ./event_parts { kind_label }
 import ./layout { Field }
 
@@ -41,7 +47,60 @@ pub view EventEditor(saved: Event, on.close) {
   </dialog.Dialog>
 }
 
-view EventFields(edit details: Draft<Details>, on.cancel) {
+pub view NewDraw(on.close) {
+  var draft = Draft<Details>.blank()
+  var chosen = List<Option>()
+  var search = ""
+  var lanes: Lanes? = 8
+  live roster = Server.progress.everyone()
+  live options = class_names(@roster else [])
+    .filter(name => text_search.contains(name, @search.trim()))
+    .map(name => Option { value: name, label: name })
+  live members =
+    (@roster else []).filter(row => @chosen.any(it => it.value == row.child.class_name))
+
+  <dialog.Dialog aria-label="New draw" on.close={on.close()}>
+    <form
+      edits={edit @draft}
+      key={1}
+      on.submit={
+        await Server.draws.add(form)
+        on.close()
+      }
+    >
+      <h2>"New draw"</h2>
+      <EventFields details={edit @draft} on.cancel={on.close()}>
+        <div class="stack" style.gap=".375rem">
+          <label for="classes">"Classes"</label>
+          <combobox.MultiSelect
+            id="classes"
+            name="classes"
+            chosen={@chosen}
+            options={@options}
+            on.search={@search = value}
+            on.change={@chosen = value}
+          />
+        </div>
+        <Field label="Lanes" name="lanes" inputmode="numeric" value={edit @lanes} required/>
+        <p role="status"><b>{preview(@members, @lanes)}</b></p>
+      </EventFields>
+    </form>
+  </dialog.Dialog>
+}
+
+fn preview(members: [Progress], lanes: Lanes?) -> Text {
+  if members.is_empty() { return "Choose one or more classes." }
+  here = members.count(row => not row.child.is_away)
+  if here < fewest_children {
+    return "{here.with_noun("child is", "children are")} here, which is too few."
+  }
+
+  count = heat_count(here, lanes else return "{here} children, who need from 3 to 12 lanes.")
+  left_out = if here == members.size { "" } else { ", leaving out {members.size - here} away" }
+  "{here} children in {count.with_noun("heat", "heats")}{left_out}."
+}
+
+view EventFields(edit details: Draft<Details>, on.cancel, children: view()) {
   <Field
     label="Name"
     value={edit @details.name}
@@ -58,6 +117,7 @@ view EventFields(edit details: Draft<Details>, on.cancel) {
   <Field label="Start time (optional)" type="time" value={edit @details.starts}/>
   <Field label="Location (optional)" value={edit @details.location}/>
   <p class="muted">"Families see all of this on the scoreboard, so leave out children's names."</p>
+  children()
   <footer>
     <button type="button" on.click={on.cancel()}>"Cancel"</button>
     <button class="primary">"Save"</button>

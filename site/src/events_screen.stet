@@ -1,23 +1,25 @@
 // The program, with the events that need the head judge first.
 import icons { Icon }
 import ../../src/events { Event, Stage }
-import ./event_forms { NewEvent }
+import ./event_forms { NewDraw, NewEvent }
 import ./event_parts { KindIcon, stage_label, when_and_where }
 import ./layout { Shell }
 
 view EventsScreen() at "/events" in Shell {
   live program = await Server.events.list()
   var is_adding = false
+  var is_drawing = false
 
   <title>"Events"</title>
   <header>
     <h1>"Events"</h1>
+    <button on.click={@is_drawing = true}><Icon name={icons.shuffle}/>"Draw heats"</button>
     <button class="primary" on.click={@is_adding = true}>
       <Icon name={icons.plus}/>"Add an event"
     </button>
   </header>
   if @program.is_empty() {
-    <p class="empty">"There are no events yet. Add each race or heat as its own event."</p>
+    <p class="empty">"There are no events yet. Add one, or draw the heats of a race."</p>
   }
   for stage in [Stage.to_confirm, Stage.to_run, Stage.confirmed] key stage {
     group = @program.filter(it => it.stage == stage)
@@ -30,6 +32,7 @@ view EventsScreen() at "/events" in Shell {
     </section>
   }
   if @is_adding { <NewEvent on.close={@is_adding = false}/> }
+  if @is_drawing { <NewDraw on.close={@is_drawing = false}/> }
 }
 
 view EventCard(listed: Event) {
