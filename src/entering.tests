@@ -1,8 +1,9 @@
 // Entering a finishing order through the page, with what can go wrong on a field.
 import calls { Edit, Seen }
-import test_tabs { BrowserTab, css }
+import test_tabs { BrowserTab, css, open_blank_tab }
 import server/scenarios { wait }
 import ./access { EventAction }
+import ./account { sign_in_by_form }
 import ./board { totals }
 import ./events
 import ./main { play }
@@ -198,5 +199,62 @@ test "the head judge's correction needs a reason, which is kept" with scenarios,
     tab.type("Reason for the correction", "False start")
     tab.click("Save correction")
     expect totals() == ["1 Owls 15", "2 Foxes 0"] and tab.is_visible("“False start”")
+  })
+}
+
+// ## With a line-up
+
+test "the tiles start as the line-up, whatever class was chosen, and others can be found"
+    with scenarios, test_tabs {
+  play(() => {
+    school = School()
+    id = school.planned("Dash")
+    school.line_up(id, "Finn Ada Cleo")
+    school.set_away("Cleo", true)
+    tab = school.teacher.open_tab("/turns")
+    tab.type("Class", "4B")
+    for link in ["Events", "Dash", "Enter the order"] { tab.click(link) }
+    expect tab.texts(css(".tile b")) == ["Ada", "Cleo", "Finn"] and tab.has_text("Cleo, 3A", "Away")
+
+    tab.type("Find a child", "dev")
+    tab.click("Dev, 3A")
+    tab.click("Ada, 3A")
+    tab.click("Show all")
+    tab.click("Esme, 4B")
+    tab.click("Show just the line-up")
+    expect tab.texts(css(".tile b")) == ["Ada", "Cleo", "Finn"]
+    tab.click("Submit result")
+    expect school.event(id).order == school.order("Dev Ada Esme")
+      and school.lined_up(id) == "Ada Cleo Finn"
+  })
+}
+
+test "a line-up that's begun during a race takes no tile away" with scenarios, test_tabs {
+  play(() => {
+    school = School()
+    (tab, id) = begun(school)
+    school.line_up(id, "Finn")
+    wait(2s)
+    expect tab.count(css(".tile")) == 6
+  })
+}
+
+test "eight tiles fit on a phone without scrolling" with scenarios, test_tabs {
+  set_time_limit(2m)
+  (width, height) = each((360, 640), (390, 664))
+  play(() => {
+    school = School()
+    names = "ABCDEFGH".chars.map(initial => "Maximilian {initial}. Fitzgerald-Moore").join("\n")
+    school.teacher.send(Server.children.add(names, "Grade 5", school.owls))
+    id = school.drawn("Grade 5 egg and spoon race, heat 12", ["Grade 5"], 8)[0]
+    tab = open_blank_tab(browser: "phone")
+    tab.add_touch_screen()
+    tab.resize(width, height)
+    tab.visit("/events/{id}/order")
+    sign_in_by_form(tab, "judge", "a-password")
+    (tiles, bottom_bar) = (tab.bounding_boxes(css(".tile")), tab.bounding_box(css("nav")))
+    frame = tab.bounding_box(css(".tiles"))
+    expect tiles.size == 8 and not tab.overflows_horizontally(css("main"))
+    expect tiles.all(tile => tile.y + tile.height <= min(bottom_bar.y, frame.y + frame.height))
   })
 }

@@ -34,3 +34,14 @@
   .tiles { grid-template-columns: repeat(auto-fill, minmax(9.75rem, 1fr)); max-height: 48dvh }
   .tile { font-size: .9rem }
 }
+
+/* A heat's tiles never scroll in a box of their own, and are two abreast on the narrowest phone. */
+.one-heat { max-height: none }
+
+@media (max-width: 32rem) {
+  .stack { --gap: .5rem }
+  .one-heat { grid-template-columns: repeat(2, minmax(0, 1fr)); gap: .375rem }
+  .one-heat .tile { padding-block: .25rem }
+  .one-heat small { flex-wrap: nowrap; overflow: hidden; white-space: nowrap }
+  .one-heat small .muted { overflow: hidden; text-overflow: ellipsis }
+}

@@ -2,14 +2,31 @@
 // the next one doesn't move from under a finger.
 import text_search
 import ../../share/finishing { Finisher, place_of }
+import ../../share/heats { most_lanes }
 import ../../src/progress { Progress }
 import ./classes { ClassSelect, in_chosen_class }
 import ./place_badge { PlaceBadge }
 
-pub view ChildPicker(roster: List<Progress>, order: List<Finisher>, on.change: List<Finisher>) {
+pub view ChildPicker(
+  roster: List<Progress>,
+  lined_up: Set<Text>,
+  order: List<Finisher>,
+  on.change: List<Finisher>,
+) {
   var search = ""
-  live offered =
-    in_chosen_class(roster).filter(row => text_search.contains(row.child.name, @search.trim()))
+
+  // This isn't live, or lining up one child in mid-race would take away every other tile.
+  var wants_line_up = lined_up.size > 0
+  live shows_line_up = @wants_line_up and lined_up.size > 0
+
+  // A search from the line-up covers the whole roster, since no choice of class is showing.
+  live candidates = if @shows_line_up {
+    roster.filter(row => lined_up.has(row.child.id) or not @search.is_blank())
+  } else {
+    in_chosen_class(roster)
+  }
+
+  live offered = @candidates.filter(row => text_search.contains(row.child.name, @search.trim()))
 
   // Someone who is copying from paper can type a few letters and press Enter.
   fn add_only_match() {
@@ -21,7 +38,11 @@ pub view ChildPicker(roster: List<Progress>, order: List<Finisher>, on.change: L
 
   <div class="stack">
     <div class="filters">
-      <ClassSelect roster={roster}/>
+      if @shows_line_up {
+        <button type="button" on.click={@wants_line_up = false}>"Show all"</button>
+      } else {
+        <ClassSelect roster={roster}/>
+      }
       <input
         type="search"
         aria-label="Find a child"
@@ -40,22 +61,39 @@ pub view ChildPicker(roster: List<Progress>, order: List<Finisher>, on.change: L
         </span>
       </p>
     }
-    <div class="tiles">
+    <div class="tiles" class.one-heat={@shows_line_up and @offered.size <= most_lanes}>
       for row in @offered key row.child.id {
         place = place_of(order, row.child.id)
         <Tile
           row={row}
           place={place}
-          on.click={on.change(
-            if place is none {
-              finishing.placed(order, row.child.id)
-            } else {
-              finishing.without(order, row.child.id)
-            }
-          )}
+          on.click={
+            on.change(
+              if place is none {
+                finishing.placed(order, row.child.id)
+              } else {
+                finishing.without(order, row.child.id)
+              }
+            )
+
+            // The next finisher is most likely in the line-up.
+            if @shows_line_up { @search = "" }
+          }
         />
       }
     </div>
+    if lined_up.size > 0 and not @shows_line_up {
+      <button
+        type="button"
+        class="ghost"
+        on.click={
+          @wants_line_up = true
+          @search = ""
+        }
+      >
+        "Show just the line-up"
+      </button>
+    }
   </div>
 }
 

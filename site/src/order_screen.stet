@@ -5,6 +5,7 @@ import editing { Draft }
 import router
 import ../../share/finishing { Finisher, Order }
 import ../../src/events { Details }
+import ../../src/line_ups
 import ../../src/progress { Progress }
 import ../../src/results
 import ./child_picker { ChildPicker }
@@ -14,6 +15,7 @@ import ./order_list { OrderList, SavedOrder }
 view OrderScreen(id: Text) at "/events/{id}/order" in Shell {
   live found = await Server.events.find(id)
   live roster = await Server.progress.everyone()
+  live line_up = await Server.line_ups.of_event(id)
 
   if @found is some(found) {
     <Heading details={found.event.details} is_locked={found.allowed.is_empty()}/>
@@ -28,6 +30,7 @@ view OrderScreen(id: Text) at "/events/{id}/order" in Shell {
     id={id}
     saved={@found?.event.order else []}
     roster={@roster}
+    lined_up={Set.of(@line_up.map(child => child.id))}
     is_correction={@found?.allowed.has(:correct) == true}
   />
 }
@@ -48,12 +51,18 @@ view Heading(details: Details, is_locked: Bool) {
   }
 }
 
-view OrderEditor(id: Text, saved: Order, roster: List<Progress>, is_correction: Bool) {
+view OrderEditor(
+  id: Text,
+  saved: Order,
+  roster: List<Progress>,
+  lined_up: Set<Text>,
+  is_correction: Bool,
+) {
   var draft = Draft.of(saved)
   live order: List<Finisher> = @draft.filter_map(finisher => finisher.value())
 
   <div class="editor">
-    <ChildPicker roster={roster} order={@order} on.change={@draft.set(value)}/>
+    <ChildPicker roster={roster} lined_up={lined_up} order={@order} on.change={@draft.set(value)}/>
     <form
       class="card"
       edits={edit @draft}
