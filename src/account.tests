@@ -44,6 +44,7 @@ test "signing in takes the right password, which its owner can change" with scen
 // Each is a path, and then what's clicked to leave a child's name on the page.
 const ways_to_show_a_name: List<Text> = [
   "/turns",
+  "/turns>Line up Ben",
   "/children",
   "/children>Ada>Edit",
   "/children>Ada>Remove",

@@ -3,7 +3,8 @@ import server/backend { Staff }
 import ./access
 import ./children { Child }
 import ./draws
-import ./state { State }
+import ./events { Details }
+import ./state { EventName, State }
 
 // A deleted event's is empty, since a refusal would take away an order that's being entered.
 export query of_event(staff: Staff, db: State, id: Text) -> List<Child> {
@@ -31,4 +32,36 @@ export mutation add(staff: Staff, edit db: State, id: Text, child_id: Text) {
 export mutation remove(staff: Staff, edit db: State, id: Text, child_id: Text) {
   spot = (child_id, state.draw_of(id, access.event_for(staff, db, id, :line_up)))
   if db.line_ups.get(spot) == id { db.line_ups.remove(spot) }
+}
+
+// ## For those who still need a turn
+
+// By child, the first event in the program that has them lined up and has no order yet.
+export query next_events(_staff: Staff, db: State) -> Map<Text, EventName> { next_by_child(db) }
+
+fn next_by_child(db: State) -> Map<Text, EventName> {
+  var next = Map<Text, EventName>()
+  for (id, event) in still_to_run(db) {
+    for child_id in child_ids(db, id) {
+      if not next.has(child_id) { next[child_id] = event.details.name }
+    }
+  }
+
+  next
+}
+
+// An event that has no order yet, with the size of its line-up and the classes in it.
+pub data Opening { key id: Text, details: Details, size: Int, classes: List<Text> }
+
+export query openings(_staff: Staff, db: State) -> List<Opening> {
+  still_to_run(db).map(((id, event)) => {
+    members = child_ids(db, id)
+      .map(child_id => db.children.get(child_id) else panic("they're all on the roster"))
+    classes = Map.of(members, child => (Text(child.class_name), true)).keys().sorted()
+    Opening { id, details: event.details, size: members.size, classes }
+  })
+}
+
+fn still_to_run(db: State) -> List<(Text, state.Event)> {
+  events.in_program_order(db).filter(((_, event)) => event.stage() is :to_run)
 }

@@ -1,9 +1,10 @@
 import calls { Seen }
-import test_tabs { css }
+import test_tabs { BrowserTab, css }
 import server/scenarios { wait }
 import ./board { totals }
 import ./events
 import ./main { play }
+import ./model { Day, id_of }
 import ./progress
 import ./results
 import ./school { School }
@@ -72,4 +73,93 @@ test "a teacher changes a line-up on its event's screen, until it's confirmed"
     expect tab.texts(css(".line-up b, .line-up .badge")) == ["Ada", "Finn", "Away"]
     expect tab.count(css(".line-up button")) == 0 and not tab.is_visible("Child to line up")
   })
+}
+
+// ## On Turns
+
+const no_event = "No event to come"
+const heat_1 = "Sack race, heat 1"
+const heat_2 = "Sack race, heat 2"
+
+// The first names of the waiting children who are shown with this event.
+fn waiting_for(tab: BrowserTab, event: Str) -> Text {
+  var names = List<Text>()
+  next = tab.texts(css(".waiting .next"))
+  for at, name in tab.texts(css(".waiting a")) {
+    if next[at] == event { names.push(name.cut(' ').0) }
+  }
+
+  names.join(" ")
+}
+
+test "each waiting child is shown with their heat, and those with none are first"
+    with scenarios, test_tabs {
+  play(() => {
+    school = School.red_and_blue()
+    (first, second) = school.sack_race()
+    tab = school.teacher.open_tab("/turns")
+    expect tab.texts(css(".stats dd")) == ["8", "0", "0"] and waiting_for(tab, no_event) == "Hana"
+    expect waiting_for(tab, heat_1) == "Ada Ben Esme Finn"
+      and waiting_for(tab, heat_2) == "Cleo Dev Gus"
+
+    school.enter(first, "Ada Esme Ben")
+    school.confirm(first)
+    wait(5s)  // After a burst of saves, Stet takes a few seconds to update a page.
+    expect waiting_for(tab, no_event) == "Finn Hana"
+    expect tab.texts(css(".waiting a"))
+      == ["Finn Wood", "Cleo Diaz", "Dev Rao", "Gus Hart", "Hana Ito"]
+    tab.click("Line up Finn Wood")
+    expect tab.texts(css("[role=option] b")) == [heat_2]
+    tab.press("enter")
+    expect tab.screen().contains("only the head judge can move them")
+    expect school.lined_up(second) == "Cleo Dev Gus"
+  })
+}
+
+test "line-ups follow a move, a latecomer, an absence, a leaver and a deleted heat"
+    with scenarios, test_tabs {
+  play(() => {
+    school = School.red_and_blue()
+    (first, second) = school.sack_race()
+    (heat, turns) = (school.teacher.open_tab("/events/{second}"), school.teacher.open_tab("/turns"))
+    heat.click("Add a child")
+    heat.type("Child to line up", "ben")
+    heat.click("Ben Shaw, 3A")
+    turns.click("Line up Hana Ito")
+    turns.type("Find an event", "heat 2")
+    turns.press("enter")
+    turns.click("Mark Dev Rao away")
+    school.judge.send(Server.children.remove(Seen.of(school.child("Finn"))))
+    expect school.lined_up(first) == "Ada Esme"
+
+    school.teacher.send(Server.events.remove(Seen.of(school.event(first))))
+    wait(2s)
+    expect heat.texts(css("h1, .line-up b, .line-up .badge")).join("; ")
+      == "{heat_2}; Ben Shaw; Cleo Diaz; Dev Rao; Away; Gus Hart; Hana Ito"
+    expect waiting_for(turns, no_event) == "Ada Esme"
+      and waiting_for(turns, heat_2) == "Ben Cleo Gus Hana"
+  })
+}
+
+test "a child is offered the events that have no order, with their classmates' first"
+    with scenarios, test_tabs {
+  play(() => {
+    school = School()
+    _ = school.entered("Toss", "Ada")
+    tab = school.teacher.open_tab("/turns")
+    tab.click("Line up Finn")
+    expect tab.is_visible("No events are waiting to be run.")
+    for names in ["Ada Ben", "", "Esme Cleo"] { school.line_up(school.planned("Dash"), names) }
+    wait(2s)
+    expect tab.texts(css("[role=option] small"))
+      == ["Race · 2 from 3A, 4B", "Race · 2 from 3A", "Race · no line-up"]
+  })
+}
+
+test "each child's next event matches the model" (seed: u64) {
+  day = Day.drawn(seed)
+  next = next_by_child(day.saved())
+  for child in day.children() {
+    expect next.get(id_of(child)) == day.next_heat(child).map(heat => "Heat {heat}")
+  }
 }

@@ -12,6 +12,7 @@ pub data Pupil { house: Int, is_away: Bool }
 // Each group crossed the line together. A heat with no `hour` has no start time. The other times
 // are in minutes, and only mean something once it's confirmed.
 pub data Heat {
+  line_up: List<Int>,
   groups: List<List<Int>>,
   hour: Int?,
   is_confirmed: Bool,
@@ -41,6 +42,7 @@ pub fn Day.drawn(seed: u64) -> Day {
 
     hour: Int? = if chance.below(4) == 0 { none } else { 9 + chance.below(4) }
     day.heats.push(Heat {
+      line_up: chance.sample(runners, 3),
       groups,
       hour,
       is_confirmed: not groups.is_empty() and chance.below(4) > 0,
@@ -83,6 +85,10 @@ pub fn Day.turns(self, child: Int) -> List<Int> {
 
 pub fn Day.waiting(self) -> List<Int> {
   @children().filter(child => @turns(child).is_empty() and not @pupils[child].is_away)
+}
+
+pub fn Day.next_heat(self, child: Int) -> Int? {
+  @program().first_where(heat => @heats[heat].line_up.has(child) and @heats[heat].groups.is_empty())
 }
 
 // The heats that count for a child.
@@ -153,6 +159,8 @@ pub fn Day.saved(self) -> State {
       is_confirmed: heat.is_confirmed,
       history: heat.history(),
     })
+
+    for child in heat.line_up { db.line_ups.put((id_of(child), id_of(at)), id_of(at)) }
   }
 
   db

@@ -6,3 +6,7 @@
 .card { --gap: .6rem; align-content: start }
 .card header { margin: 0 }
 progress { width: 100% }
+.buttons { display: grid; flex: none; gap: .375rem }
+
+/* A heat's number comes last, so its name mustn't be cut short. */
+.next { white-space: normal; overflow-wrap: anywhere }
