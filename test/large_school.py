@@ -2,7 +2,8 @@
 """Runs a large school's day through the built server, with eight teachers' worth of calls at once.
 
 It has 1,200 children, 200 heats of 30, and a fun run that everyone finishes. The board has to
-match totals that are worked out here, both before and after the server is killed.
+match totals that are worked out here, both before and after the server is killed. Then the whole
+school is drawn into 400 heats, and runs them.
 """
 import json
 import os
@@ -55,11 +56,28 @@ def enroll():
 
 
 def hold(heat):
-    event = call(judge, "events/add", details={"name": "Heat"})
+    return finish(call(judge, "events/add", details={"name": "Heat"}), heat)
+
+
+def finish(event, heat):
     order = [{"child_id": child["id"]} for child in heat]
     call(judge, "results/enter", id=event, change={"was": [], "now": order})
     call(judge, "results/confirm", seen=call(judge, "sheet/of_event", id=event)["event"])
     return event, order
+
+
+def line_ups():
+    heats = [it for it in call(judge, "events/list") if it["details"]["name"].startswith("Sacks")]
+    assert [it["details"]["name"] for it in heats] == [f"Sacks, heat {n + 1}" for n in range(400)]
+    return {it["id"]: call(judge, "line_ups/of_event", id=it["id"]) for it in heats}
+
+
+def draw_everyone(roster):
+    call(judge, "draws/add", details={"name": "Sacks"}, classes=[f"Room {n}" for n in range(10)], lanes=3)
+    drawn = line_ups()
+    assert sorted(child["id"] for heat in drawn.values() for child in heat) == sorted(child["id"] for child in roster)
+    assert all(len(heat) == len({child["house"]["id"] for child in heat}) == 3 for heat in drawn.values())
+    return drawn
 
 
 def mark_away(child):
@@ -72,7 +90,7 @@ def start_over(clearing):
     check_board(dict.fromkeys(COLORS, 0))
 
 
-def check_refused(reason, route, **arguments):
+def check_refused(reason, route, /, **arguments):
     try:
         call(judge, route, **arguments)
     except urllib.error.HTTPError as refusal:
@@ -122,6 +140,7 @@ with running_server():
     order = [finisher | {"is_tied": False} for finisher in order]
     call(judge, "results/correct", id=fun_run, change={"was": order, "now": order[::-1]}, reason="Upside down")
     expected = expected_totals(roster, heats + [roster[::-1]])
+    drawn = draw_everyone(roster)
     check_board(expected)
     check_names_stay_private(roster[0]["house"]["id"])
 
@@ -130,8 +149,15 @@ with running_server():
     with ThreadPoolExecutor(8) as teachers:
         list(teachers.map(mark_away, roster))
     start_over("results")
+    assert line_ups() == drawn and len(call(judge, "line_ups/next_events")) == 1200
+    assert sum(it["size"] for it in call(judge, "line_ups/openings")) == 1200
     assert [row["participation"] for row in call(judge, "progress/everyone")] == ["waiting"] * 1200
 
     with ThreadPoolExecutor(8) as teachers:
         list(teachers.map(hold, heats + [roster]))
+        finished = list(teachers.map(finish, drawn.keys(), drawn.values()))
+    (first, order), (_, last_order) = finished[0], finished[-1]
+    change = {"was": [it | {"is_tied": False} for it in order], "now": last_order}
+    check_refused("Sacks, heat 400", "results/correct", id=first, change=change, reason="Mixed up")
     start_over("results_and_roster")
+    assert not any(line_ups().values())
