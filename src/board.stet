@@ -137,15 +137,18 @@ fn upcoming(id: Str, event: Event) -> Upcoming {
   Upcoming { id, details: event.details, is_with_judge: event.stage() is :to_confirm }
 }
 
-// Whatever the children are called, the board is the same. Only the prover uses this.
-pub fn ignores_names(
+// Whatever the children are called, and whoever is lined up, the board is the same. Only the prover
+// uses this.
+pub fn ignores_names_and_line_ups(
   edit db: State,
   take other_names: store.Table<Text, Private<ChildName>>,
+  take other_line_ups: store.Table<(Text, Text), Text, store.InMemory, state.LineUpIndexes>,
 ) -> Bool fails nothing {
   claim result
 
   before = current(db) catch _ { return false }
   db.child_names = other_names
+  db.line_ups = other_line_ups
   after = current(db) catch _ { return false }
   before == after
 }

@@ -23,6 +23,15 @@ data Draw { details: Details, classes: List<ClassName>, lanes: Lanes, seed: u64 
 
 Draw is backend.Change {
   fn save(self, staff: Staff, edit db: State, edit tx: Tx) {
+    // A draw changes nobody's points or turns.
+    claim every id: Text {
+      if (old db).events.row(id) is some(event) {
+        db.events.row(id) == event
+      } else {
+        db.events.row(id)?.order.is_empty() != false
+      }
+    }
+
     entrants = entrants_in(db, @classes)
     if entrants.size < fewest_children {
       fail calls.invalid("A draw needs at least two children who aren't away.", field: "classes")
@@ -35,17 +44,53 @@ Draw is backend.Change {
     for at, details in program {
       id = tx.new_id()  // Later ids sort last, which keeps heat 10 after heat 9.
       db.events.insert(id, Event { details, draw_id })
-      for entrant in dealt[at] { db.line_ups.insert((entrant.child_id, draw_id), id) }
+      line_up(edit db, dealt[at], draw_id, id)
     }
   }
 }
 
+fn line_up(edit db: State, heat: [Entrant], draw_id: Text, event_id: Text) {
+  claim every spot: (Text, Text) {
+    if spot.1 == draw_id and heat.any(it => it.child_id == spot.0) {
+      db.line_ups.row(spot) == event_id
+    } else {
+      db.line_ups.row(spot) == (old db).line_ups.row(spot)
+    }
+  }
+
+  for entrant in heat { db.line_ups.insert((entrant.child_id, draw_id), event_id) }
+}
+
 // Classes go by their exact names, as on the page, so that this is who its preview counted.
 fn entrants_in(db: State, classes: [ClassName]) -> List<Entrant> {
-  db.children.all()
-    .to_list()
-    .filter(((_, child)) => not child.is_away and classes.has(child.class_name))
-    .map(((child_id, child)) => Entrant { child_id, house_id: child.house_id })
+  claim every one in result {
+    is_chosen(db, classes, one.child_id) and db.children.row(one.child_id)?.house_id == one.house_id
+  }
+
+  claim every id: Text {
+    if is_chosen(db, classes, id) { result.any(one => one.child_id == id) }
+  }
+
+  claim every j in 0..result.size {
+    every i in 0..j { result[i].child_id != result[j].child_id }
+  }
+
+  var entrants = List<Entrant>()
+  roster = db.children.all().to_list()
+  for at, (child_id, child) in roster {
+    invariant every one in entrants {
+      every i in at..roster.size { one.child_id != roster[i].0 }
+    }
+
+    if child.is_away or not classes.has(child.class_name) { continue }
+    entrants.push(Entrant { child_id, house_id: child.house_id })
+  }
+
+  entrants
+}
+
+spec fn is_chosen(db: State, classes: [ClassName], id: Text) -> Bool {
+  db.children.row(id) is some(child) and classes.has(child.class_name) and not child.is_away
 }
 
 fn details_of_heats(shared: Details, count: Size) -> List<Details> {

@@ -76,5 +76,14 @@ export mutation remove(staff: Staff, edit db: State, seen: Seen<Event>) {
   id = seen.value.id
   seen.check_unchanged(shown(id, access.event_for(staff, db, id, :delete)))
   db.events.remove(id)
-  for spot in db.line_ups.all_with_key(it => it.event, id).keys() { db.line_ups.remove(spot) }
+  spots = db.line_ups.all_with_key(it => it.event, id).keys()
+  for at, spot in spots {
+    invariant every other: (Text, Text) {
+      if db.line_ups.row(other) == id { spots[at..].has(other) }
+    }
+
+    db.line_ups.remove(spot)
+  }
+
+  prove every spot: (Text, Text) { db.line_ups.row(spot) != id }
 }

@@ -17,6 +17,8 @@ fn child_ids(db: State, event_id: Str) -> List<Text> {
 
 // This moves the child out of their other line-up in the same draw.
 export mutation add(staff: Staff, edit db: State, id: Text, child_id: Text) {
+  claim identical(db, State { ..old db, line_ups: db.line_ups })
+
   event = access.event_for(staff, db, id, :line_up)
   child = children.find(staff, db, child_id)
   draws.check_no_other_finish(staff, db, id, event, [child_id])
@@ -30,6 +32,8 @@ export mutation add(staff: Staff, edit db: State, id: Text, child_id: Text) {
 
 // A child who has since been moved to another heat stays there.
 export mutation remove(staff: Staff, edit db: State, id: Text, child_id: Text) {
+  claim identical(db, State { ..old db, line_ups: db.line_ups })
+
   spot = (child_id, state.draw_of(id, access.event_for(staff, db, id, :line_up)))
   if db.line_ups.get(spot) == id { db.line_ups.remove(spot) }
 }

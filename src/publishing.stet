@@ -15,10 +15,23 @@ pub fn check_events(staff: Staff, db: State, program: [EventDetails]) {
     }
   }
 
-  names = db.child_names.all().keys().map(id => Name.of(access.child_name(staff, db, id)))
-  for details in program {
+  child_names = db.child_names.all().keys().map(id => access.child_name(staff, db, id))
+  prove every id: Text {
+    if access.saved_name(db, id) is some(name) { child_names.has(name) }
+  }
+
+  names = child_names.map(name => Name.of(name))
+  for at, details in program {
+    invariant every done in program[..at] {
+      names_nobody(db, done.name) and names_nobody(db, done.location)
+    }
+
     (title, location) = (Wording.of(details.name), Wording.of(details.location))
-    for name in names {
+    for i, name in names {
+      invariant every done in child_names[..i] {
+        not has_name(details.name, done) and not has_name(details.location, done)
+      }
+
       // Only an event's name is searched for a possessive, since a place may be "St Mary's".
       if title.mentions(name) or title.has_possessive_of(name) { fail has_a_name("name") }
       if location.mentions(name) { fail has_a_name("location") }

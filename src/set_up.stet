@@ -63,10 +63,15 @@ export mutation start_over(staff: Staff, edit db: State, seen: Seen<Contents>, c
     }
   }
 
+  // Every event stays in its draw, and a roster that's kept keeps its line-ups.
+  claim has_same_draws(db, old db)
+  claim if clearing is :results { identical(db.line_ups, (old db).line_ups) }
+
   access.check_head_judge(staff, "start a new field day")
   seen.check_unchanged(contents(db))
   program = db.events.all().to_list()
   for at, (id, event) in program {
+    invariant has_same_draws(db, old db)
     invariant every other: Text {
       has_no_order(db, other) or any i in at..program.size { program[i].0 == other }
     }
@@ -93,4 +98,12 @@ export mutation start_over(staff: Staff, edit db: State, seen: Seen<Contents>, c
 
 spec fn has_no_order(db: State, id: Text) -> Bool {
   if db.events.row(id) is some(event) { event.order.is_empty() }
+}
+
+spec fn has_same_draws(db: State, before: State) -> Bool {
+  every id: Text {
+    if before.events.row(id) is some(was) {
+      db.events.row(id) is some(now) and now.draw_id == was.draw_id
+    }
+  }
 }

@@ -85,7 +85,11 @@ pub fn Event.has_finisher(self, child_id: Str) -> Bool {
   @order.any(finisher => finisher.child_id == child_id)
 }
 
-pub fn Event.finisher_ids(self) -> List<Text> { @order.map(finisher => finisher.child_id) }
+pub fn Event.finisher_ids(self) -> List<Text> {
+  claim every finisher in @order { result.has(finisher.child_id) }
+
+  @order.map(finisher => finisher.child_id)
+}
 
 pub data LineUpIndexes { event: store.Index<Text> }
 
@@ -121,10 +125,24 @@ pub fn finish_in_another_heat(
   event: Event,
   child_ids: [Text],
 ) -> Finish? {
+  claim (result is none) == every other_id: Text {
+    if other_id != id and events.row(other_id) is some(other) and share_a_draw(event, other) {
+      every child_id in child_ids { not other.has_finisher(child_id) }
+    }
+  }
+
   if event.draw_id is none or child_ids.is_empty() { return none }
-  for (other_id, other) in events.all().to_list() {
+  program = events.all().to_list()
+  for at, (other_id, other) in program {
+    invariant every done in program[..at] {
+      if done.0 != id and share_a_draw(event, done.1) {
+        every it in child_ids { not done.1.has_finisher(it) }
+      }
+    }
+
     if other_id == id or other.draw_id != event.draw_id { continue }
     child_id = child_ids.first_where(it => other.has_finisher(it)) else continue
+    prove events.row(other_id) == other and share_a_draw(event, other)
     return Finish { child_id, heat_name: other.details.name }
   }
 
@@ -234,7 +252,7 @@ pub State is saved_state.Stored {
     )
     proved require kept_confirmed_line_ups
 
-    // The rest are proved and never run, since running them would need a second way to read names.
+    // The rest are proved and never run, as the first two would need a second way to read names.
     // Only a test can skip the proof, as package.stet says.
     if tx.skips_proof { return }
 
@@ -243,6 +261,10 @@ pub State is saved_state.Stored {
 
     // No change leaves a child's name in a text that visitors see, unless it was there already.
     proved require reveals_nobody(before, after)
+
+    // The invariants about heats only look at what changed. These say the same of all the rows.
+    proved require if finishes_one_heat_each(before) { finishes_one_heat_each(after) }
+    proved require if are_under_own_draws(before) { are_under_own_draws(after) }
   }
 
   // These run after every change too, and a new release tests them on the rows that it starts with.
@@ -284,12 +306,17 @@ pub State is saved_state.Stored {
     kept_finishers = checks.keeps_rule("every finisher is on the roster", on_the_roster)
     proved require kept_finishers
 
-    one_heat_each = events.all_changes(before.events, (id, _, new_event) => {
+    one_heat_each = events.all_changes(before.events, (id, old_event, new_event) => {
       event = new_event else return true
+      if old_event is some(was) and was.order == event.order and was.draw_id == event.draw_id {
+        return true
+      }
+
       finish_in_another_heat(events, id, event, event.finisher_ids()) is none
     })
 
-    checks.guard_rule("nobody finishes two heats of one draw", one_heat_each)
+    kept_heats = checks.keeps_rule("nobody finishes two heats of one draw", one_heat_each)
+    proved require kept_heats
 
     lined_up_from_roster = line_ups.all_changes(
       before.line_ups,
@@ -319,5 +346,54 @@ pub State is saved_state.Stored {
       under_own_draw,
     )
     proved require kept_draws
+  }
+}
+
+// ## For claims
+
+spec fn share_a_draw(one: Event, other: Event) -> Bool {
+  one.draw_id is not none and one.draw_id == other.draw_id
+}
+
+spec fn finishes_one_heat_each(db: State) -> Bool {
+  every id: Text {
+    if db.events.row(id) is some(event) { shares_no_finisher(db, id, event) }
+  }
+}
+
+spec fn shares_no_finisher(db: State, id: Text, event: Event) -> Bool {
+  every other_id: Text {
+    if other_id != id and db.events.row(other_id) is some(other) and share_a_draw(event, other) {
+      every finisher in event.order { not other.has_finisher(finisher.child_id) }
+    }
+  }
+}
+
+spec fn are_under_own_draws(db: State) -> Bool {
+  every spot: (Text, Text) {
+    if db.line_ups.row(spot) is some(id) {
+      db.events.row(id) is some(event) and (event.draw_id else id) == spot.1
+    }
+  }
+}
+
+// Both hold to begin with, in a new store or one from before there were draws.
+pub proof fn both_hold_without_draws(db: State) {
+  require every id: Text {
+    if db.events.row(id) is some(event) { event.draw_id is none }
+  }
+
+  require every spot: (Text, Text) { db.line_ups.row(spot) is none }
+  claim finishes_one_heat_each(db) and are_under_own_draws(db)
+}
+
+// If a child is lined up in two events, they aren't heats of one draw.
+pub proof fn nobody_is_lined_up_twice(db: State, one: (Text, Text), other: (Text, Text)) {
+  require are_under_own_draws(db) and one.0 == other.0
+  claim if db.line_ups.row(one) is some(id)
+      and db.line_ups.row(other) is some(other_id)
+      and db.events.row(id) is some(heat)
+      and db.events.row(other_id) is some(other_heat) {
+    id == other_id or not share_a_draw(heat, other_heat)
   }
 }
