@@ -3,7 +3,7 @@
 A school field day scoreboard on which a house wins by spreading its talent. Only each child's best three results count, and a house earns a bonus for every different child who finishes something.
 
 - **Families** follow the live house totals with no account, on a phone or at /big-screen.
-- **Teachers** tap in each finishing order, and see who hasn't had a turn yet.
+- **Teachers** draw the heats, tap in each finishing order from its line-up, and see who hasn't had a turn yet and what they're in next.
 - **The head judge** confirms each result, and is the only one who can change it afterward.
 
 NOTES.md has the rules in full, and the questions that the brief left open.
@@ -12,7 +12,7 @@ NOTES.md has the rules in full, and the questions that the brief left open.
 
     ADMIN_EMAIL=you@example.com ADMIN_PASSWORD=… stet run --watch
 
-Open http://127.0.0.1:8081 and sign in with those details, as the head judge. Add the houses under Set up, paste in the children, add the events, and invite the teachers. `stet run` prints each invitation's mail. It needs Node 22.15 or later, and the tests also need Chromium and Python.
+Open http://127.0.0.1:8081 and sign in with those details, as the head judge. Add the houses under Set up, paste in the children, add the events or draw their heats, and invite the teachers. `stet run` prints each invitation's mail. It needs Node 22.15 or later, and the tests also need Chromium and Python.
 
 src/ is the server, site/ is the page, and share/ has what both use. Start reading at src/rulebook.stet for the scoring, and at src/state.stet for the data and its rules.
 
@@ -22,6 +22,7 @@ src/ is the server, site/ is the page, and share/ has what both use. Start readi
 - A start without a finish isn't a turn. The child is left out of the order, earns nothing, and still needs a turn.
 - There are no relays, since each place belongs to one child.
 - An event's history says who did what and when, but keeps no old orders or renamings. Once an order is corrected, amended or cleared, the earlier one is gone.
+- Each heat is scored by itself, and there are no finals. A draw can't be redrawn or deleted all at once, and a heat can't be added to it.
 
 ## Limits on names
 - **Leave children's names out of events, locations and houses,** as the event form advises. A full name is refused, but part of one usually isn't, and staff aren't asked "Is this a child?" With Zoë Hall on the roster, "Rerun for Zoë", "Zoë H.", "Z. Hall" and "ZoeHallRerun" all reach the public board, as do nicknames and misspellings. So does "Zoë's" in a location or a house's name, or in an event that was added before she was.
@@ -34,33 +35,36 @@ src/ is the server, site/ is the page, and share/ has what both use. Start readi
 
 | Proved | Only tested |
 |-|-|
-| No change by anyone but a head judge confirms an event, alters or deletes a confirmed one, or renames, moves or removes a child. Only staff change events or the roster. | That only a head judge gives roles, that people can do what they're meant to, what a refusal tells them, and what an event's history records. |
+| No change by anyone but a head judge confirms an event, alters or deletes a confirmed one or its line-up, or renames or removes a child or changes their house or class. Only staff change events, line-ups or the roster. | That only a head judge gives roles, that people can do what they're meant to, what a refusal tells them, and what an event's history records. |
 | Once an event's history has a confirmation in it, nobody but a head judge deletes the event, or removes or alters a step of that history. | That confirming adds that step, that reopening keeps it, and that a new field day wipes it. |
 | Each finisher gets the place that the order gives them, and two share one only if they tied. | The page's edits to an order, such as dragging a child out of a tie. |
 | A child earns their best three results from the confirmed events, and one bonus if they have any. A fourth counts only by displacing a lower one, and another event never lowers what they've earned. | Which of two equal results is marked as counting, and the rest of a child's own page. |
-| The board that families are sent has each house once, best first. Its total, bonus, place and head counts are what the saved events and roster give. | Which events are listed as results or as still to come, and in what order. |
+| The board that families are sent has each house once, best first. Its total, bonus, place and head counts are what the saved events and roster give. | Which events are listed as results, as with the head judge or as still to come, and in what order. |
 | Given a finishing order, the medals go to the houses of just the children in its top three places. | That each result on the board gets its own event's medals. |
-| Teachers are sent every child once, with their turns and points. A child is marked as waiting just when they're in no finishing order and aren't away. | Sorting that list, and grouping it by class. |
-| When a new field day starts, every child on the roster needs a turn, since nobody is away or in a finishing order. A roster that's kept has the same children, classes and houses. | When starting over is offered, what the head judge is asked, and refusing it if things have changed since. |
+| Teachers are sent every child once, with their turns and points. A child is marked as waiting just when they're in no finishing order and aren't away. | Sorting that list, grouping it by class, and each child's next event. |
+| When a new field day starts, every child on the roster needs a turn, since nobody is away or in a finishing order. A roster that's kept has the same children, classes, houses and line-ups, and every heat stays in its draw. | When starting over is offered, what the head judge is asked, and refusing it if things have changed since. |
 | An event's sheet has each finisher in order, with their place and points. What the head judge is told of a result, such as "+5 bonus" or "Replaces a 7", comes to just what that child would gain if the event were confirmed next. | The name and house beside each finisher, and whether a result is said to count once the event is confirmed. |
+| The children who are picked for a draw are just those in the chosen classes who aren't away, once each. Dealing puts each child that it's given in one heat, uses the fewest heats that fit, overfills none, and is even in sizes and houses to within one. | That those steps are joined up, so that the heats which are saved are the ones that were dealt. That draws are random, the heats' names and order, and the numbers that are shown beforehand. |
+| No change puts a child in the orders of two heats of one draw, or in the line-ups of two. | That a draw's heats are saved as one draw, that a renamed one stays in it, and refusing to move a child who has finished. |
+| Changing a line-up changes nothing else that's saved. A draw alters no earlier event, and adds no finishing order. With the rows above, neither changes anyone's points or turns. | That adding and removing a child change the line-up that was asked for. |
 | No change gives a class two names that are judged to look the same. | Deciding whether two names look the same. |
 | If the search finds a child's name in the name of an event or a house, or in a location, no change saves whichever of the two comes second. | Finding a name in a text, and refusing "Zoë's rerun". |
-| The public board is the same whatever the children are called, and is never refused. The compiler also checks that just one function can read a saved name, and that needs a signed-in member of staff. | That no other route tells a visitor about a child. |
-| No change leaves a finisher off the roster, or a child without a house. | |
+| The public board is the same whatever the children are called and whoever is lined up, and is never refused. The compiler also checks that just one function can read a saved name, and that needs a signed-in member of staff. | That no other route tells a visitor about a child or a line-up. |
+| No change leaves a finisher or a lined-up child off the roster, a line-up without its event, or a child without a house. | |
 
-The proofs about points compare the code with src/rulebook.stet, which states the rules by themselves. The tests compare it with a separate model on drawn days, and run a school of 1,200 through the built server. The proofs cover calls that return, and take the store's word for how it keeps rows.
+The proofs about points compare the code with src/rulebook.stet, which states the rules by themselves. The tests compare it with a separate model on drawn days, and run a school of 1,200 through the built server, with a draw of 400 heats. The proofs cover calls that return, and take the store's word for how it keeps rows.
 
-**Checked as it runs:** each order is checked for a repeated child as it arrives, and that check is proved right. The rules in the first and last rows are also checked at each save.
+**Checked as it runs:** each order is checked for a repeated child as it arrives, and that check is proved right. The rules in the first and last rows, and the one about two heats, are also checked at each save.
 
 **Where the rules about names stop:** they're about changes, and about children who are on the roster. Their claims use the code's own search and comparison, so they allow whatever those miss, including everything under "Limits on names".
 
-Nothing about the page is proved. Its tests read back the figures and lists, and try stale screens, two people at once, a lost reply, a lost signal and a session that ends.
+Nothing about the page is proved. Its tests read back the figures and lists, and try stale screens, two people at once, a lost reply, a lost signal and a session that ends. They also measure that eight tiles fit on a phone of 360 by 640, with names of 30 characters.
 
 ## Stet's parts
-The page uses the starter's look, data_table, sortable, dialog, menus, toasts, relative_time, avatar and icons. It leaves out combobox, since at a finish line it's quicker to tap tiles that stay still than to pick from a list that closes. It leaves out tabs, so that events that need the head judge are never hidden, and tooltips, since most people will be on phones.
+The page uses the starter's look, data_table, sortable, dialog, menus, toasts, combobox and its MultiSelect, relative_time, avatar and icons. It leaves out combobox at the finish line, where it's quicker to tap tiles that stay still than to pick from a list that closes. It leaves out tabs, so that events that need the head judge are never hidden, and tooltips, since most people will be on phones.
 
 ## Putting it online
-Stet's pages are experimental.
+Stet's pages are experimental. Data from before there were draws opens as it is, but the earlier release can't open it afterward, so back it up before you upgrade.
 
 For a hosting service, run `stet release --verify --target x86_64-linux-gnu` and then `stet deploy docker`, which adds a Dockerfile and out/backup. Ship everything in out/, and give it these settings. `stet doc DEPLOY BACKUPS` has the rest.
 - HOST=0.0.0.0 serves other machines, and PORT is 8080 by default. HOSTS lists the names that people call it by, separated by commas, such as notes.example.com or a router's nas.lan or nas.fritz.box. The server refuses any other, apart from an address or a local name such as localhost.
