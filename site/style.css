@@ -34,7 +34,7 @@ h1 { font-weight: 800 }
 .stats { grid-template-columns: repeat(3, minmax(0, 1fr)); margin-block-end: .75rem }
 .columns:has(> .wide) { display: flex; flex-wrap: wrap }
 .columns > .wide { flex: 2 1 30rem }
-.columns > .wide + * { flex: 1 1 16rem }
+.columns > .wide ~ * { flex: 1 1 16rem }
 small.success, small.warning { font-weight: 600 }
 small.success { color: var(--primary-text) }
 

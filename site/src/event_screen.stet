@@ -34,10 +34,8 @@ view EventScreen(id: Text) at "/events/{id}" in Shell {
   </header>
   <div class="columns">
     <FinishingOrder lines={@page.lines}/>
-    <div class="columns">
-      <LineUp event_id={id} members={@members} may_change={@page.allowed.has(:line_up)}/>
-      if not @page.history.is_empty() { <History steps={@page.history}/> }
-    </div>
+    <LineUp event_id={id} members={@members} may_change={@page.allowed.has(:line_up)}/>
+    if not @page.history.is_empty() { <History steps={@page.history}/> }
   </div>
 }
 
