@@ -1,13 +1,12 @@
 # Notes
 
 ## Open questions for the owner
-- **Should a teacher be able to move a child who missed a confirmed heat?** The ticket says no, since that changes a confirmed line-up. So the child shows "No event to come" until they're lined up in something else, though a teacher can still tap them into a later heat's order.
-- **Should a whole draw be deleted or redrawn at once?** For now a draw that was made by mistake is deleted a heat at a time, and a heat can't be added to one.
+- **Should a teacher be able to delete a draw once one of its heats has been confirmed?** The ticket gives "Delete the whole draw" to all staff, but that would break rules 3 and 12. So for now only the head judge can, even if that heat has since been reopened and cleared.
 
 ## Rules that must always hold
 Who may see and do what:
 - **A visitor** needs no account. They see house totals, the program, and which houses took the top places. They change nothing.
-- **A teacher** also sees the children, their results and who hasn't had a turn. They add children and events, draw heats, mark a child as away, and change an event's line-up or order until it's confirmed.
+- **A teacher** also sees the children, their results and who hasn't had a turn. They add children and events, draw heats, delete a draw that has never had a heat confirmed, mark a child as away, and change an event's line-up or order until it's confirmed.
 - **The head judge** also confirms, corrects and reopens events, sets up the houses, edits and removes children, invites staff, and starts a new field day.
 
 The rules:
@@ -26,6 +25,7 @@ The rules:
 13. Nobody finishes two heats of one draw, and nobody is lined up in two.
 14. A new draw has each chosen child who isn't away exactly once, overfills no heat, and is even in sizes and houses to within one.
 15. Line-ups change nobody's points or turns, and visitors never see them.
+16. Deleting a draw removes all of its heats or none of them. It changes no other event or line-up, and nobody on the roster.
 
 ## Other rules that you'd notice
 - Children who tie share a place and each get its points. The next place is skipped, as in 1st, 2nd, 2nd, 4th. Houses that tie share a place too.
@@ -35,7 +35,7 @@ The rules:
 - An account that ADMIN_EMAIL added is called "Head judge", in an event's history too, even once it has been made a teacher.
 - Of two equal results, the one that was confirmed first counts. A correction doesn't change that order, but reopening does. The total is the same either way.
 - A correction to a confirmed event needs a reason, and takes effect at once. Reopening an event takes its points off the board until it's confirmed again. Staff see both in its history.
-- A teacher can delete an event only if it has no finishing order, and hasn't been confirmed on this field day. Otherwise they aren't offered Delete, and if they try, they're told that only the head judge can. They can clear an order that isn't confirmed, including a reopened one.
+- A teacher can delete a single event only if it has no finishing order, and hasn't been confirmed on this field day. Otherwise they aren't offered Delete, and if they try, they're told that only the head judge can. They can clear an order that isn't confirmed, including a reopened one.
 - If two people enter the same event, the second is asked which order to keep. The two are never merged. If the event is deleted meanwhile, an unsent order stays on the screen to be copied.
 - Two names of children, classes or houses are the same if they differ only in capitals, spacing, invisible characters, the kind of apostrophe or dash, or a Greek or Cyrillic letter that looks like a Latin one. So "3 a" joins "3A". Turkish ı and İ both count as i. Accents and punctuation count, so "Zoe" isn't "Zoë", and "Ann A." isn't "Anna".
 - The name of an event or a house, or a location, is refused if it has a child's name in it. That means the whole name, or the first name beside any other part of it, in either order. One word may come between a first name and what follows it. Accents, punctuation and a list's numbering are ignored. A child whose name is already in such a text is refused too, until the text is changed.
@@ -52,9 +52,12 @@ Heats and line-ups:
 - A draw takes one or more classes and 3 to 12 lanes, and makes the fewest heats that fit. Within rule 14 it's random. Staff see the numbers of children and heats first, and the draw takes the roster as it is when it's saved.
 - Each heat is an ordinary event. They're named "Sack race, heat 1" and so on, and a lone heat keeps the plain name. Fewer than two children, or a name that any heat couldn't have, refuses the whole draw.
 - A renamed heat stays in its draw, and deleting one leaves the others alone. Two draws with the same name have nothing to do with each other.
+- "Delete the whole draw" is in each heat's menu while its draw has two or more heats. Staff are first told how many heats will go, and how many have a finishing order. The heats go with their line-ups, orders and histories, as if they'd never been drawn, and the page returns to Events.
+- A teacher needn't clear a draw's orders first. But if any of its heats has been confirmed on this field day, they aren't offered "Delete the whole draw", and if they try, they're told which heat it is and that only the head judge can.
+- Deleting a draw is refused if any of its heats has changed or gone since the question was asked. A change from before the question doesn't count, and nor does one to a line-up alone.
 - Any event can have a line-up, of any children and any size. It's listed by name, and changing it isn't a step in the history.
 - Adding a child to a heat moves them out of their other line-up in that draw. It's refused if they've finished another of its heats, or if a teacher would be changing a confirmed one.
 - A child who is marked away stays lined up, and is shown as away. One who is removed from the roster leaves every line-up.
 - Entering an order starts with just the line-up's tiles, if there are any, whichever class was last chosen. A search from there covers the whole roster. An order never changes a line-up.
 - An order or a correction is refused if one of its children is in the order of another heat of that draw, confirmed or not. The refusal names the child and the heat.
-- Turns shows each waiting child's next event, which is the first in the program that has them lined up and has no order. Those with "No event to come" are first in their class, and can be lined up there in any event that has no order.
+- Turns shows each waiting child's next event, which is the first in the program that has them lined up and has no order. Those with "No event to come" are first in their class, and can be lined up there in an event that has no order. That list leaves out the heats that would be refused. So if a child missed a confirmed heat, only the head judge is offered the rest of its draw.
