@@ -58,6 +58,19 @@ pub fn check_may_move(staff: Staff, name: ChildName, former: Event) {
   )
 }
 
+// A teacher may delete a draw's orders along with it, but nothing that the head judge has
+// confirmed.
+pub fn check_may_delete_draw(staff: Staff, heats: [(Text, Event)]) {
+  (_, heat) = heats.first_where(((_, it)) => bars_deleting_draw(staff, it)) else return
+  fail calls.forbidden(
+    "“{heat.details.name}” has been confirmed, so only the head judge can delete the whole draw."
+  )
+}
+
+fn bars_deleting_draw(staff: Staff, heat: Event) -> Bool {
+  not is_head_judge(staff) and (heat.is_confirmed or heat.has_been_confirmed())
+}
+
 // ## Children's names
 
 const owner_of_names = "staff"

@@ -27,7 +27,7 @@ const not_for_teachers = """
   /_calls/* except /_calls/account/* /_calls/reset/* /_calls/session /_calls/sign_out
   /_calls/houses/list /_calls/children/add /_calls/children/set_away /_calls/progress/*
   /_calls/events/* /_calls/results/enter /_calls/sheet/of_event /_calls/board/current
-  /_calls/line_ups/* /_calls/draws/add
+  /_calls/line_ups/* /_calls/draws/*
   """
 
 fn set_up_staff(name: Str) -> Customer {

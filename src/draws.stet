@@ -1,5 +1,6 @@
-// Drawing an event's heats. Each is an ordinary event, which starts with a line-up.
-import calls
+// Drawing an event's heats, and deleting them together. Each is an ordinary event, which starts
+// with a line-up.
+import calls { Seen }
 import unicode
 import server/backend { After, Staff, Tx }
 import ../share/heats { Lanes, fewest_children }
@@ -115,4 +116,43 @@ pub fn check_no_other_finish(staff: Staff, db: State, id: Str, event: Event, chi
   fail calls.invalid(
     "{name} has already finished “{found.heat_name}”, so can't be in this heat too."
   )
+}
+
+// ## Deleting a whole draw
+
+// What staff are asked about. It has no line-ups, so a change to one doesn't stop the deletion.
+pub data Deletion { draw_id: Text, heats: List<events.Event> }
+
+export query deletion(staff: Staff, db: State, heat_id: Text) -> Deletion {
+  draw_id = state.draw_of(heat_id, access.event(db, heat_id))
+  heats = heats_of(db, draw_id)
+  access.check_may_delete_draw(staff, heats)
+  check_has_several(heats)
+  shown(draw_id, heats)
+}
+
+export mutation remove(staff: Staff, edit db: State, seen: Seen<Deletion>) {
+  draw_id = seen.value.draw_id
+  heats = heats_of(db, draw_id)
+  if heats.is_empty() { fail calls.not_found("That draw has already been deleted.") }
+  access.check_may_delete_draw(staff, heats)
+  seen.check_unchanged(
+    shown(draw_id, heats),
+    message: "This draw has changed since you were asked, so nothing was deleted.",
+  )
+  check_has_several(heats)
+  for (id, _) in heats { events.take_off_program(edit db, id) }
+}
+
+fn heats_of(db: State, draw_id: Text) -> List<(Text, Event)> {
+  db.events.all().to_list().filter(((_, event)) => event.draw_id == draw_id)
+}
+
+fn shown(draw_id: Text, heats: [(Text, Event)]) -> Deletion {
+  Deletion { draw_id, heats: heats.map(((id, heat)) => events.shown(id, heat)) }
+}
+
+// Otherwise a teacher could delete a lone event that has been run, by calling it a draw.
+fn check_has_several(heats: [(Text, Event)]) {
+  if heats.size < 2 { fail calls.invalid("This event has no other heats to delete with it.") }
 }

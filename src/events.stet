@@ -75,6 +75,11 @@ export mutation update(staff: Staff, edit db: State, id: Text, change: Edit<Deta
 export mutation remove(staff: Staff, edit db: State, seen: Seen<Event>) {
   id = seen.value.id
   seen.check_unchanged(shown(id, access.event_for(staff, db, id, :delete)))
+  take_off_program(edit db, id)
+}
+
+// The event's line-up goes with it.
+pub fn take_off_program(edit db: State, id: Text) {
   db.events.remove(id)
   spots = db.line_ups.all_with_key(it => it.event, id).keys()
   for at, spot in spots {
