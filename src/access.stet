@@ -67,7 +67,7 @@ pub fn check_may_delete_draw(staff: Staff, heats: [(Text, Event)]) {
   )
 }
 
-fn bars_deleting_draw(staff: Staff, heat: Event) -> Bool {
+pub fn bars_deleting_draw(staff: Staff, heat: Event) -> Bool {
   not is_head_judge(staff) and (heat.is_confirmed or heat.has_been_confirmed())
 }
 

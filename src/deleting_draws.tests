@@ -1,7 +1,8 @@
 // Deleting a whole draw. Most scenes start with "Sack race" drawn for 3A, in three heats.
 import calls { Edit, Seen }
 import tasks
-import server/scenarios { TestClient, anonymous, kill, start }
+import test_tabs { BrowserTab, css, open_tab }
+import server/scenarios { TestClient, anonymous, kill, start, wait }
 import ./board { totals }
 import ./children
 import ./draws { Deletion }
@@ -217,4 +218,139 @@ test "of a deletion and an order that are sent at the same moment, just one is s
     expect is_deleted != (entering.status() < 300)
     expect school.program().map(it => it.order.size) == if is_deleted { [] } else { [0, 1] }
   }))
+}
+
+// ## Through the page
+
+const whole_draw = "Delete the whole draw"
+
+fn choose_it(tab: BrowserTab) {
+  tab.click("More")
+  tab.click(whole_draw)
+}
+
+fn being_asked(person: TestClient, heat_id: Str) -> BrowserTab {
+  tab = person.open_tab("/events/{heat_id}")
+  choose_it(tab)
+  tab
+}
+
+fn question(tab: BrowserTab) -> Text { tab.texts(css("dialog p")).join(" ") }
+
+fn menu_of(person: TestClient, id: Str) -> List<Text> {
+  tab = person.open_tab("/events/{id}")
+  tab.click("More")
+  tab.texts(css("main [role=menuitem]"))
+}
+
+fn expect_no_events(tab: BrowserTab) {
+  expect tab.address() == "/events" and tab.has_text(css(".empty"), "There are no events yet.")
+}
+
+const with_no_order = "3 heats will go, with their line-ups. None has a finishing order."
+
+const with_one_order =
+  "3 heats will go, with their line-ups. 1 heat has a finishing order, which goes too."
+
+test "a teacher is asked first, and then it's as if the heats had never been drawn"
+    with scenarios, test_tabs {
+  play(() => {
+    (school, heats) = three_heats()
+    tab = being_asked(school.teacher, heats[1])
+    expect question(tab) == with_no_order
+    tab.click("Cancel")
+    expect school.program().size == 3
+
+    choose_it(tab)
+    tab.set_network(each(:ok, :lost_reply(1)))
+    tab.click("Delete")
+    wait(1m)
+    expect_no_events(tab)
+    expect tab.texts(css("[role=alert]")).join("") == ""
+    expect open_tab("/", browser: "family").count(css(".upcoming b")) == 0
+    tab.visit("/turns")
+    expect tab.texts(css(".waiting .next")) == List.filled(8, Text("No event to come"))
+  })
+}
+
+test "a teacher is told of a finishing order, whose children then need a turn again"
+    with scenarios, test_tabs {
+  play(() => {
+    (school, heats) = three_heats()
+    pages = ["Ada", "Esme"].map(name => "/children/{school.child(name).id}")
+    fresh = pages.map(page => school.teacher.open_tab(page).screen())
+    tab = school.teacher.open_tab("/events/{heats[0]}")
+    school.enter(heats[0], "Ada Esme")
+    expect waiting(school) == "Ben Cleo Dev Finn Gus Hana"
+    wait(5s)  // The screen changes, but that's before the question.
+    choose_it(tab)
+    expect question(tab) == with_one_order
+    tab.click("Delete")
+    expect_no_events(tab)
+    expect waiting(school) == "Ada Ben Cleo Dev Esme Finn Gus Hana"
+    expect pages.map(page => school.teacher.open_tab(page).screen()) == fresh
+  })
+}
+
+test "the head judge is told that points will go too" with scenarios, test_tabs {
+  play(() => {
+    (school, heats) = three_heats()
+    school.enter(heats[0], "Ada Esme")
+    school.enter(heats[1], "Ben")
+    school.confirm(heats[0])
+    expect menu_of(school.teacher, heats[2]) == ["Edit details", "Delete event"]
+    tab = being_asked(school.judge, heats[0])
+    expect question(tab)
+      == "3 heats will go, with their line-ups. 2 heats have a finishing order, and those go too. Confirmed points come off the scoreboard."
+    tab.click("Delete")
+    expect_no_events(tab)
+    expect totals() == ["1 Red 0", "1 Blue 0"]
+  })
+}
+
+test "a teacher is told if an order comes in during the question, and can then delete it all"
+    with scenarios, test_tabs {
+  pause = each(0s, 5s)
+  play(() => {
+    (school, heats) = three_heats()
+    tab = being_asked(school.teacher, heats[1])
+    school.enter(heats[2], "Cleo Gus")
+    wait(pause)
+    tab.click("Delete")
+    expect tab.is_visible(has_changed) and school.program().size == 3
+    choose_it(tab)
+    expect question(tab) == with_one_order
+    tab.click("Delete")
+    expect_no_events(tab)
+  })
+}
+
+test "a teacher is told why, even if the heat on their screen is confirmed or deleted meanwhile"
+    with scenarios, test_tabs {
+  (is_deleted, why) = each((false, was_judged), (true, has_changed))
+  play(() => {
+    (school, heats) = three_heats()
+    tab = being_asked(school.teacher, heats[2])
+    school.enter(heats[2], "Cleo Gus")
+    if is_deleted { delete_singly(school, heats[2]) } else { school.confirm(heats[2]) }
+    before = school.program()
+    wait(5s)
+    tab.click("Delete")
+    expect tab.is_visible(why) and school.program() == before
+  })
+}
+
+test "it's offered only while a draw has two or more heats" with scenarios, test_tabs {
+  play(() => {
+    (school, heats) = three_heats()
+    by_hand = [school.planned("Toss"), school.planned("Hop")]
+    for id in heats[..2] {
+      expect menu_of(school.teacher, heats[2]) == ["Edit details", "Delete event", whole_draw]
+      school.teacher.send(Server.events.remove(Seen.of(school.event(id))))
+    }
+
+    for id in [heats[2], by_hand[0]] {
+      expect menu_of(school.teacher, id) == ["Edit details", "Delete event"]
+    }
+  })
 }

@@ -120,8 +120,16 @@ pub fn check_no_other_finish(staff: Staff, db: State, id: Str, event: Event, chi
 
 // ## Deleting a whole draw
 
+const fewest_heats = 2
+
 // What staff are asked about. It has no line-ups, so a change to one doesn't stop the deletion.
 pub data Deletion { draw_id: Text, heats: List<events.Event> }
+
+// The page is sent this, so that it offers only what the server would allow.
+pub fn may_delete(staff: Staff, db: State, heat: Event) -> Bool {
+  heats = heats_of(db, heat.draw_id else return false)
+  heats.size >= fewest_heats and not heats.any(((_, it)) => access.bars_deleting_draw(staff, it))
+}
 
 export query deletion(staff: Staff, db: State, heat_id: Text) -> Deletion {
   draw_id = state.draw_of(heat_id, access.event(db, heat_id))
@@ -154,5 +162,7 @@ fn shown(draw_id: Text, heats: [(Text, Event)]) -> Deletion {
 
 // Otherwise a teacher could delete a lone event that has been run, by calling it a draw.
 fn check_has_several(heats: [(Text, Event)]) {
-  if heats.size < 2 { fail calls.invalid("This event has no other heats to delete with it.") }
+  if heats.size < fewest_heats {
+    fail calls.invalid("This event has no other heats to delete with it.")
+  }
 }

@@ -5,6 +5,7 @@ import ../share/points { points_for }
 import ./access
 import ./account
 import ./children { Child }
+import ./draws
 import ./events { Action, Event }
 import ./rulebook
 import ./scorecard { Result, Scorecard, points_of }
@@ -18,7 +19,14 @@ pub type Effect = counts | brings_bonus | displaces(points: Int) | spare
 
 pub data Line { child: Child, place: Int, points: Int, effect: Effect }
 pub data Step { what: Happening, staff_name: Text, at: Moment }
-pub data Sheet { event: Event, lines: List<Line>, history: List<Step>, allowed: List<Action> }
+
+pub data Sheet {
+  event: Event,
+  lines: List<Line>,
+  history: List<Step>,
+  allowed: List<Action>,
+  may_delete_draw: Bool,
+}
 
 export query of_event(staff: Staff, db: State, id: Text) -> Sheet {
   // The head judge is shown the very order that they would confirm.
@@ -41,6 +49,7 @@ export query of_event(staff: Staff, db: State, id: Text) -> Sheet {
       at: step.at,
     }),
     allowed: access.allowed_actions(staff, event),
+    may_delete_draw: draws.may_delete(staff, db, event),
   }
 }
 

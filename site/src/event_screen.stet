@@ -1,10 +1,11 @@
 // One event: its finishing order, line-up and history, and the head judge's decisions about it.
-import calls
+import calls { Seen }
 import icons { Icon }
 import router
 import widgets/dialog
 import widgets/menus
 import widgets/toasts
+import ../../src/draws
 import ../../src/events { Action, Event }
 import ../../src/line_ups
 import ../../src/results
@@ -29,7 +30,11 @@ view EventScreen(id: Text) at "/events/{id}" in Shell {
     if @page.allowed.is_empty() {
       <p class="row muted"><Icon name={icons.lock}/>"Only the head judge can change this now."</p>
     } else {
-      <EventButtons saved={@page.event} allowed={@page.allowed}/>
+      <EventButtons
+        saved={@page.event}
+        allowed={@page.allowed}
+        may_delete_draw={@page.may_delete_draw}
+      />
     }
   </header>
   <div class="columns">
@@ -39,7 +44,7 @@ view EventScreen(id: Text) at "/events/{id}" in Shell {
   </div>
 }
 
-view EventButtons(saved: Event, allowed: List<Action>) {
+view EventButtons(saved: Event, allowed: List<Action>, may_delete_draw: Bool) {
   live decision = calls.deciding_on(saved)
 
   <div class="row">
@@ -63,11 +68,11 @@ view EventButtons(saved: Event, allowed: List<Action>) {
         }
       </a>
     }
-    <EventMenu saved={saved} allowed={allowed}/>
+    <EventMenu saved={saved} allowed={allowed} may_delete_draw={may_delete_draw}/>
   </div>
 }
 
-view EventMenu(saved: Event, allowed: List<Action>) {
+view EventMenu(saved: Event, allowed: List<Action>, may_delete_draw: Bool) {
   live decision = calls.deciding_on(saved)
   var is_editing = false
 
@@ -113,8 +118,45 @@ view EventMenu(saved: Event, allowed: List<Action>) {
     if allowed.has(:delete) {
       <menus.MenuItem on.click={delete()}>"Delete event"</menus.MenuItem>
     }
+    if may_delete_draw {
+      <menus.MenuItem on.click={delete_draw(saved.id)}>"Delete the whole draw"</menus.MenuItem>
+    }
   </menus.Menu>
   if @is_editing {
     <EventEditor saved={saved} on.close={@is_editing = false}/>
   }
+}
+
+// This is outside the menu's view, so that staff are still told why nothing was deleted if a change
+// takes the menu away while they're being asked.
+action delete_draw(heat_id: Text) {
+  skip if running
+
+  // Only a change after the question counts, and `deciding_on` would also stop at an earlier one.
+  deletion = await Server.draws.deletion(heat_id)
+  if await dialog.confirm(
+    "Delete the whole draw?",
+    detail: what_goes(deletion.heats),
+    accept: "Delete",
+    is_destructive: true,
+  ) {
+    await Server.draws.remove(Seen.of(deletion))
+    router.push("/events")
+  }
+}
+
+fn what_goes(heats: [Event]) -> Text {
+  orders = match heats.count(heat => not heat.order.is_empty()) {
+    0 => "None has a finishing order."
+    1 => "1 heat has a finishing order, which goes too."
+    count => "{count} heats have a finishing order, and those go too."
+  }
+
+  points = if heats.any(heat => heat.stage is :confirmed) {
+    " Confirmed points come off the scoreboard."
+  } else {
+    ""
+  }
+
+  "{heats.size} heats will go, with their line-ups. {orders}{points}"
 }
