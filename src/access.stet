@@ -51,8 +51,10 @@ pub fn event_for(staff: Staff, db: State, id: Str, action: EventAction) -> Event
 }
 
 // Moving a child to another heat also changes the one that they leave.
+pub fn may_move(staff: Staff, former: Event) -> Bool { refusal_for(staff, former, :line_up) is none }
+
 pub fn check_may_move(staff: Staff, name: ChildName, former: Event) {
-  if refusal_for(staff, former, :line_up) is none { return }
+  if may_move(staff, former) { return }
   fail calls.forbidden(
     "{name} is lined up in “{former.details.name}”, which has been confirmed, so only the head judge can move them."
   )

@@ -55,14 +55,26 @@ fn next_by_child(db: State) -> Map<Text, EventName> {
 }
 
 // An event that has no order yet, with the size of its line-up and the classes in it.
-pub data Opening { key id: Text, details: Details, size: Int, classes: List<Text> }
+pub data Opening { key id: Text, details: Details, size: Int, classes: List<Text>, may_join: Bool }
 
-export query openings(_staff: Staff, db: State) -> List<Opening> {
+export query openings(staff: Staff, db: State, for_child_id: Text) -> List<Opening> {
+  closed = closed_draws(staff, db, for_child_id)
   still_to_run(db).map(((id, event)) => {
     members = child_ids(db, id)
       .map(child_id => db.children.get(child_id) else panic("they're all on the roster"))
     classes = Map.of(members, child => (Text(child.class_name), true)).keys().sorted()
-    Opening { id, details: event.details, size: members.size, classes }
+    may_join = not closed.has(state.draw_of(id, event))
+    Opening { id, details: event.details, size: members.size, classes, may_join }
+  })
+}
+
+// The draws in which `add` would refuse to move this child. Asking as it does, a heat at a time,
+// would read the whole program for each one.
+fn closed_draws(staff: Staff, db: State, child_id: Text) -> List<Text> {
+  db.events.all().to_list().filter_map(((id, heat)) => {
+    draw_id = try heat.draw_id
+    is_held = db.line_ups.get((child_id, draw_id)) == id and not access.may_move(staff, heat)
+    if is_held or heat.has_finisher(child_id) { some(draw_id) } else { none }
   })
 }
 

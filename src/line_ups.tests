@@ -109,10 +109,52 @@ test "each waiting child is shown with their heat, and those with none are first
     expect tab.texts(css(".waiting a"))
       == ["Finn Wood", "Cleo Diaz", "Dev Rao", "Gus Hart", "Hana Ito"]
     tab.click("Line up Finn Wood")
-    expect tab.texts(css("[role=option] b")) == [heat_2]
-    tab.press("enter")
-    expect tab.screen().contains("only the head judge can move them")
+    expect tab.count(css("[role=option]")) == 0
+    expect tab.is_visible("You can't move Finn Wood into any of the heats that are still to run.")
     expect school.lined_up(second) == "Cleo Dev Gus"
+  })
+}
+
+test "a child who missed a confirmed heat is offered other events, and its draw by the head judge"
+    with scenarios, test_tabs {
+  play(() => {
+    school = School.red_and_blue()
+    (first, second) = school.sack_race()
+    _ = school.planned("Toss")
+    dash = school.drawn("Dash", ["3A"], 7)[0]
+    school.teacher.send(Server.line_ups.remove(dash, school.child("Finn").id))
+    school.enter(first, "Ada Esme Ben")
+    school.confirm(first)
+    (tab, judge) = (school.teacher.open_tab("/turns"), school.judge.open_tab("/turns"))
+    tab.click("Line up Finn Wood")
+    expect tab.texts(css("[role=option] b")) == ["Dash", "Toss"]
+    judge.click("Line up Finn Wood")
+    expect judge.texts(css("[role=option] b")) == [heat_2, "Dash", "Toss"]
+    judge.press("enter")
+    expect school.lined_up(second) == "Cleo Dev Finn Gus"
+  })
+}
+
+test "a heat is offered just when the child can be lined up in it" with scenarios {
+  (stage, by_head_judge) = (each("to run", "entered", "confirmed", "reopened"), each(false, true))
+  play(() => {
+    school = School.red_and_blue()
+    (first, second) = school.sack_race()
+    if stage != "to run" { school.enter(first, "Ada Cleo") }
+    if stage is "confirmed" | "reopened" { school.confirm(first) }
+    if stage == "reopened" {
+      school.judge.send(Server.results.reopen(Seen.of(school.event(first))))
+    }
+
+    person = if by_head_judge { school.judge } else { school.teacher }
+
+    // Ada ran in her own heat, Cleo ran in another's, Finn missed his, and Hana has none.
+    for name in ["Ada", "Cleo", "Finn", "Dev", "Hana"] {
+      child_id = school.child(name).id
+      is_offered =
+        person.send(Server.line_ups.openings(child_id)).any(it => it.id == second and it.may_join)
+      expect is_offered == (person.post_call(Server.line_ups.add(second, child_id)).status() < 300)
+    }
   })
 }
 

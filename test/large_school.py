@@ -150,7 +150,7 @@ with running_server():
         list(teachers.map(mark_away, roster))
     start_over("results")
     assert line_ups() == drawn and len(call(judge, "line_ups/next_events")) == 1200
-    assert sum(it["size"] for it in call(judge, "line_ups/openings")) == 1200
+    assert sum(it["size"] for it in call(judge, "line_ups/openings", for_child_id=roster[0]["id"])) == 1200
     assert [row["participation"] for row in call(judge, "progress/everyone")] == ["waiting"] * 1200
 
     with ThreadPoolExecutor(8) as teachers:

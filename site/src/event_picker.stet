@@ -15,8 +15,9 @@ fn who_is_in(opening: Opening) -> Text {
 
 pub view EventPicker(child: Child, on.close) {
   var search = ""
-  live openings = Server.line_ups.openings()
-  live matches = (@openings else [])
+  live openings = Server.line_ups.openings(child.id)
+  live offered = (@openings else []).filter(it => it.may_join)
+  live matches = @offered
     .filter(it => text_search.contains("{it.details.name} {who_is_in(it)}", @search.trim()))
     .sorted_by(it => not it.classes.has(child.class_name))
 
@@ -49,7 +50,11 @@ pub view EventPicker(child: Child, on.close) {
           </span>
         }
       </combobox.Combobox>
-      if @openings?.is_empty() == true { <p class="empty">"No events are waiting to be run."</p> }
+      if @openings?.is_empty() == true {
+        <p class="empty">"No events are waiting to be run."</p>
+      } else if @openings is not none and @offered.is_empty() {
+        <p class="empty">"You can't move {child.name} into any of the heats that are still to run."</p>
+      }
       <button type="button" on.click={on.close()}>"Cancel"</button>
     </div>
   </dialog.Dialog>
