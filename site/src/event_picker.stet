@@ -53,7 +53,9 @@ pub view EventPicker(child: Child, on.close) {
       if @openings?.is_empty() == true {
         <p class="empty">"No events are waiting to be run."</p>
       } else if @openings is not none and @offered.is_empty() {
-        <p class="empty">"You can't move {child.name} into any of the heats that are still to run."</p>
+        <p class="empty">
+          "You can't move {child.name} into any of the heats that are still to run."
+        </p>
       }
       <button type="button" on.click={on.close()}>"Cancel"</button>
     </div>

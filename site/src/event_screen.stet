@@ -140,6 +140,7 @@ action delete_draw(heat_id: Text) {
     accept: "Delete",
     is_destructive: true,
   ) {
+    // allow(unchecked-edit): this is the copy that the question described, which no refresh changes
     await Server.draws.remove(Seen.of(deletion))
     router.push("/events")
   }
