@@ -51,7 +51,9 @@ pub fn event_for(staff: Staff, db: State, id: Str, action: EventAction) -> Event
 }
 
 // Moving a child to another heat also changes the one that they leave.
-pub fn may_move(staff: Staff, former: Event) -> Bool { refusal_for(staff, former, :line_up) is none }
+pub fn may_move(staff: Staff, former: Event) -> Bool {
+  refusal_for(staff, former, :line_up) is none
+}
 
 pub fn check_may_move(staff: Staff, name: ChildName, former: Event) {
   if may_move(staff, former) { return }

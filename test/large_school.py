@@ -3,7 +3,7 @@
 
 It has 1,200 children, 200 heats of 30, and a fun run that everyone finishes. The board has to
 match totals that are worked out here, both before and after the server is killed. Then the whole
-school is drawn into 400 heats, and runs them.
+school is drawn into 400 heats, and runs them. A second such draw is run, and deleted.
 """
 import json
 import os
@@ -78,6 +78,20 @@ def draw_everyone(roster):
     assert sorted(child["id"] for heat in drawn.values() for child in heat) == sorted(child["id"] for child in roster)
     assert all(len(heat) == len({child["house"]["id"] for child in heat}) == 3 for heat in drawn.values())
     return drawn
+
+
+def run_and_delete_a_draw():
+    """The request has every heat in it, so each has an order and the longest texts that fit."""
+    program, board, others = call(judge, "events/list"), call(visitor, "board/current"), line_ups()
+    details = {"name": "🌧" * 50, "location": "🌧" * 40}
+    call(judge, "draws/add", details=details, classes=[f"Room {n}" for n in range(10)], lanes=3)
+    ids = [it["id"] for it in call(judge, "events/list")[len(program):]]
+    with ThreadPoolExecutor(8) as teachers:
+        list(teachers.map(lambda id: finish(id, call(judge, "line_ups/of_event", id=id)), ids))
+    seen = call(judge, "draws/deletion", heat_id=ids[0])
+    assert len(seen["heats"]) == 400 and call(visitor, "board/current") != board
+    call(judge, "draws/remove", seen=seen)
+    assert (call(judge, "events/list"), call(visitor, "board/current"), line_ups()) == (program, board, others)
 
 
 def mark_away(child):
@@ -159,5 +173,6 @@ with running_server():
     (first, order), (_, last_order) = finished[0], finished[-1]
     change = {"was": [it | {"is_tied": False} for it in order], "now": last_order}
     check_refused("Sacks, heat 400", "results/correct", id=first, change=change, reason="Mixed up")
+    run_and_delete_a_draw()
     start_over("results_and_roster")
     assert not any(line_ups().values())
