@@ -140,6 +140,43 @@ export query deletion(staff: Staff, db: State, heat_id: Text) -> Deletion {
 }
 
 export mutation remove(staff: Staff, edit db: State, seen: Seen<Deletion>) {
+  // All of the heats go or none does, and no other event, line-up or table changes.
+  claim if fails { identical(db, old db) }
+  claim identical(db, State { ..old db, events: db.events, line_ups: db.line_ups })
+  claim if succeeds {
+    every id: Text {
+      db.events.row(id)
+        == if is_heat_of(old db, seen.value.draw_id, id) { none } else { (old db).events.row(id) }
+    }
+  }
+
+  claim if succeeds {
+    every spot: (Text, Text) {
+      if (old db).line_ups.row(spot) is some(id) and is_heat_of(old db, seen.value.draw_id, id) {
+        db.line_ups.row(spot) is none
+      } else {
+        db.line_ups.row(spot) == (old db).line_ups.row(spot)
+      }
+    }
+  }
+
+  // Nobody loses an event or a result that they weren't asked about.
+  claim every id: Text {
+    if (old db).events.row(id) is some(was) and db.events.row(id) is none {
+      seen.value.heats.any(
+        heat => heat.id == id
+          and heat.details == was.details
+          and heat.order == was.order
+          and heat.revision == was.history.size
+      )
+    }
+  }
+
+  // Nothing is deleted if one of the heats that they were asked about has gone.
+  claim if succeeds {
+    every heat in seen.value.heats { is_heat_of(old db, seen.value.draw_id, heat.id) }
+  }
+
   draw_id = seen.value.draw_id
   heats = heats_of(db, draw_id)
   if heats.is_empty() { fail calls.not_found("That draw has already been deleted.") }
@@ -149,10 +186,32 @@ export mutation remove(staff: Staff, edit db: State, seen: Seen<Deletion>) {
     message: "This draw has changed since you were asked, so nothing was deleted.",
   )
   check_has_several(heats)
-  for (id, _) in heats { events.take_off_program(edit db, id) }
+  for at, (id, _) in heats {
+    invariant every other: Text {
+      db.events.row(other)
+        == if heats[..at].any(it => it.0 == other) { none } else { (old db).events.row(other) }
+    }
+
+    invariant every spot: (Text, Text) {
+      if (old db).line_ups.row(spot) is some(other) and heats[..at].any(it => it.0 == other) {
+        db.line_ups.row(spot) is none
+      } else {
+        db.line_ups.row(spot) == (old db).line_ups.row(spot)
+      }
+    }
+
+    events.take_off_program(edit db, id)
+  }
+}
+
+spec fn is_heat_of(db: State, draw_id: Text, id: Text) -> Bool {
+  db.events.row(id) is some(event) and event.draw_id == draw_id
 }
 
 fn heats_of(db: State, draw_id: Text) -> List<(Text, Event)> {
+  claim every id: Text { result.any(it => it.0 == id) == is_heat_of(db, draw_id, id) }
+  claim every heat in result { db.events.row(heat.0) == heat.1 }
+
   db.events.all().to_list().filter(((_, event)) => event.draw_id == draw_id)
 }
 

@@ -80,6 +80,11 @@ export mutation remove(staff: Staff, edit db: State, seen: Seen<Event>) {
 
 // The event's line-up goes with it.
 pub fn take_off_program(edit db: State, id: Text) {
+  claim every spot: (Text, Text) {
+    db.line_ups.row(spot)
+      == if (old db).line_ups.row(spot) == id { none } else { (old db).line_ups.row(spot) }
+  }
+
   db.events.remove(id)
   spots = db.line_ups.all_with_key(it => it.event, id).keys()
   for at, spot in spots {
@@ -87,8 +92,11 @@ pub fn take_off_program(edit db: State, id: Text) {
       if db.line_ups.row(other) == id { spots[at..].has(other) }
     }
 
+    invariant every other: (Text, Text) {
+      db.line_ups.row(other) == (old db).line_ups.row(other)
+        or ((old db).line_ups.row(other) == id and db.line_ups.row(other) is none)
+    }
+
     db.line_ups.remove(spot)
   }
-
-  prove every spot: (Text, Text) { db.line_ups.row(spot) != id }
 }
