@@ -3,7 +3,7 @@
 A school field day scoreboard on which a house wins by spreading its talent. Only each child's best three results count, and a house earns a bonus for every different child who finishes something.
 
 - **Families** follow the live house totals with no account, on a phone or at /big-screen.
-- **Teachers** draw the heats, tap in each finishing order from its line-up, and see who hasn't had a turn yet and what they're in next.
+- **Teachers** draw the heats or delete a whole draw, tap in each finishing order from its line-up, and see who hasn't had a turn yet and what they're in next.
 - **The head judge** confirms each result, and is the only one who can change it afterward.
 
 NOTES.md has the rules in full, and the questions that the brief left open.
@@ -22,7 +22,7 @@ src/ is the server, site/ is the page, and share/ has what both use. Start readi
 - A start without a finish isn't a turn. The child is left out of the order, earns nothing, and still needs a turn.
 - There are no relays, since each place belongs to one child.
 - An event's history says who did what and when, but keeps no old orders or renamings. Once an order is corrected, amended or cleared, the earlier one is gone.
-- Each heat is scored by itself, and there are no finals. A draw can't be redrawn or deleted all at once, and a heat can't be added to it.
+- Each heat is scored by itself, and there are no finals. A draw can't be redrawn, and a heat can't be added to it, so staff delete the draw and make another. Once one of its heats has been confirmed, only the head judge can.
 
 ## Limits on names
 - **Leave children's names out of events, locations and houses,** as the event form advises. A full name is refused, but part of one usually isn't, and staff aren't asked "Is this a child?" With Zoë Hall on the roster, "Rerun for Zoë", "Zoë H.", "Z. Hall" and "ZoeHallRerun" all reach the public board, as do nicknames and misspellings. So does "Zoë's" in a location or a house's name, or in an event that was added before she was.
@@ -41,18 +41,19 @@ src/ is the server, site/ is the page, and share/ has what both use. Start readi
 | A child earns their best three results from the confirmed events, and one bonus if they have any. A fourth counts only by displacing a lower one, and another event never lowers what they've earned. | Which of two equal results is marked as counting, and the rest of a child's own page. |
 | The board that families are sent has each house once, best first. Its total, bonus, place and head counts are what the saved events and roster give. | Which events are listed as results, as with the head judge or as still to come, and in what order. |
 | Given a finishing order, the medals go to the houses of just the children in its top three places. | That each result on the board gets its own event's medals. |
-| Teachers are sent every child once, with their turns and points. A child is marked as waiting just when they're in no finishing order and aren't away. | Sorting that list, grouping it by class, and each child's next event. |
+| Teachers are sent every child once, with their turns and points. A child is marked as waiting just when they're in no finishing order and aren't away. | Sorting that list, grouping it by class, each child's next event, and which events they're offered. |
 | When a new field day starts, every child on the roster needs a turn, since nobody is away or in a finishing order. A roster that's kept has the same children, classes, houses and line-ups, and every heat stays in its draw. | When starting over is offered, what the head judge is asked, and refusing it if things have changed since. |
 | An event's sheet has each finisher in order, with their place and points. What the head judge is told of a result, such as "+5 bonus" or "Replaces a 7", comes to just what that child would gain if the event were confirmed next. | The name and house beside each finisher, and whether a result is said to count once the event is confirmed. |
 | The children who are picked for a draw are just those in the chosen classes who aren't away, once each. Dealing puts each child that it's given in one heat, uses the fewest heats that fit, overfills none, and is even in sizes and houses to within one. | That those steps are joined up, so that the heats which are saved are the ones that were dealt. That draws are random, the heats' names and order, and the numbers that are shown beforehand. |
 | No change puts a child in the orders of two heats of one draw, or in the line-ups of two. | That a draw's heats are saved as one draw, that a renamed one stays in it, and refusing to move a child who has finished. |
 | Changing a line-up changes nothing else that's saved. A draw alters no earlier event, and adds no finishing order. With the rows above, neither changes anyone's points or turns. | That adding and removing a child change the line-up that was asked for. |
+| Deleting a draw removes all of its heats and their line-ups, or changes nothing. It changes no other event or line-up, and nobody on the roster. It only goes ahead if the request lists just the draw's heats, with the details, orders and numbers of history steps that they have now. | Who is offered it, that it goes ahead when it should, that it needs two or more heats, and that the request is for the chosen heat's draw, as staff were told of it. |
 | No change gives a class two names that are judged to look the same. | Deciding whether two names look the same. |
 | If the search finds a child's name in the name of an event or a house, or in a location, no change saves whichever of the two comes second. | Finding a name in a text, and refusing "Zoë's rerun". |
 | The public board is the same whatever the children are called and whoever is lined up, and is never refused. The compiler also checks that just one function can read a saved name, and that needs a signed-in member of staff. | That no other route tells a visitor about a child or a line-up. |
 | No change leaves a finisher or a lined-up child off the roster, a line-up without its event, or a child without a house. | |
 
-The proofs about points compare the code with src/rulebook.stet, which states the rules by themselves. The tests compare it with a separate model on drawn days, and run a school of 1,200 through the built server, with a draw of 400 heats. The proofs cover calls that return, and take the store's word for how it keeps rows.
+The proofs about points compare the code with src/rulebook.stet, which states the rules by themselves. The tests compare it with a separate model on drawn days, and run a school of 1,200 through the built server, where a draw of 400 heats is made, run and deleted. The proofs cover calls that return, and take the store's word for how it keeps rows.
 
 **Checked as it runs:** each order is checked for a repeated child as it arrives, and that check is proved right. The rules in the first and last rows, and the one about two heats, are also checked at each save.
 
