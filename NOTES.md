@@ -6,7 +6,7 @@
 ## Rules that must always hold
 Who may see and do what:
 - **A visitor** needs no account. They see house totals, the program, and which houses took the top places. They change nothing.
-- **A teacher** also sees the children, their results and who hasn't had a turn. They add children and events, draw heats, delete a draw that has never had a heat confirmed, mark a child as away, and change an event's line-up or order until it's confirmed.
+- **A teacher** also sees the children, their results and who hasn't had a turn. They add children and events, draw heats, delete a draw if none of its heats has been confirmed on this field day, mark a child as away, and change an event's line-up or order until it's confirmed.
 - **The head judge** also confirms, corrects and reopens events, sets up the houses, edits and removes children, invites staff, and starts a new field day.
 
 The rules:
