@@ -33,33 +33,38 @@ src/ is the server, site/ is the page, and share/ has what both use. Start readi
 
     stet prove --thorough && stet test --thorough --scripts
 
+The proofs are about the server, and have three gaps in common:
+- **They start from what's saved.** It's only tested that the server saves the order or the child that staff entered, and that Confirm applies to the order that the head judge was shown.
+- **They tell children apart by id.** It's only tested that staff see the right name, class and house beside each child.
+- **They don't rule out a crash,** and they trust Stet's store to keep what it's given.
+
 | Proved | Only tested |
 |-|-|
-| No change by anyone but a head judge confirms an event, alters or deletes a confirmed one or its line-up, or renames or removes a child or changes their house or class. Only staff change events, line-ups or the roster. | That only a head judge gives roles, that people can do what they're meant to, what a refusal tells them, and what an event's history records. |
+| Only a head judge can confirm an event, or change or delete a confirmed one or its line-up. Only a head judge can rename or remove a child, or change their house or class. Only staff change events, line-ups or the roster. | That only a head judge gives roles, that people can do what they're meant to, what a refusal tells them, and what an event's history records. |
 | Once an event's history has a confirmation in it, nobody but a head judge deletes the event, or removes or alters a step of that history. | That confirming adds that step, that reopening keeps it, and that a new field day wipes it. |
 | Each finisher gets the place that the order gives them, and two share one only if they tied. | The page's edits to an order, such as dragging a child out of a tie. |
-| A child earns their best three results from the confirmed events, and one bonus if they have any. A fourth counts only by displacing a lower one, and another event never lowers what they've earned. | Which of two equal results is marked as counting, and the rest of a child's own page. |
+| A child earns their best three results from the confirmed events, and one bonus if they have any. A fourth counts only by displacing a lower one, and another event never lowers what they've earned. | Which of two equal results is marked as counting, and everything on a child's own page, including its totals. |
 | The board that families are sent has each house once, best first. Its total, bonus, place and head counts are what the saved events and roster give. | Which events are listed as results, as with the head judge or as still to come, and in what order. |
-| Given a finishing order, the medals go to the houses of just the children in its top three places. | That each result on the board gets its own event's medals. |
-| Teachers are sent every child once, with their turns and points. A child is marked as waiting just when they're in no finishing order and aren't away. | Sorting that list, grouping it by class, each child's next event, and which events they're offered. |
+| An order's medals go to the houses of the children in its top three places, and to no others. | That each result on the board gets its own event's medals. |
+| Teachers are sent every child once, with their turns and points. Those marked as waiting are exactly the ones who are in no finishing order and aren't away. | Sorting that list, grouping it by class, each child's next event, and which events they're offered. |
 | When a new field day starts, every child on the roster needs a turn, since nobody is away or in a finishing order. A roster that's kept has the same children, classes, houses and line-ups, and every heat stays in its draw. | When starting over is offered, what the head judge is asked, and refusing it if things have changed since. |
-| An event's sheet has each finisher in order, with their place and points. What the head judge is told of a result, such as "+5 bonus" or "Replaces a 7", comes to just what that child would gain if the event were confirmed next. | The name and house beside each finisher, and whether a result is said to count once the event is confirmed. |
-| The children who are picked for a draw are just those in the chosen classes who aren't away, once each. Dealing puts each child that it's given in one heat, uses the fewest heats that fit, overfills none, and is even in sizes and houses to within one. | That those steps are joined up, so that the heats which are saved are the ones that were dealt. That draws are random, the heats' names and order, and the numbers that are shown beforehand. |
+| An event's sheet has each finisher in order, with their place and points. What the head judge is told of a result, such as "+5 bonus" or "Replaces a 7", is exactly what that child would gain if the event were confirmed next. | Whether a result is said to count once the event is confirmed. |
+| A draw has two steps. Picking takes each child in the chosen classes who isn't away, once, and nobody else. Dealing puts each child in one heat, uses the fewest heats that fit, overfills none, and is even in sizes and houses to within one. | That the children who were picked are the ones dealt, and that the heats which were dealt are the ones saved. That draws are random, the heats' names and order, and the numbers that are shown beforehand. |
 | No change puts a child in the orders of two heats of one draw, or in the line-ups of two. | That a draw's heats are saved as one draw, that a renamed one stays in it, and refusing to move a child who has finished. |
-| Changing a line-up changes nothing else that's saved. A draw alters no earlier event, and adds no finishing order. With the rows above, neither changes anyone's points or turns. | That adding and removing a child change the line-up that was asked for. |
-| Deleting a draw removes all of its heats and their line-ups, or changes nothing. It changes no other event or line-up, and nobody on the roster. It only goes ahead if the request lists just the draw's heats, with the details, orders and numbers of history steps that they have now. | Who is offered it, that it goes ahead when it should, that it needs two or more heats, and that the request is for the chosen heat's draw, as staff were told of it. |
-| No change gives a class two names that are judged to look the same. | Deciding whether two names look the same. |
-| If the search finds a child's name in the name of an event or a house, or in a location, no change saves whichever of the two comes second. | Finding a name in a text, and refusing "Zoë's rerun". |
-| The public board is the same whatever the children are called and whoever is lined up, and is never refused. The compiler also checks that just one function can read a saved name, and that needs a signed-in member of staff. | That no other route tells a visitor about a child or a line-up. |
+| Adding a child to a line-up, or taking one out, changes nothing but line-ups. A draw alters no earlier event, and adds no finishing order. So neither changes a child's points or turns. | That adding and removing a child change the line-up that was asked for. |
+| Deleting a draw removes all of its heats and their line-ups, or changes nothing. It changes no other event or line-up, and nobody on the roster. Nothing is deleted if the request is out of date, because a heat has gone or has different details, a different order or a longer history. | Who is offered it, that it goes ahead when it should, that it needs two or more heats, and that the request matches the draw that staff chose and were asked about. |
+| No change gives a class two children whose names the app takes to be the same. | Deciding whether two names look the same. |
+| An event's name, a location or a house's name is refused if the app finds a child's name in it. A child is refused if it finds their name in one that's already saved. | Finding a name in a text, which can miss even a full name, and refusing "Zoë's rerun". |
+| The public board takes nothing from the roster's names or the line-ups, though it does show what staff type for events and houses. Anyone can get it. Only one function can read a name from the roster, and it needs a signed-in member of staff. | That no other route tells a visitor about a child or a line-up. |
 | No change leaves a finisher or a lined-up child off the roster, a line-up without its event, or a child without a house. | |
 
-The proofs about points compare the code with src/rulebook.stet, which states the rules by themselves. The tests compare it with a separate model on drawn days, and run a school of 1,200 through the built server, where a draw of 400 heats is made, run and deleted. The proofs cover calls that return, and take the store's word for how it keeps rows.
+The proofs about points compare the code with src/rulebook.stet, which states the rules by themselves. The tests compare it with a separate model on drawn days, and run a school of 1,200 through the built server, where a draw of 400 heats is made, run and deleted.
 
-**Checked as it runs:** each order is checked for a repeated child as it arrives, and that check is proved right. The rules in the first and last rows, and the one about two heats, are also checked at each save.
+**Checked as it runs:** each order is checked for a repeated child as it arrives, and that check is proved right. Each save is also checked against the rules about who may change what, finishing two heats, and leaving anyone off the roster or without a house.
 
-**Where the rules about names stop:** they're about changes, and about children who are on the roster. Their claims use the code's own search and comparison, so they allow whatever those miss, including everything under "Limits on names".
+**Where the rules about names stop:** "Visitors never see a child's name" isn't proved for text that staff type. The proofs use the app's own way of finding and comparing names, so they allow whatever that misses, as under "Limits on names" and in REVIEWS.md. They don't cover a name that an earlier release saved, or a child who isn't on the roster.
 
-Nothing about the page is proved. Its tests read back the figures and lists, and try stale screens, two people at once, a lost reply, a lost signal and a session that ends. They also measure that eight tiles fit on a phone of 360 by 640, with names of 30 characters.
+Nothing about the page is proved. That includes asking which order to keep when two people enter one event, where REVIEWS.md has a case that fails. The page's tests read back the figures and lists, and try stale screens, two people at once, a lost reply, a lost signal and a session that ends. They also measure that eight tiles fit on a phone of 360 by 640, with names of 30 characters.
 
 ## Stet's parts
 The page uses the starter's look, data_table, sortable, dialog, menus, toasts, combobox and its MultiSelect, relative_time, avatar and icons. It leaves out combobox at the finish line, where it's quicker to tap tiles that stay still than to pick from a list that closes. It leaves out tabs, so that events that need the head judge are never hidden, and tooltips, since most people will be on phones.
