@@ -1,0 +1,108 @@
+// What's saved is the order that somebody tapped, or else they're told.
+import test_tabs { BrowserTab, css }
+import server/scenarios { wait }
+import ./board { totals }
+import ./main { play }
+import ./results
+import ./school { School }
+
+// The event "Dash", and an open order screen for it.
+data Dash { school: School, id: Text, tab: BrowserTab, is_correction: Bool = false }
+
+fn Dash.to_enter() -> Dash {
+  school = School.red_and_blue()
+  id = school.planned("Dash")
+  Dash { school, id, tab: school.teacher.open_tab("/events/{id}/order") }
+}
+
+fn Dash.to_correct(names: Str) -> Dash {
+  school = School.red_and_blue()
+  id = school.confirmed("Dash", names)
+  Dash { school, id, tab: school.judge.open_tab("/events/{id}/order"), is_correction: true }
+}
+
+fn Dash.tap(self, names: Str) {
+  for name in names.words() { @tab.click("{@school.child(name).name}, 3A") }
+}
+
+fn Dash.submit(self) {
+  wait(1s)  // or it could be taken for half of a double press
+  if @is_correction { @tab.type("Reason for the correction", "Photo") }
+  @tab.click(css("form .primary"))
+}
+
+fn Dash.someone_else_saves(self, names: Str) {
+  change = @school.change(@id, names)
+  if @is_correction {
+    _ = @school.judge.send(Server.results.correct(@id, change, "Video"))
+  } else {
+    _ = @school.judge.send(Server.results.enter(@id, change))
+  }
+
+  wait(5s)
+}
+
+// The first names on the screen, as in "Ada Esme".
+fn Dash.listed(self) -> Text {
+  @tab.texts(css(".entry b")).map(name => Text(name.cut(' ').0)).join(" ")
+}
+
+fn Dash.has_saved(self, names: Str) -> Bool { @school.event(@id).order == @school.order(names) }
+
+fn Dash.is_asking(self) -> Bool {
+  @tab.is_visible("Keep mine") and @tab.is_visible("Use theirs")
+}
+
+fn Dash.is_finished(self) -> Bool { @tab.address() == "/events/{@id}" }
+
+fn Dash.confirmed_totals(self) -> List<Text> {
+  if not @is_correction { @school.confirm(@id) }
+  totals()
+}
+
+// ## Two people
+
+test "a teacher who taps after someone else has submitted is asked which order to keep"
+    with scenarios, test_tabs {
+  (taps, answer, expected) = each(
+    ("Ada Esme Ben", "Keep mine", "1 Red 25, 2 Blue 12"),
+    ("Ada Esme Ben", "Use theirs", "1 Red 15, 2 Blue 12"),
+    ("Ben Finn", "Keep mine", "1 Red 15, 2 Blue 12"),
+    ("Ben Finn", "Use theirs", "1 Red 15, 2 Blue 12"),
+  )
+  play(() => {
+    dash = Dash.to_enter()
+    dash.someone_else_saves("Ada Esme")
+    dash.tap(taps)
+    expect dash.listed() == taps
+    dash.submit()
+    expect dash.is_asking() and dash.has_saved("Ada Esme")
+    dash.tab.click(answer)
+    dash.submit()
+    expect dash.is_finished()
+      and dash.has_saved(if answer == "Keep mine" { taps } else { "Ada Esme" })
+    expect dash.confirmed_totals().join(", ") == expected
+  })
+}
+
+test "a teacher who opens Amend afterward builds on the saved order" with scenarios, test_tabs {
+  play(() => {
+    dash = Dash.to_enter()
+    dash.tab.click("Cancel")
+    dash.someone_else_saves("Ada Esme")
+    dash.tab.click("Amend")
+    dash.tap("Ben")
+    dash.submit()
+    expect dash.is_finished() and dash.has_saved("Ada Esme Ben")
+  })
+}
+
+test "two head judges who add the same child leave them in the order" with scenarios, test_tabs {
+  play(() => {
+    dash = Dash.to_correct("Ada Esme")
+    dash.someone_else_saves("Ada Esme Ben")
+    dash.tap("Ben")
+    dash.submit()
+    expect dash.is_finished() and dash.confirmed_totals() == ["1 Red 25", "2 Blue 12"]
+  })
+}
