@@ -106,3 +106,79 @@ test "two head judges who add the same child leave them in the order" with scena
     expect dash.is_finished() and dash.confirmed_totals() == ["1 Red 25", "2 Blue 12"]
   })
 }
+
+type Runner = ada | ben | esme
+type Rival = ada_alone | ada_esme | ben_ada
+type Step = tap(Runner) | someone_else_saves(Rival) | submit(reloads_first: Bool, keeps_mine: Bool)
+type Steps = List<Step> where it.size <= 10
+
+table name_of(runner: Runner) -> Str {
+  :ada  => "Ada"
+  :ben  => "Ben"
+  :esme => "Esme"
+}
+
+table names_of(rival: Rival) -> Str {
+  :ada_alone => "Ada"
+  :ada_esme  => "Ada Esme"
+  :ben_ada   => "Ben Ada"
+}
+
+// What a tap on a tile should do to a list such as "Ada Esme".
+fn toggled(names: Str, runner: Runner) -> Text {
+  name = name_of(runner)
+  listed = names.words().list()
+  if listed.has(name) { listed.filter(it => it != name).join(" ") } else { "{names} {name}".trim() }
+}
+
+test "the list is only ever what was tapped, and replaces a later order only by choice" (
+  is_correction: Bool,
+  steps: Steps,
+) with scenarios, test_tabs {
+  set_time_limit(5m)
+  play(() => {
+    dash = if is_correction { Dash.to_correct("Ada") } else { Dash.to_enter() }
+    var saved = dash.listed(), began_from = dash.listed(), tapped = dash.listed()
+    for step in steps + [:submit(false, true)] {
+      match step {
+        :tap(runner) => {
+          dash.tap(name_of(runner))
+          tapped = toggled(tapped, runner)
+        }
+        :someone_else_saves(rival) => {
+          saved = names_of(rival)
+          dash.someone_else_saves(saved)
+        }
+        :submit(reloads_first, keeps_mine) => {
+          if tapped.is_empty() { continue }
+          if reloads_first {
+            dash.tab.reload()
+            if tapped == began_from { (began_from, tapped) = (saved, saved) }
+          }
+
+          dash.submit()
+
+          // A form that has been restored is stopped once by any change, even to the same order.
+          if reloads_first and saved != began_from and saved == tapped {
+            expect dash.tab.has_text(css("form"), "That wasn't saved")
+            dash.submit()
+          }
+
+          if saved != began_from and saved != tapped {
+            expect dash.is_asking() and dash.has_saved(saved)
+            dash.tab.click(if keeps_mine { "Keep mine" } else { "Use theirs" })
+            if not keeps_mine { tapped = saved }
+          } else {
+            expect dash.is_finished()
+            saved = tapped
+            dash.tab.click(if is_correction { "Correct" } else { "Amend" })
+          }
+
+          began_from = saved
+        }
+      }
+
+      expect dash.listed() == tapped and dash.has_saved(saved)
+    }
+  })
+}
