@@ -1,8 +1,10 @@
 // Entering a finishing order, or correcting one. The draft is kept on the device until it's saved,
 // since a field's signal is poor and a race can't be run again. It holds ids, and no names.
+import calls { CallError }
 import drafts
 import editing { Draft }
 import router
+import widgets/dialog
 import ../../share/finishing { Finisher, Order }
 import ../../src/events { Details }
 import ../../src/line_ups
@@ -58,8 +60,30 @@ view OrderEditor(
   lined_up: Set<Text>,
   is_correction: Bool,
 ) {
-  var draft = Draft.of(saved)
+  // The order that the taps build on. It doesn't follow `saved`, or a tap on a child whom someone
+  // else had just entered would take them out. The server refuses a save if it's out of date.
+  var base = saved
+  var draft = Draft.of(@base)
   live order: List<Finisher> = @draft.filter_map(finisher => finisher.value())
+
+  // Returns if someone else has saved the very order that was sent, and otherwise fails.
+  fn ask_which_to_keep(refusal: CallError, sent: List<Finisher>) {
+    if refusal.code != "changed_elsewhere" { fail refusal }
+    theirs = (await Server.events.find(id))?.event.order else fail refusal
+    if theirs == sent { return }
+
+    if @order == @base { offer_back(@order) }
+    @base = theirs
+    fail refusal
+  }
+
+  // When its base changes, a form that has been edited asks which to keep. Any other just follows.
+  action offer_back(mine: List<Finisher>) {
+    skip if running
+
+    question = "Someone else has saved a different order"
+    if await dialog.confirm(question, accept: "Keep mine", decline: "Use theirs") { @draft.set(mine) }
+  }
 
   <div class="editor">
     <ChildPicker roster={roster} lined_up={lined_up} order={@order} on.change={@draft.set(value)}/>
@@ -68,12 +92,19 @@ view OrderEditor(
       edits={edit @draft}
       key={id}
       on.submit={
-        if is_correction {
-          await Server.results.correct(id, form)
-        } else {
-          await Server.results.enter(id, form)
+        sent = @order
+        {
+          if is_correction {
+            await Server.results.correct(id, form)
+          } else {
+            await Server.results.enter(id, form)
+          }
+        } catch e {
+          await ask_which_to_keep(e, sent)
         }
 
+        @base = sent
+        form.reset()
         router.return_to("/events/{id}")
       }
     >
@@ -102,10 +133,10 @@ view OrderEditor(
         >
           "Cancel"
         </button>
-        <button class="primary" disabled={@order.is_empty() and saved.is_empty()}>
+        <button class="primary" disabled={@order.is_empty() and @base.is_empty()}>
           if is_correction {
             "Save correction"
-          } else if @order.is_empty() and not saved.is_empty() {
+          } else if @order.is_empty() and not @base.is_empty() {
             "Clear the order"
           } else {
             "Submit result"
