@@ -1,4 +1,5 @@
 // What's saved is the order that somebody tapped, or else they're told.
+import test_server { NetworkMode }
 import test_tabs { BrowserTab, css }
 import server/scenarios { wait }
 import ./board { totals }
@@ -180,5 +181,51 @@ test "the list is only ever what was tapped, and replaces a later order only by 
 
       expect dash.listed() == tapped and dash.has_saved(saved)
     }
+  })
+}
+
+// ## Changes while a save is waiting
+
+const not_all_saved =
+  "The changes that you made while that was being sent aren't saved yet. Send the order again."
+
+// Submits Ada, Esme over a poor connection, and returns while the page is still waiting.
+fn Dash.waiting(is_correction: Bool, network: NetworkMode) -> Dash {
+  dash = if is_correction { Dash.to_correct("Ada") } else { Dash.to_enter() }
+  dash.tap(if is_correction { "Esme" } else { "Ada Esme" })
+  dash.tab.set_network(network)
+  dash.submit()
+  wait(600ms)
+  dash
+}
+
+fn Dash.get_signal_back(self) {
+  @tab.set_network(:ok)
+  wait(20s)
+}
+
+test "a finisher who is tapped during the wait is kept, and saved by one more press"
+    with scenarios, test_tabs {
+  (is_correction, network) = (each(false, true), each(NetworkMode.offline, :late_reply(3s)))
+  play(() => {
+    dash = Dash.waiting(is_correction, network)
+    dash.tap("Ben")
+    dash.tab.click(css("form .primary"))
+    dash.get_signal_back()
+    expect dash.listed() == "Ada Esme Ben" and dash.tab.is_visible(not_all_saved)
+    dash.tab.click(css("form .primary"))
+    expect dash.is_finished() and dash.confirmed_totals() == ["1 Red 25", "2 Blue 12"]
+  })
+}
+
+test "so is a tie that's made during the wait" with scenarios, test_tabs {
+  play(() => {
+    dash = Dash.waiting(false, :offline)
+    dash.tab.click("Tie Esme Cole with the child above")
+    dash.submit()
+    dash.get_signal_back()
+    expect dash.tab.is_visible(not_all_saved)
+    dash.submit()
+    expect dash.is_finished() and dash.confirmed_totals().sorted() == ["1 Blue 15", "1 Red 15"]
   })
 }
