@@ -229,3 +229,51 @@ test "so is a tie that's made during the wait" with scenarios, test_tabs {
     expect dash.is_finished() and dash.confirmed_totals().sorted() == ["1 Blue 15", "1 Red 15"]
   })
 }
+
+// Each way of changing the order Ada, Esme, and what it should leave.
+table Change   | leaves: Str {
+  nothing      | "Ada Esme"
+  tap_and_undo | "Ada Esme"
+  type_a_name  | "Ada Esme Finn"
+  tap_again    | "Ada"
+  take_out     | "Esme"
+  tie          | "Ada =Esme"
+  move_up      | "Esme Ada"
+}
+
+fn Dash.make(self, change: Change) {
+  match change {
+    :nothing => {}
+    :tap_and_undo => @tap("Ben Ben")
+    :type_a_name => {
+      @tab.type("Find a child", "finn")
+      @tab.press("enter")
+    }
+    :tap_again => @tap("Esme")
+    :take_out => @tab.click("Take out Ada King")
+    :tie => @tab.click("Tie Esme Cole with the child above")
+    :move_up => {
+      @tab.focus("Move Esme Cole")
+      for key in ["space", "arrowup", "space"] { @tab.press(key) }
+    }
+  }
+}
+
+test "whatever is done during any wait, the screen only moves on once that's saved"
+    with scenarios, test_tabs {
+  set_time_limit(5m)
+  (is_correction, change) = (each(false, true), each(Change.all))
+  network = each(NetworkMode.offline, :lost_reply(3), :late_request(3s), :late_reply(3s))
+  play(() => {
+    dash = Dash.waiting(is_correction, network)
+    dash.make(change)
+    dash.tab.click(css("form .primary"))
+    dash.get_signal_back()
+    if change.leaves != "Ada Esme" {
+      expect dash.tab.is_visible(not_all_saved) and dash.has_saved("Ada Esme")
+      dash.tab.click(css("form .primary"))
+    }
+
+    expect dash.is_finished() and dash.has_saved(change.leaves)
+  })
+}
