@@ -27,6 +27,7 @@ The rules:
 15. Line-ups change nobody's points or turns, and visitors never see them.
 16. Deleting a draw removes all of its heats or none of them. It changes no other event or line-up, and nobody on the roster.
 17. A saved order is one that somebody entered, whole. It never replaces one that was saved after they began, unless they chose that.
+18. Whatever a teacher submits is either saved, or they're told that it wasn't.
 
 ## Other rules that you'd notice
 - Children who tie share a place and each get its points. The next place is skipped, as in 1st, 2nd, 2nd, 4th. Houses that tie share a place too.
@@ -38,6 +39,7 @@ The rules:
 - A correction to a confirmed event needs a reason, and takes effect at once. Reopening an event takes its points off the board until it's confirmed again. Staff see both in its history.
 - A teacher can delete a single event only if it has no finishing order, and hasn't been confirmed on this field day. Otherwise they aren't offered Delete, and if they try, they're told that only the head judge can. They can clear an order that isn't confirmed, including a reopened one.
 - Taps build on the order that was there when the screen opened. If someone has saved a different one since, submitting asks which to keep, and it takes another press to save the answer. Corrections work in the same way. If the event is deleted meanwhile, an unsent order stays on the screen to be copied.
+- An order can be changed while it's waiting to be saved. What was submitted is then saved, and the screen stays, keeps the changes, and says that they need another press.
 - Two names of children, classes or houses are the same if they differ only in capitals, spacing, invisible characters, the kind of apostrophe or dash, or a Greek or Cyrillic letter that looks like a Latin one. So "3 a" joins "3A". Turkish ı and İ both count as i. Accents and punctuation count, so "Zoe" isn't "Zoë", and "Ann A." isn't "Anna".
 - The name of an event or a house, or a location, is refused if it has a child's name in it. That means the whole name, or the first name beside any other part of it, in either order. One word may come between a first name and what follows it. Accents, punctuation and a list's numbering are ignored. A child whose name is already in such a text is refused too, until the text is changed.
 - An event's name is also refused if it has a child's first name with "'s", even in "St George's cup". That never keeps a child off the roster.

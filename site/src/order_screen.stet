@@ -64,17 +64,16 @@ view OrderEditor(
   // else had just entered would take them out. The server refuses a save if it's out of date.
   var base = saved
   var draft = Draft.of(@base)
+  var is_partly_saved = false
   live order: List<Finisher> = @draft.filter_map(finisher => finisher.value())
 
   // Returns if someone else has saved the very order that was sent, and otherwise fails.
   fn ask_which_to_keep(refusal: CallError, sent: List<Finisher>) {
     if refusal.code != "changed_elsewhere" { fail refusal }
     theirs = (await Server.events.find(id))?.event.order else fail refusal
-    if theirs == sent { return }
-
     if @order == @base { offer_back(@order) }
     @base = theirs
-    fail refusal
+    if theirs != sent { fail refusal }
   }
 
   // When its base changes, a form that has been edited asks which to keep. Any other just follows.
@@ -82,67 +81,78 @@ view OrderEditor(
     skip if running
 
     question = "Someone else has saved a different order"
-    if await dialog.confirm(question, accept: "Keep mine", decline: "Use theirs") { @draft.set(mine) }
+    if await dialog.confirm(question, accept: "Keep mine", decline: "Use theirs") {
+      @draft.set(mine)
+    }
   }
 
   <div class="editor">
     <ChildPicker roster={roster} lined_up={lined_up} order={@order} on.change={@draft.set(value)}/>
-    <form
-      class="card"
-      edits={edit @draft}
-      key={id}
-      on.submit={
-        sent = @order
-        {
-          if is_correction {
-            await Server.results.correct(id, form)
-          } else {
-            await Server.results.enter(id, form)
-          }
-        } catch e {
-          await ask_which_to_keep(e, sent)
-        }
-
-        @base = sent
-        form.reset()
-        router.return_to("/events/{id}")
-      }
-    >
+    <div class="card stack">
       <h2>"Finishing order"</h2>
+      // This is outside the form, which drops every press while it's waiting for the server.
       <OrderList roster={roster} order={@order} on.change={@draft.set(value)}/>
-      if not saved.is_empty() and saved != @order {
-        <SavedOrder roster={roster} order={saved}/>
-      }
-      if is_correction {
-        <Field
-          label="Reason for the correction"
-          name="reason"
-          autocomplete="off"
-          data-never-store=""
-          required
-        />
-      }
-      <drafts.Autosave name="order"/>
-      <footer>
-        <button
-          type="button"
-          on.click={
-            form.reset()
-            router.return_to("/events/{id}")
+      <form
+        edits={edit @draft}
+        key={id}
+        on.submit={
+          sent = @order
+          {
+            if is_correction {
+              await Server.results.correct(id, form)
+            } else {
+              await Server.results.enter(id, form)
+            }
+          } catch e {
+            await ask_which_to_keep(e, sent)
           }
-        >
-          "Cancel"
-        </button>
-        <button class="primary" disabled={@order.is_empty() and @base.is_empty()}>
-          if is_correction {
-            "Save correction"
-          } else if @order.is_empty() and not @base.is_empty() {
-            "Clear the order"
-          } else {
-            "Submit result"
-          }
-        </button>
-      </footer>
-    </form>
+
+          @base = sent
+          @is_partly_saved = @order != sent
+          if @is_partly_saved { return }
+          form.reset()
+          router.return_to("/events/{id}")
+        }
+      >
+        if @is_partly_saved and @order != @base {
+          <p class="alert warning" role="alert">
+            "The changes that you made while that was being sent aren't saved yet. Send the order again."
+          </p>
+        }
+        if not saved.is_empty() and saved != @order {
+          <SavedOrder roster={roster} order={saved}/>
+        }
+        if is_correction {
+          <Field
+            label="Reason for the correction"
+            name="reason"
+            autocomplete="off"
+            data-never-store=""
+            required
+          />
+        }
+        <drafts.Autosave name="order"/>
+        <footer>
+          <button
+            type="button"
+            on.click={
+              form.reset()
+              router.return_to("/events/{id}")
+            }
+          >
+            "Cancel"
+          </button>
+          <button class="primary" disabled={@order.is_empty() and @base.is_empty()}>
+            if is_correction {
+              "Save correction"
+            } else if @order.is_empty() and not @base.is_empty() {
+              "Clear the order"
+            } else {
+              "Submit result"
+            }
+          </button>
+        </footer>
+      </form>
+    </div>
   </div>
 }
