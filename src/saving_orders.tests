@@ -277,3 +277,55 @@ test "whatever is done during any wait, the screen only moves on once that's sav
     expect dash.is_finished() and dash.has_saved(change.leaves)
   })
 }
+
+// ## An order that's left on the device
+
+const never_arrived = "An order for Dash wasn't saved. Open the order"
+
+// Closes the tab, and opens Events in another on the same device once there's a signal.
+fn Dash.reopened(self) -> Dash {
+  @tab.close()
+  tab = (if @is_correction { @school.judge } else { @school.teacher }).open_tab("/")
+  tab.set_network(:ok)
+  tab.visit("/events")
+  wait(15s)
+  Dash { ..self, tab }
+}
+
+// What Events warns of, which the event's own screen has to say too. It ends on that screen.
+fn Dash.warnings(self) -> List<Text> {
+  @tab.click("Events")
+  on_events = @tab.texts(css("main .alert"))
+  @tab.click("Dash")
+  expect @tab.texts(css("main .alert")) == on_events
+  on_events
+}
+
+test "an order that never arrived is reported until it's saved or discarded"
+    with scenarios, test_tabs {
+  (screen, ending) = (each("Events", "Dash"), each("Submit result", "Discard", "Cancel"))
+  play(() => {
+    sending = Dash.waiting(false, :offline)
+    wait(1900ms)
+    dash = sending.reopened()
+    expect dash.warnings() == [never_arrived]
+    if screen == "Events" { dash.tab.click("Events") }
+    dash.tab.click("Open the order")
+    expect dash.listed() == "Ada Esme"
+    dash.tab.click(ending)
+    expect dash.warnings().is_empty() and dash.reopened().warnings().is_empty()
+    if ending == "Submit result" {
+      expect dash.confirmed_totals() == ["1 Red 15", "2 Blue 12"]
+    } else {
+      expect dash.has_saved("")
+    }
+  })
+}
+
+test "an order that arrived isn't reported, though its reply was lost" with scenarios, test_tabs {
+  play(() => {
+    dash = Dash.waiting(false, :lost_reply(9)).reopened()
+    expect dash.warnings().is_empty() and dash.has_saved("Ada Esme")
+    expect dash.tab.texts(css(".history b")) == ["Entered by Tess"]
+  })
+}
