@@ -1,8 +1,11 @@
 // What's saved is the order that somebody tapped, or else they're told.
+import calls { Seen }
 import test_server { NetworkMode }
 import test_tabs { BrowserTab, css }
 import server/scenarios { wait }
+import ./account { sign_in_by_form }
 import ./board { totals }
+import ./events
 import ./main { play }
 import ./results
 import ./school { School }
@@ -327,5 +330,66 @@ test "an order that arrived isn't reported, though its reply was lost" with scen
     dash = Dash.waiting(false, :lost_reply(9)).reopened()
     expect dash.warnings().is_empty() and dash.has_saved("Ada Esme")
     expect dash.tab.texts(css(".history b")) == ["Entered by Tess"]
+  })
+}
+
+type Leaving = closes_at_once | closes_after_an_outage | follows_a_link
+
+test "however a teacher leaves, what they submitted is saved or else they're led back to it"
+    with scenarios, test_tabs {
+  set_time_limit(5m)
+  (is_correction, adds_ben, leaving) = (each(false, true), each(false, true), each(Leaving.all))
+  network = each(NetworkMode.offline, :lost_request(99), :lost_reply(99), :late_reply(3s))
+  play(() => {
+    var dash = Dash.waiting(is_correction, network)
+    if adds_ben {
+      dash.tap("Ben")
+      dash.tab.click(css("form .primary"))
+    }
+
+    if leaving is :follows_a_link {
+      dash.tab.click("Events")
+      dash.get_signal_back()
+    } else {
+      if leaving is :closes_after_an_outage { wait(1m) }
+      dash = dash.reopened()
+    }
+
+    submitted = if adds_ben { "Ada Esme Ben" } else { "Ada Esme" }
+    expect dash.warnings().size == if dash.has_saved(submitted) { 0 } else { 1 }
+    if dash.has_saved(submitted) { return }
+    dash.tab.click("Open the order")
+    if dash.tab.is_visible("It wasn't saved") {
+      expect dash.tab.has_text(css("form"), "choose “It wasn't saved”")
+      dash.tab.click("It wasn't saved")
+    }
+
+    expect dash.listed() == submitted
+  })
+}
+
+test "only the teacher who left an order is told, and only of its own event, even once that has gone"
+    with scenarios, test_tabs {
+  play(() => {
+    dash = Dash.waiting(false, :offline).reopened()
+    dash.tab.visit("/events/{dash.school.planned("Toss")}")
+    expect dash.tab.count(css("main .alert")) == 0
+
+    for (name, warnings) in [("judge", 0), ("Tess", 1)] {
+      dash.tab.click("Account menu")
+      dash.tab.click("Sign out")
+      dash.tab.visit("/events")
+      sign_in_by_form(dash.tab, name, "a-password")
+      expect dash.tab.is_visible("Dash") and dash.tab.count(css("main .alert")) == warnings
+    }
+
+    dash.school.judge.send(Server.events.remove(Seen.of(dash.school.event(dash.id))))
+    wait(5s)
+    expect dash.tab.has_text(css("main .alert"), "An order for a deleted event wasn't saved.")
+    dash.tab.click("Open the order")
+    expect dash.listed() == "Ada Esme"
+    dash.tab.click("Discard")
+    dash.tab.click("Events")
+    expect dash.tab.count(css("main .alert")) == 0
   })
 }
