@@ -15,6 +15,7 @@ import ./event_parts { StageBadge, when_and_where }
 import ./layout { Shell }
 import ./line_up { LineUp }
 import ./result_sheet { FinishingOrder, History }
+import ./unsaved_orders { UnsavedOrder }
 
 view EventScreen(id: Text) at "/events/{id}" in Shell {
   live page = await Server.sheet.of_event(id)
@@ -37,6 +38,7 @@ view EventScreen(id: Text) at "/events/{id}" in Shell {
       />
     }
   </header>
+  <UnsavedOrder of={@page.event}/>
   <div class="columns">
     <FinishingOrder lines={@page.lines}/>
     <LineUp event_id={id} members={@members} may_change={@page.allowed.has(:line_up)}/>

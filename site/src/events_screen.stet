@@ -4,6 +4,7 @@ import ../../src/events { Event, Stage }
 import ./event_forms { NewDraw, NewEvent }
 import ./event_parts { KindIcon, stage_label, when_and_where }
 import ./layout { Shell }
+import ./unsaved_orders { UnsavedOrders }
 
 view EventsScreen() at "/events" in Shell {
   live program = await Server.events.list()
@@ -18,6 +19,7 @@ view EventsScreen() at "/events" in Shell {
       <Icon name={icons.plus}/>"Add an event"
     </button>
   </header>
+  <UnsavedOrders program={@program}/>
   if @program.is_empty() {
     <p class="empty">"There are no events yet. Add one, or draw the heats of a race."</p>
   }

@@ -132,6 +132,10 @@ view OrderEditor(
           />
         }
         <drafts.Autosave name="order"/>
+        // Autosave holds back the changes made after a save whose reply was lost, until it's told.
+        if drafts.all.any(it => it.has_form and it.status is :may_be_saved) {
+          <p>"To get back any changes that you made after sending it, choose “It wasn't saved”."</p>
+        }
         <footer>
           <button
             type="button"
