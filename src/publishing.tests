@@ -116,3 +116,26 @@ test "the event form says what's wrong, and takes another name" with scenarios, 
     expect tab.texts(test_tabs.css(".event-link")) == ["Dash, rerun"]
   })
 }
+
+test "initials are a child's name with or without their dots, whichever came first" with scenarios {
+  play(() => {
+    school = School()
+    school.teacher.send(Server.children.add("A.J. Smith\nTim E", "3A", school.owls))
+    for details in [
+      EventDetails { name: "AJ Smith rerun" },
+      EventDetails { name: "Smith, AJ rerun" },
+      EventDetails { name: "A.J.'s rerun" },
+      EventDetails { name: "AJ's rerun" },
+      EventDetails { name: "Rerun", location: "With AJ Smith" },
+    ] {
+      expect school.teacher.send(Server.events.add(details)) fails e and e.message == refusal
+    }
+
+    team = houses.Details { name: "Team AJ Smith", color: :green }
+    expect school.judge.send(Server.houses.add(team)) fails e and e.message == refusal
+    _ = school.planned("Time trial")
+    _ = school.planned("CJ Lowe cup")
+    expect school.teacher.send(Server.children.add("C.J. Lowe", "3A", school.owls)) fails e
+      and e.message.starts_with("Families can see “CJ Lowe cup”")
+  })
+}
