@@ -88,3 +88,58 @@ test "a first name is found as a possessive, however the roster writes it" {
     }
   }
 }
+
+// ## Runs of initials
+
+fn ways_to_write(initials: Str) -> List<Text> {
+  letters = initials.chars.map(it => "{it}")
+  ["", ".", " ", ". ", "-", "·"].flat_map(gap => [letters.join(gap), "{letters.join(gap)}."])
+}
+
+// Each pair is a name on the roster and an event that gives it away, with # for the initials.
+const giveaways: List<(Text, Text)> = [
+  ("# Smith", "Rerun for # Smith"),
+  ("# Smith", "Smith, # rerun"),
+  ("# Smith", "# Smiths rerun"),
+  ("# Smith", "Heat B # Smith"),
+  ("# Smith", "# Anne Smith"),
+  ("# Smith", "#'s rerun"),
+  ("# Smith", "#'s A race"),
+  ("Smith, #", "# Smith"),
+  ("Smith, #", "#'s rerun"),
+  ("12. # Anne Smith", "# Smith"),
+  ("# K. Smith", "# Smith"),
+  ("# K", "# K again"),
+  ("# K", "#'s rerun"),
+  ("#", "Rerun for #"),
+  ("Zoë #", "Zoë # again"),
+  ("Zoë Anne #", "Zoë # again"),
+  ("Zoë Hall", "Zoë # Hall"),
+  ("Zoë # Hall", "Zoë Hall"),
+  ("# Zoë Hall", "Zoë Hall"),
+  ("# Priya", "Priya's rerun"),
+]
+
+test "a name is found however the roster and the text each punctuate its initials" {
+  ways = ways_to_write(each("AJ", "JRR", "ÉL", "АЖ"))
+  for (on_roster, in_text) in giveaways {
+    for roster_way in ways {
+      written = on_roster.replace("#", roster_way)
+      name = Name.of(written)
+      missed = ways.map(way => in_text.replace("#", way)).filter(text => {
+        title = Wording.of(text)
+        not title.mentions(name) and not title.has_possessive_of(name)
+      })
+
+      expect (written, missed) == (written, [])
+    }
+  }
+}
+
+test "initials aren't found inside a word, or without the rest of the name" {
+  for way in ways_to_write("AJ") {
+    for text in ["Raj Smith", "AJ cup", "A Smith", "Smith field", "Ajax Smith"] {
+      expect not is_in("{way} Smith", text)
+    }
+  }
+}
