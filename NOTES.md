@@ -28,6 +28,7 @@ The rules:
 16. Deleting a draw removes all of its heats or none of them. It changes no other event or line-up, and nobody on the roster.
 17. A saved order is one that somebody entered, whole. It never replaces one that was saved after they began, unless they chose that.
 18. Whatever a teacher submits is either saved, or they're told that it wasn't.
+19. How initials are punctuated never lets a child's name onto the public board.
 
 ## Other rules that you'd notice
 - Children who tie share a place and each get its points. The next place is skipped, as in 1st, 2nd, 2nd, 4th. Houses that tie share a place too.
@@ -42,8 +43,8 @@ The rules:
 - An order can be changed while it's waiting to be saved. What was submitted is then saved, and the screen stays, keeps the changes, and says that they need another press.
 - Events and the event both warn of an order or a correction that's on this device and isn't saved, even one that was never submitted, and lead back to it. Only the person who tapped it is told, until they save or discard it. If its event has been deleted, Events still warns.
 - Two names of children, classes or houses are the same if they differ only in capitals, spacing, invisible characters, the kind of apostrophe or dash, or a Greek or Cyrillic letter that looks like a Latin one. So "3 a" joins "3A". Turkish ı and İ both count as i. Accents and punctuation count, so "Zoe" isn't "Zoë", and "Ann A." isn't "Anna".
-- The name of an event or a house, or a location, is refused if it has a child's name in it. That means the whole name, or the first name beside any other part of it, in either order. One word may come between a first name and what follows it. Accents, punctuation and a list's numbering are ignored. A child whose name is already in such a text is refused too, until the text is changed.
-- An event's name is also refused if it has a child's first name with "'s", even in "St George's cup". That never keeps a child off the roster.
+- The name of an event or a house, or a location, is refused if it has a child's name in it. That means the whole name, or the first name beside any other part of it, in either order. A run of initials counts as one name, with or without its dots and spaces. One word, or one such run, may come between a first name and what follows it. Accents, punctuation and a list's numbering are ignored. A child whose name is already in such a text is refused too, until the text is changed.
+- An event's name is also refused if it has a child's first name with "'s", even in "St George's cup". That never keeps a child off the roster. If their name begins with initials, the name after those is taken for a first name too.
 - The same name in another class is taken for another child.
 - A child who changes house takes their points with them. One who is in a finishing order can't be removed.
 - Marking a child as away changes no points, and they can still be entered in an order. They then count as having had a turn, but stay on the away list until they're marked here. Until they've scored, the board leaves them out of their house's head count.

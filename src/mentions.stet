@@ -13,15 +13,31 @@ pub fn Wording.of(text: Str) -> Wording { Wording { words: words_of(folded(text)
 // one. Their words are run together, except that a space keeps "Tim E" from being "time".
 pub type Name { first_names: List<Text>, all_names: List<Text>, forms: List<Text> }
 
+// A longer word in capitals is more likely a surname than initials.
+const most_capitals = 3
+
+// A run of initials is one name, however it's punctuated. But it may end in a middle initial, or
+// come before the name that the child goes by. So "A.J.K. Priya" is also AJ Priya, and just Priya.
 pub fn Name.of(name: Str) -> Name {
-  line = folded(name)
-  (_list_number, written) = unicode.split_prefix_where(line, it => not unicode.is_letter(it))
-  parts = parts_of(written).map(part => if part.char_count() == 1 { " {part} " } else { part })
+  var found = Name { first_names: [], all_names: [], forms: [] }
+  for typed in [Text(name)] + with_capitals_apart(name) {
+    line = folded(typed)
+    (_list_number, written) = unicode.split_prefix_where(line, it => not unicode.is_letter(it))
+    initials = parts_of(written, 1).count(part => spelling.is_initial(part))
+    for joined in 1..min(initials, most_capitals + 1) { found.add_reading(written, joined) }
+    found.add_reading(written, initials)
+  }
+
+  found
+}
+
+fn Name.add_reading(edit self, written: Str, joined: Int) {
+  parts = parts_of(written, joined).map(it => if it.char_count() == 1 { " {it} " } else { it })
   var forms = List.filled_by(parts.size, at => (parts[at..] + parts[..at]).join(""))
 
   // A first name can be on either side of a comma, as in "Hall, Zoë" and "Sam Hall, Jr."
-  first_names = written.split(',').list().filter_map(side => names_in(side).first())
-  all_names = names_in(written)
+  first_names = written.split(',').list().filter_map(side => names_in(side, joined).first())
+  all_names = names_in(written, joined)
   for first in first_names {
     for other in all_names {
       if other != first { forms += ["{first}{other}", "{other}{first}"] }
@@ -29,7 +45,23 @@ pub fn Name.of(name: Str) -> Name {
   }
 
   if parts.size > 1 { forms += forms.map(form => "{form}s") }  // as in "Zoë Halls rerun"
-  Name { first_names, all_names, forms }
+  @first_names += first_names.filter(it => not @first_names.has(it))
+  @all_names += all_names.filter(it => not @all_names.has(it))
+  @forms += forms.map(form => Text(form.trim()))
+}
+
+// Gives "A J Smith" for "AJ Smith", and nothing if no word stands out as initials.
+fn with_capitals_apart(name: Str) -> List<Text> {
+  words = unicode.words(name)
+  if not name.chars.any(unicode.is_lower) or not words.any(is_a_few_capitals) { return [] }
+  spread =
+    words.flat_map(it => if is_a_few_capitals(it) { unicode.graphemes(it).list() } else { [it] })
+  [spread.join(" ")]
+}
+
+fn is_a_few_capitals(word: Str) -> Bool {
+  capitals = word.chars.filter(unicode.is_upper).size
+  2 <= capitals <= most_capitals and not word.chars.any(unicode.is_lower)
 }
 
 pub fn Wording.mentions(self, name: Name) -> Bool {
@@ -41,12 +73,21 @@ pub fn Wording.mentions(self, name: Name) -> Bool {
 }
 
 fn Name.begins(self, words: [Text]) -> Bool {
-  if @forms.any(form => after(words, form) is not none) { return true }
+  if @forms.any(form => form.starts_with(words[0]) and after(words, form) is not none) {
+    return true
+  }
 
-  // The text may have a middle name or an initial that the roster doesn't.
+  // The text may have a middle name or a run of initials that the roster doesn't.
   @first_names.any(first => {
     rest = after(words, first) else return false
-    rest.size > 1 and @all_names.any(it => it != first and after(rest[1..], it) is not none)
+    initials = rest.find_where(word => not spelling.is_initial(word)) else rest.size
+    for skipped in 1..min(max(1, initials) + 1, rest.size) {
+      if @all_names.any(it => it != first and after(rest[skipped..], it) is not none) {
+        return true
+      }
+    }
+
+    false
   })
 }
 
@@ -64,7 +105,7 @@ pub fn Wording.has_possessive_of(self, name: Name) -> Bool {
 fn after(words: [Text], form: Str) -> [Text]? {
   from words
 
-  var rest = form.trim()
+  var rest = form
   for at, word in words {
     rest = (try rest.strip_prefix(word)).trim()
     if rest.is_empty() { return words[at + 1..] }
@@ -75,17 +116,23 @@ fn after(words: [Text], form: Str) -> [Text]? {
 
 fn folded(text: Str) -> Text { text_search.fold(spelling.plain(text)) }
 
-// "O'Neil" is one part of a name, and "Hall-Smith" is two.
-fn parts_of(name: Str) -> List<Text> {
-  unicode
-    .split_where(name, it => it != '\'' and not unicode.is_word_char(it))
-    .map(part => words_of(part).join(""))
-    .filter(part => not part.is_empty())
+// "O'Neil" is one part of a name, and "Hall-Smith" is two. The first `joined` initials of each run
+// are one part.
+fn parts_of(name: Str, joined: Int) -> List<Text> {
+  var parts = List<Text>(), run = 0
+  for piece in unicode.split_where(name, it => it != '\'' and not unicode.is_word_char(it)) {
+    part = words_of(piece).join("")
+    if part.is_empty() { continue }
+    run = if spelling.is_initial(part) { run + 1 } else { 0 }
+    if 2 <= run <= joined { parts[parts.size - 1] += part } else { parts.push(part) }
+  }
+
+  parts
 }
 
-// The parts of a name, less its initials and numbers.
-fn names_in(name: Str) -> List<Text> {
-  parts_of(name)
+// The parts of a name, less its lone initials and numbers.
+fn names_in(name: Str, joined: Int) -> List<Text> {
+  parts_of(name, joined)
     .map(part => Text(unicode.trim_where(part, unicode.is_digit)))
     .filter(part => part.char_count() > 1)
 }

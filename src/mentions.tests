@@ -143,3 +143,13 @@ test "initials aren't found inside a word, or without the rest of the name" {
     }
   }
 }
+
+test "initials that are only partly dotted are found too" {
+  for on_roster in ["J.RR Smith", "JR.R. Smith", "J RR Smith", "JR R. Smith"] {
+    for way in ways_to_write("JRR") { expect is_in(on_roster, "{way} Smith") }
+  }
+}
+
+test "a name that's all in capitals isn't taken for initials" {
+  expect not is_in("TIM E", "Time trial") and not is_in("ANN HALL", "An old hall")
+}

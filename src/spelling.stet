@@ -11,6 +11,19 @@ pub spec fn look_alike(one: Text, other: Text) -> Bool {
   key(one) returns _ and key(other) returns _ and key(one) == key(other)
 }
 
+// Whether a word is one letter of an alphabet, with any accents. A lone character of a script such
+// as Chinese is a syllable of the name itself.
+pub fn is_initial(word: Str) -> Bool {
+  (base, rest) = unicode.split_prefix_where(word, unicode.is_letter)
+  base.char_count() == 1
+    and base.chars.all(is_in_an_alphabet)
+    and rest.chars.all(it => unicode.mark_category(it) is not none)
+}
+
+fn is_in_an_alphabet(letter: Char) -> Bool {
+  unicode.script(letter) is :latin | :greek | :cyrillic | :armenian | :georgian | :hebrew | :arabic
+}
+
 // Lookalikes go before decomposing, which would split "´" in two, and again after it, since it
 // turns up more of them. Turkish pairs ı with I and i with İ, so all four are one letter here.
 pub fn plain(text: Str) -> Text {
