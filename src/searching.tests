@@ -14,7 +14,7 @@ fn found_on_each_screen(tab: BrowserTab, id: Str, typed: Str) -> List<Int> {
   tab.visit("/events/{id}")
   tab.click("Add a child")
   tab.paste("Child to line up", typed)
-  options = tab.count(test_tabs.role(:option))
+  options = tab.count(css("[role=option]"))
 
   tab.visit("/children")
   tab.paste("Search", typed)
@@ -23,19 +23,43 @@ fn found_on_each_screen(tab: BrowserTab, id: Str, typed: Str) -> List<Int> {
 }
 
 test "a name that was pasted with a tab or two spaces is found" with scenarios, test_tabs {
+  set_time_limit(2m)
   play(() => {
     school = School()
     school.teacher.send(Server.children.add("Mia\tPark\nLeo  Fox", "3A", school.owls))
     id = school.planned("Dash")
     tab = school.teacher.open_tab("/events")
-    for typed in ["Mia Park", "Mia P", "leo fox"] {
+    for typed in ["Mia Park", "Mia P", "leo fox", "Mia\tPark", " Mia  Park "] {
       expect found_on_each_screen(tab, id, typed) == [1, 1, 1]
     }
 
+    expect found_on_each_screen(tab, id, "Mia Fox") == [0, 0, 0]
     tab.visit("/events/{id}/order")
     tab.type("Find a child", "Mia Park")
     tab.press("enter")
     tab.click("Submit result")
     expect school.event(id).order.map(it => it.child_id) == [school.child("Mia\tPark").id]
+  })
+}
+
+test "every search takes any spacing in a saved name for one space" with scenarios, test_tabs {
+  set_time_limit(2m)
+  saved = each("\t", "   ", "\u{a0}", " \u{2009}", "\u{3000}", "\u{200b} ", " \u{200e}")
+  play(() => {
+    school = School()
+    school.teacher.send(Server.children.add("Mia{saved}Park", "Year{saved}5", school.owls))
+    id = school.planned("Sack{saved}race")
+    tab = school.teacher.open_tab("/events")
+    expect found_on_each_screen(tab, id, "Mia Park") == [1, 1, 1]
+
+    tab.visit("/events")
+    tab.click("Draw heats")
+    tab.paste("Classes", "Year 5")
+    expect tab.count(css("[role=option]")) == 1
+
+    tab.visit("/turns")
+    tab.click("Line up Ada")
+    tab.paste("Find an event", "Sack race")
+    expect tab.count(css("[role=option]")) == 1
   })
 }
