@@ -46,6 +46,7 @@ The rules:
 - The name of an event or a house, or a location, is refused if it has a child's name in it. That means the whole name, or the first name beside any other part of it, in either order. A run of initials counts as one name, with or without its dots and spaces. One word, or one such run, may come between a first name and what follows it. Accents, punctuation and a list's numbering are ignored. A child whose name is already in such a text is refused too, until the text is changed.
 - An event's name is also refused if it has a child's first name with "'s", even in "St George's cup". That never keeps a child off the roster. If their name begins with initials, the name after those is taken for a first name too.
 - The same name in another class is taken for another child.
+- A search for a child, a class or an event takes a tab or a run of spaces for one space.
 - A child who changes house takes their points with them. One who is in a finishing order can't be removed.
 - Marking a child as away changes no points, and they can still be entered in an order. They then count as having had a turn, but stay on the away list until they're marked here. Until they've scored, the board leaves them out of their house's head count.
 - No two houses share a name or a color, so there are at most eight.

@@ -1,11 +1,11 @@
 // A tile for each child, to tap as they finish. A tile stays where it is once it's tapped, so that
 // the next one doesn't move from under a finger.
-import text_search
 import ../../share/finishing { Finisher, place_of }
 import ../../share/heats { most_lanes }
 import ../../src/progress { Progress }
 import ./classes { ClassSelect, in_chosen_class }
 import ./place_badge { PlaceBadge }
+import ./searching
 
 pub view ChildPicker(
   roster: List<Progress>,
@@ -26,7 +26,7 @@ pub view ChildPicker(
     in_chosen_class(roster)
   }
 
-  live offered = @candidates.filter(row => text_search.contains(row.child.name, @search.trim()))
+  live offered = @candidates.filter(row => searching.finds(@search, row.child.name))
 
   // Someone who is copying from paper can type a few letters and press Enter.
   fn add_only_match() {

@@ -1,6 +1,5 @@
 // The dialogs that add an event, draw its heats and edit one.
 import editing { Draft }
-import text_search
 import widgets/combobox { Option }
 import widgets/dialog
 import ../../share/heats { Lanes, fewest_children, heat_count }
@@ -10,6 +9,7 @@ import ../../src/progress { Progress }
 import ./classes { class_names }
 import ./event_parts { kind_label }
 import ./layout { Field }
+import ./searching
 
 pub view NewEvent(on.close) {
   var draft = Draft<Details>.blank()
@@ -54,7 +54,7 @@ pub view NewDraw(on.close) {
   var lanes: Lanes? = 8
   live roster = Server.progress.everyone()
   live options = class_names(@roster else [])
-    .filter(name => text_search.contains(name, @search.trim()))
+    .filter(name => searching.finds(@search, name))
     .map(name => Option { value: name, label: name })
   live members =
     (@roster else []).filter(row => @chosen.any(it => it.value == row.child.class_name))

@@ -1,5 +1,4 @@
 // The dialog that finds an event for a child who has none to come.
-import text_search
 import widgets/combobox
 import widgets/dialog
 import widgets/toasts
@@ -7,6 +6,7 @@ import ../../src/children { Child }
 import ../../src/line_ups { Opening }
 import ./event_parts { when_and_where }
 import ./line_up { options_shown }
+import ./searching
 
 // Each class may have a "Sack race, heat 1", so this tells them apart.
 fn who_is_in(opening: Opening) -> Text {
@@ -18,7 +18,7 @@ pub view EventPicker(child: Child, on.close) {
   live openings = Server.line_ups.openings(child.id)
   live offered = (@openings else []).filter(it => it.may_join)
   live matches = @offered
-    .filter(it => text_search.contains("{it.details.name} {who_is_in(it)}", @search.trim()))
+    .filter(it => searching.finds(@search, "{it.details.name} {who_is_in(it)}"))
     .sorted_by(it => not it.classes.has(child.class_name))
 
   action add(opening: Opening) {

@@ -1,11 +1,11 @@
 // An event's line-up, to read and change.
 import icons { Icon }
-import text_search
 import widgets/combobox
 import ../../src/children { Child }
 import ../../src/line_ups
 import ../../src/progress
 import ./house_tag { HouseTag }
+import ./searching
 
 // A combobox draws every option, so it's given only this many. Typing finds the rest.
 pub const options_shown = 100
@@ -52,7 +52,7 @@ view ChildFinder(event_id: Text, members: List<Child>) {
   live roster = Server.progress.everyone()
   live matches = (@roster else [])
     .map(row => row.child)
-    .filter(child => text_search.contains(child.name, @search.trim()) and not members.has(child))
+    .filter(child => searching.finds(@search, child.name) and not members.has(child))
 
   action add(child: Child) {
     queue if running
