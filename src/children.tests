@@ -92,6 +92,23 @@ test "a class is the same however it's spaced" with scenarios {
   })
 }
 
+test "a last initial makes another child, and other spacing doesn't" with scenarios {
+  play(() => {
+    school = School()
+    for name in ["Daniel A", "Daniela", "Paula", "Paul A", "Jo Ann Lee", "王 芳"] {
+      school.teacher.send(Server.children.add(name, "3A", school.owls))
+    }
+
+    for name in ["daniel  a", "Joann Lee", "王芳"] {
+      expect school.teacher.send(Server.children.add(name, "3A", school.owls)) fails e
+        and e.message.contains("is already in 3A")
+    }
+
+    school.teacher.send(Server.children.add("Gus", "3 a", school.owls))
+    expect school.roster().count(child => child.class_name == "3A") == 11
+  })
+}
+
 test "two people who add the same child at once add one child" with scenarios {
   play(() => {
     school = School()
