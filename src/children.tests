@@ -109,6 +109,50 @@ test "a last initial makes another child, and other spacing doesn't" with scenar
   })
 }
 
+// Every way to space a name's letters, each with whether the last letter stands alone.
+fn spacings(letters: Str, gap: Str) -> List<(Text, Bool)> {
+  [first, second, third, last] = letters.words().list() else panic("there are four letters")
+  gaps = ["", gap]
+  gaps.flat_map(a => gaps.flat_map(b => gaps.map(c => {
+    ("{first}{a}{second}{b}{third}{c}{last}", not c.is_empty())
+  })))
+}
+
+test "however a name is spaced, it's one child, or two if it can end in an initial" with scenarios {
+  (letters, is_alphabet) = each(
+    ("a n n a", true),
+    ("r e n é", true),
+    ("r e n e\u{301}", true),
+    ("и н н а", true),
+    ("z o e 2", false),
+    ("欧 阳 小 芳", false),
+    ("さ く ら こ", false),
+    ("남 궁 민 수", false),
+  )
+  play(() => {
+    school = School()
+    var added = Set<Bool>()
+    for gap in [" ", "\t\u{200b}", "\u{a0} "] {
+      for (name, ends_alone) in spacings(letters, gap) {
+        adding = Server.children.add(
+          if gap == " " { name } else { unicode.upper(name) },
+          "3A",
+          school.owls,
+        )
+        has_initial = ends_alone and is_alphabet
+        if added.has(has_initial) {
+          expect school.teacher.send(adding) fails e and e.message.contains("is already in 3A")
+        } else {
+          school.teacher.send(adding)
+          added.add(has_initial)
+        }
+      }
+    }
+
+    expect school.roster().size == if is_alphabet { 8 } else { 7 }
+  })
+}
+
 test "two people who add the same child at once add one child" with scenarios {
   play(() => {
     school = School()
