@@ -42,7 +42,7 @@ The rules:
 - Taps build on the order that was there when the screen opened. If someone has saved a different one since, submitting asks which to keep, and it takes another press to save the answer. Corrections work in the same way. If the event is deleted meanwhile, an unsent order stays on the screen to be copied.
 - An order can be changed while it's waiting to be saved. What was submitted is then saved, and the screen stays, keeps the changes, and says that they need another press.
 - Events and the event both warn of an order or a correction that's on this device and isn't saved, even one that was never submitted, and lead back to it. Only the person who tapped it is told, until they save or discard it. If its event has been deleted, Events still warns.
-- Two names of children, classes or houses are the same if they differ only in capitals, spacing, invisible characters, the kind of apostrophe or dash, or a Greek or Cyrillic letter that looks like a Latin one. So "3 a" joins "3A". Turkish ı and İ both count as i. Accents and punctuation count, so "Zoe" isn't "Zoë", and "Ann A." isn't "Anna".
+- Two names of children, classes or houses are the same if they differ only in capitals, spacing, invisible characters, the kind of apostrophe or dash, or a Greek or Cyrillic letter that looks like a Latin one. So "3 a" joins "3A". Turkish ı and İ both count as i. Accents and punctuation count, so "Zoe" isn't "Zoë", and "Ann A." isn't "Anna". A lone letter of an alphabet at the end of a child's name, after a space, is an initial, so "Daniel A" isn't "Daniela".
 - The name of an event or a house, or a location, is refused if it has a child's name in it. That means the whole name, or the first name beside any other part of it, in either order. A run of initials counts as one name, with or without its dots and spaces. One word, or one such run, may come between a first name and what follows it. Accents, punctuation and a list's numbering are ignored. A child whose name is already in such a text is refused too, until the text is changed.
 - An event's name is also refused if it has a child's first name with "'s", even in "St George's cup". That never keeps a child off the roster. If their name begins with initials, the name after those is taken for a first name too.
 - The same name in another class is taken for another child.

@@ -152,9 +152,9 @@ fn checked(staff: Staff, db: State, id: Str, typed: Details) -> Details {
 fn is_taken(staff: Staff, db: State, id: Str, name: ChildName, class_name: ClassName) -> Bool {
   claim result or is_free(db, id, name, class_name)
 
-  name_key = spelling.key(name)
+  name_key = spelling.child_key(name)
   for other in classmates(db, id, class_name) {
-    if spelling.key(access.child_name(staff, db, other)) == name_key { return true }
+    if spelling.child_key(access.child_name(staff, db, other)) == name_key { return true }
   }
 
   false
@@ -204,7 +204,7 @@ spec fn is_free(db: State, id: Str, name: ChildName, class_name: ClassName) -> B
 spec fn goes_by(db: State, id: Str, name: ChildName, class_name: ClassName) -> Bool {
   saved = access.saved_name(db, id) else return false
   child = db.children.row(id) else return false
-  spelling.look_alike(saved, name) and spelling.look_alike(child.class_name, class_name)
+  spelling.name_one_child(saved, name) and spelling.look_alike(child.class_name, class_name)
 }
 
 proof fn a_free_name_is_safe(before: State, after: State, id: Text, details: Details) {

@@ -6,9 +6,25 @@ import unicode
 // "1/2" isn't class "12".
 pub fn key(name: Str) -> Text { unicode.words(plain(name)).join("") }
 
+// The same for a child's name, except that a last initial stays apart, so that "Daniel A" isn't
+// "Daniela".
+pub fn child_key(name: Str) -> Text {
+  line = plain(name)
+  words = unicode.words(line)
+  if words.last() is some(last) and words.size > 1 and is_initial(last) {
+    "{words[..words.size - 1].join("")} {last}"
+  } else {
+    words.join("")
+  }
+}
+
 // A rule about saved data has to allow for a call that runs out of memory.
 pub spec fn look_alike(one: Text, other: Text) -> Bool {
   key(one) returns _ and key(other) returns _ and key(one) == key(other)
+}
+
+pub spec fn name_one_child(one: Text, other: Text) -> Bool {
+  child_key(one) returns _ and child_key(other) returns _ and child_key(one) == child_key(other)
 }
 
 // Whether a word is one letter of an alphabet, with any accents. A lone character of a script such
