@@ -82,7 +82,7 @@ view OrderEditor(
 
     question = "Someone else has saved a different order"
     if await dialog.confirm(question, accept: "Keep mine", decline: "Use theirs") {
-      @draft.set(mine)
+      @draft.set(copy mine)
     }
   }
 
