@@ -1,7 +1,7 @@
 # Notes
 
 ## Open questions for the owner
-None.
+- **Should "Smith's cup" be allowed with "AJ Smith" on the roster?** It's refused, with or without the dots, since the app can't tell that name from "KS Priya", where "Priya's rerun" would give a child away.
 
 ## Rules that must always hold
 Who may see and do what:

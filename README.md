@@ -24,9 +24,19 @@ src/ is the server, site/ is the page, and share/ has what both use. Start readi
 - An event's history says who did what and when, but keeps no old orders or renamings. Once an order is corrected, amended or cleared, the earlier one is gone.
 - Each heat is scored by itself, and there are no finals. A draw can't be redrawn, and a heat can't be added to it, so staff delete the draw and make another. Once one of its heats has been confirmed, only the head judge can.
 
+## Limits on entering orders
+- **An unsent order is only on the device where it was tapped,** so nobody else is warned of it, and it goes if the browser's data is cleared. It outlasts a new field day, so discard any that are left from a rehearsal.
+- **Tiles move if the line-up changes during a race,** so a tap may enter the wrong child. Check the list before submitting.
+
 ## Limits on names
 - **Leave children's names out of events, locations and houses,** as the event form advises. A full name is refused, but part of one usually isn't, and staff aren't asked "Is this a child?" With Zoë Hall on the roster, "Rerun for Zoë", "Zoë H.", "Z. Hall" and "ZoeHallRerun" all reach the public board, as do nicknames and misspellings. So does "Zoë's" in a location or a house's name, or in an event that was added before she was.
+- **A run of initials counts as one name,** so with "A.J. Smith" on the roster, "AJ Smith" and "AJ's" are refused. So is "Smith's", in case that's the name they go by. "A. Smith" is only part of the name, and is accepted. So is "AJ Smith" for Amy Jane Smith, since initials aren't worked out from a name.
+- **Put dots in initials if the roster is all in capitals.** Undotted ones are only told from a first name if they're two or three capitals among small letters. The whole name is refused either way, but "Zoë Hall" is accepted for "JR ZOË HALL", though not for "JR Zoë Hall" or "J.R. ZOË HALL".
+- **An ordinary word can be taken for a short name,** and nobody can overrule that. "Mi Le" and "Daily Mile" keep each other out, as do "A.T. Hall" and "At the hall".
+- **A new child can block edits to an event that has their first name with "'s".** Once George Bell is added, even the start time of "St George's cup" can't be changed until it's renamed.
 - **Write the roster one way,** such as first name and then surname. Staff aren't asked about near matches, so "Zoë Hall" and "Hall, Zoë" are two children, who each earn a bonus. So are "Ada K" and "Ada K.", "Νίκος" and "ΝΙΚΟΣ", and one name in both "3A" and "Class 3A".
+- **A last initial makes another child,** so "Daniel A" and "Daniela" each earn a bonus, even if one is a typing mistake. It has to be the name's last character, after a space, and a Latin, Greek, Cyrillic, Armenian, Georgian, Hebrew or Arabic letter. Other spacing is ignored, so "Daniel A Lee" and "Daniela Lee" can't share a class until one has a dot or another initial.
+- **A class can't be respelled directly.** Editing a child's "year5" to "Year 5" changes nothing while they have a classmate. Move them all to a class with another name, and then to the right one.
 - **There's no warning about names that an earlier release saved.** A public name or a repeated child that it let in stays until staff edit it.
 
 ## What's proved, and what's only tested
@@ -53,8 +63,8 @@ The proofs are about the server, and have three gaps in common:
 | No change puts a child in the orders of two heats of one draw, or in the line-ups of two. | That a draw's heats are saved as one draw, that a renamed one stays in it, and refusing to move a child who has finished. |
 | Adding a child to a line-up, or taking one out, changes nothing but line-ups. A draw alters no earlier event, and adds no finishing order. So neither changes a child's points or turns. | That adding and removing a child change the line-up that was asked for. |
 | Deleting a draw removes all of its heats and their line-ups, or changes nothing. It changes no other event or line-up, and nobody on the roster. Nothing is deleted if the request is out of date, because a heat has gone or has different details, a different order or a longer history. | Who is offered it, that it goes ahead when it should, that it needs two or more heats, and that the request matches the draw that staff chose and were asked about. |
-| No change gives a class two children whose names the app takes to be the same. | Deciding whether two names look the same. |
-| An event's name, a location or a house's name is refused if the app finds a child's name in it. A child is refused if it finds their name in one that's already saved. | Finding a name in a text, which can miss even a full name, and refusing "Zoë's rerun". |
+| No change gives a class two children whose names the app takes to be the same. | Deciding whether two names look the same, and what's a last initial. |
+| An event's name, a location or a house's name is refused if the app finds a child's name in it. A child is refused if it finds their name in one that's already saved. | Finding a name in a text, which can miss even a full name, finding initials however they're punctuated, and refusing "Zoë's rerun". |
 | The public board takes nothing from the roster's names or the line-ups, though it does show what staff type for events and houses. Anyone can get it. Only one function can read a name from the roster, and it needs a signed-in member of staff. | That no other route tells a visitor about a child or a line-up. |
 | No change leaves a finisher or a lined-up child off the roster, a line-up without its event, or a child without a house. | |
 
@@ -62,12 +72,12 @@ The proofs about points compare the code with src/rulebook.stet, which states th
 
 **Checked as it runs:** each order is checked for a repeated child as it arrives, and that check is proved right. Each save is also checked against the rules about who may change what, finishing two heats, and leaving anyone off the roster or without a house.
 
-**Where the rules about names stop:** "Visitors never see a child's name" isn't proved for text that staff type. The proofs use the app's own way of finding and comparing names, so they allow whatever that misses, as under "Limits on names" and in REVIEWS.md. They don't cover a name that an earlier release saved, or a child who isn't on the roster.
+**Where the rules about names stop:** "Visitors never see a child's name" isn't proved for text that staff type. The proofs use the app's own way of finding and comparing names, so they allow whatever that misses, as under "Limits on names". They don't cover a name that an earlier release saved, or a child who isn't on the roster.
 
-Nothing about the page is proved. That includes asking which order to keep when two people enter one event, where REVIEWS.md has a case that fails. The page's tests read back the figures and lists, and try stale screens, two people at once, a lost reply, a lost signal and a session that ends. They also measure that eight tiles fit on a phone of 360 by 640, with names of 30 characters.
+Nothing about the page is proved. So it's only tested that two people's orders are never mixed, that the second is asked which to keep, and that a teacher is told of an order that wasn't saved. Those tests draw sequences of taps, reloads and other people's saves, and try each way of changing an order while it waits, or leaving it. The page's other tests read back the figures and lists, and try stale screens, two people at once, a lost reply, a lost signal and a session that ends. They also measure that eight tiles fit on a phone of 360 by 640, with names of 30 characters.
 
 ## Stet's parts
-The page uses the starter's look, data_table, sortable, dialog, menus, toasts, combobox and its MultiSelect, relative_time, avatar and icons. It leaves out combobox at the finish line, where it's quicker to tap tiles that stay still than to pick from a list that closes. It leaves out tabs, so that events that need the head judge are never hidden, and tooltips, since most people will be on phones.
+The page uses the starter's look, data_table, sortable, dialog, menus, toasts, combobox and its MultiSelect, relative_time, avatar and icons. It leaves out combobox at the finish line, where it's quicker to tap tiles that stay still than to pick from a list that closes. It leaves out tabs, so that events that need the head judge are never hidden, and tooltips, since most people will be on phones. Orders are kept by drafts.Autosave, but the warning about one is the page's own, since drafts.UnsavedDrafts doesn't name the event, and leaves out an order that was changed after its save failed.
 
 ## Putting it online
 Stet's pages are experimental. Data from before there were draws opens as it is, but the earlier release can't open it afterward, so back it up before you upgrade.

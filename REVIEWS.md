@@ -1,5 +1,7 @@
 # Reviews
 
+The five bugs below have been fixed. The owner said no to all nine questions, and README.md gives each as a limit.
+
 ## 2027-01-08, at 40532cf
 
 I read the server and the page, and tried them in scenes and through the built server in Chromium:
