@@ -6,7 +6,7 @@ A school field day scoreboard on which a house wins by spreading its talent. Onl
 - **Teachers** draw the heats or delete a whole draw, tap in each finishing order from its line-up, and see who hasn't had a turn yet and what they're in next.
 - **The head judge** confirms each result, and is the only one who can change it afterward.
 
-NOTES.md has the rules in full, and the questions that the brief left open.
+NOTES.md has the rules that must always hold, and the finer ones that this page leaves out.
 
 ## Starting it
 
@@ -28,12 +28,23 @@ src/ is the server, site/ is the page, and share/ has what both use. Start readi
 - **An unsent order is only on the device where it was tapped,** so nobody else is warned of it, and it goes if the browser's data is cleared. It outlasts a new field day, so discard any that are left from a rehearsal.
 - **Tiles move if the line-up changes during a race,** so a tap may enter the wrong child. Check the list before submitting.
 
-## Limits on names
+## Names
+### Keeping children's names off the board
+Families see the names of events and houses, and each event's location. So the app refuses any of those that has a child's name in it. That means the whole name, or the first name beside any other part of it, in either order. One word, or one run of initials, may come between a first name and what follows it. Accents, punctuation and a list's numbering are ignored. A child whose name is already in such a text is refused too, until the text is changed.
+
+An event's name is also refused if it has a child's first name with "'s". If their name begins with initials, the name after those is taken for a first name too.
+
+These checks have limits:
 - **Leave children's names out of events, locations and houses,** as the event form advises. A full name is refused, but part of one usually isn't, and staff aren't asked "Is this a child?" With Zoë Hall on the roster, "Rerun for Zoë", "Zoë H.", "Z. Hall" and "ZoeHallRerun" all reach the public board, as do nicknames and misspellings. So does "Zoë's" in a location or a house's name, or in an event that was added before she was.
-- **A run of initials counts as one name,** so with "A.J. Smith" on the roster, "AJ Smith" and "AJ's" are refused. So is "Smith's", in case that's the name they go by. "A. Smith" is only part of the name, and is accepted. So is "AJ Smith" for Amy Jane Smith, since initials aren't worked out from a name.
+- **A run of initials counts as one name,** with or without its dots and spaces. So with "A.J. Smith" or "AJ Smith" on the roster, an event is refused if its name has "AJ Smith" or "AJ's". So is "Smith's cup", in case Smith is the name that they go by. "A. Smith" is only part of the name, and is accepted. So is "AJ Smith" for Amy Jane Smith, since initials aren't worked out from a name.
 - **Put dots in initials if the roster is all in capitals.** Undotted ones are only told from a first name if they're two or three capitals among small letters. The whole name is refused either way, but "Zoë Hall" is accepted for "JR ZOË HALL", though not for "JR Zoë Hall" or "J.R. ZOË HALL".
 - **An ordinary word can be taken for a short name,** and nobody can overrule that. "Mi Le" and "Daily Mile" keep each other out, as do "A.T. Hall" and "At the hall".
-- **A new child can block edits to an event that has their first name with "'s".** Once George Bell is added, even the start time of "St George's cup" can't be changed until it's renamed.
+- **A new child can block edits to an event that has their first name with "'s".** George Bell can join a day that has "St George's cup", but then even its start time can't be changed until it's renamed.
+
+### Telling names apart
+Two names of children, classes or houses are the same if they differ only in capitals, spacing, invisible characters, the kind of apostrophe or dash, or a Greek or Cyrillic letter that looks like a Latin one. So "3 a" joins "3A". Turkish ı and İ both count as i. Accents and punctuation count, so "Zoe" isn't "Zoë", and "Ann A." isn't "Anna". The same name in another class is taken for another child. A search for a child, a class or an event takes a tab or a run of spaces for one space.
+
+This has limits too:
 - **Write the roster one way,** such as first name and then surname. Staff aren't asked about near matches, so "Zoë Hall" and "Hall, Zoë" are two children, who each earn a bonus. So are "Ada K" and "Ada K.", "Νίκος" and "ΝΙΚΟΣ", and one name in both "3A" and "Class 3A".
 - **A last initial makes another child,** so "Daniel A" and "Daniela" each earn a bonus, even if one is a typing mistake. It has to be the name's last character, after a space, and a Latin, Greek, Cyrillic, Armenian, Georgian, Hebrew or Arabic letter. Other spacing is ignored, so "Daniel A Lee" and "Daniela Lee" can't share a class until one has a dot or another initial.
 - **A class can't be respelled directly.** Editing a child's "year5" to "Year 5" changes nothing while they have a classmate. Move them all to a class with another name, and then to the right one.
@@ -72,7 +83,7 @@ The proofs about points compare the code with src/rulebook.stet, which states th
 
 **Checked as it runs:** each order is checked for a repeated child as it arrives, and that check is proved right. Each save is also checked against the rules about who may change what, finishing two heats, and leaving anyone off the roster or without a house.
 
-**Where the rules about names stop:** "Visitors never see a child's name" isn't proved for text that staff type. The proofs use the app's own way of finding and comparing names, so they allow whatever that misses, as under "Limits on names". They don't cover a name that an earlier release saved, or a child who isn't on the roster.
+**Where the rules about names stop:** "Visitors never see a child's name" isn't proved for text that staff type. The proofs use the app's own way of finding and comparing names, so they allow whatever that misses, as under "Names". They don't cover a name that an earlier release saved, or a child who isn't on the roster.
 
 Nothing about the page is proved. So it's only tested that two people's orders are never mixed, that the second is asked which to keep, and that a teacher is told of an order that wasn't saved. Those tests draw sequences of taps, reloads and other people's saves, and try each way of changing an order while it waits, or leaving it. The page's other tests read back the figures and lists, and try stale screens, two people at once, a lost reply, a lost signal and a session that ends. They also measure that eight tiles fit on a phone of 360 by 640, with names of 30 characters.
 
