@@ -49,9 +49,9 @@ fn set_up_staff(name: Str) -> Customer {
 // The test can't make up a draw or a finishing order, so this leaves it an event at each stage.
 fn hold_events(judge: TestClient, colleague: TestClient, name: Str) {
   color: houses.Color = if name == access_test.names[0] { :red } else { :blue }
-  house = judge.send(Server.houses.add(houses.Details { name, color }))
-  judge.send(Server.children.add("{name}1\n{name}2\n{name}3", "3A", house))
-  school = School { judge, teacher: colleague, foxes: house, owls: house }
+  school = School { judge, teacher: colleague }
+  school.add_house(name, color)
+  judge.send(Server.children.add("{name}1\n{name}2\n{name}3", "3A", school.house_id(name)))
   _ = (school.planned("{name} walk", "09:30"), school.entered("{name} hop", "{name}2"))
   _ = school.drawn("{name} skip", ["3A"], 3)
   id = school.confirmed("{name} dash", "{name}2")
@@ -81,11 +81,12 @@ test "a visitor can't tell what a winner's name or class is" with scenarios {
   set_time_limit(5m)
   two_worlds.run(play, worlds => {
     school = School()
+    owls = school.house_id("Owls")
     _ = worlds.secretly_either(
       owner: school.teacher,
       outsiders: [anonymous()],
-      () => school.teacher.post_call(Server.children.add("Abe", "3A", school.owls)),
-      () => school.teacher.post_call(Server.children.add("Zuleika", "5C", school.owls)),
+      () => school.teacher.post_call(Server.children.add("Abe", "3A", owls)),
+      () => school.teacher.post_call(Server.children.add("Zuleika", "5C", owls)),
     )
     winner = if school.roster()[0].name == "Abe" { "Abe" } else { "Zuleika" }
     _ = (school.confirmed("Dash", "{winner} =Ada Ben"), school.entered("Toss", winner))

@@ -3,11 +3,8 @@ import calls { Edit }
 import random
 import time
 import ../share/finishing { Finisher, Order }
-import ./account { head_judge }
-import ./children
 import ./events
 import ./houses
-import ./people
 import ./results
 import ./school { School }
 
@@ -19,28 +16,21 @@ const first_names = """
 const last_names = "Okafor Lind Nguyen Patel García Murphy Kim Haddad Rossi Fitzgerald-Moore Cohen"
 
 pub fn big_school() -> School {
-  judge = head_judge()
+  school = School.empty()
   teams: List<(Text, houses.Color)> = [
     ("Foxes", :red), ("Herons", :blue), ("Otters", :green), ("Bumblebees", :yellow),
   ]
-  house_ids =
-    teams.map(((name, color)) => judge.send(Server.houses.add(houses.Details { name, color })))
-  school = School {
-    judge,
-    teacher: people.teacher("Tess"),
-    foxes: house_ids[0],
-    owls: house_ids[1],
-  }
+  for (name, color) in teams { school.add_house(name, color) }
 
   (firsts, lasts) = (first_names.words().list(), last_names.words().list())
   for grade in 2..=5 {
-    for i, house_id in house_ids {
+    for i, (house, _) in teams {
       start = grade * 24 + i * 6
       names = List.filled_by(
         6,
         n => "{firsts[(start + n) % firsts.size]} {lasts[(start + n) % lasts.size]}",
       )
-      judge.send(Server.children.add(names.join("\n"), "Grade {grade}", house_id))
+      school.add_children(names.join("\n"), "Grade {grade}", house)
     }
   }
 

@@ -56,8 +56,8 @@ test "a child who changes house takes their points and their one bonus along" wi
   play(() => {
     school = School()
     _ = school.confirmed("Dash", "Ada")
-    was = children.Details { name: "Ada", class_name: "3A", house_id: school.foxes }
-    moving = Edit.of(was, children.Details { ..was, house_id: school.owls })
+    was = children.Details { name: "Ada", class_name: "3A", house_id: school.house_id("Foxes") }
+    moving = Edit.of(was, children.Details { ..was, house_id: school.house_id("Owls") })
     _ = school.judge.send(Server.children.update(school.child("Ada").id, moving))
     _ = school.confirmed("Toss", "Ada")
     expect totals() == ["1 Owls 25", "2 Foxes 0"]

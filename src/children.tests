@@ -7,7 +7,7 @@ import ./school { School }
 test "a pasted list is trimmed, and joins the class that's already there" with scenarios {
   play(() => {
     school = School()
-    school.teacher.send(Server.children.add(" Gus \r\n\r\nHal\n", " 3a", school.owls))
+    school.add_children(" Gus \r\n\r\nHal\n", " 3a", "Owls")
     expect school.child("Gus").class_name == "3A" and school.child("Hal").house.name == "Owls"
     expect school.roster().size == 8
   })
@@ -16,7 +16,7 @@ test "a pasted list is trimmed, and joins the class that's already there" with s
 test "a pasted line that has only a direction mark adds nobody" with scenarios {
   play(() => {
     school = School()
-    school.teacher.send(Server.children.add("Gus\n\u{200e}\nHal", "3A", school.owls))
+    school.add_children("Gus\n\u{200e}\nHal", "3A", "Owls")
     expect school.roster().size == 8
   })
 }
@@ -32,7 +32,7 @@ test "a pasted list adds just the names that can be seen" with scenarios {
 
   play(() => {
     school = School()
-    school.teacher.send(Server.children.add("Gus\n{unseen.join("\n")}\nHal", "5C", school.owls))
+    school.add_children("Gus\n{unseen.join("\n")}\nHal", "5C", "Owls")
     added = school.roster().filter(child => child.class_name == "5C")
     expect added.map(child => child.name) == ["Gus", "Hal"]
   })
@@ -42,12 +42,12 @@ test "nobody is in a class twice, and a list that has a repeat adds nobody" with
   play(() => {
     school = School()
     for names in ["Gus\nADA", "Gus\ngus"] {
-      expect school.teacher.send(Server.children.add(names, "3A", school.owls)) fails e
+      expect school.add_children(names, "3A", "Owls") fails e
         and e.message.contains("is already in 3A")
     }
 
     expect school.roster().size == 6
-    school.teacher.send(Server.children.add("Ada", "4B", school.owls))
+    school.add_children("Ada", "4B", "Owls")
     expect school.roster().size == 7
   })
 }
@@ -55,12 +55,14 @@ test "nobody is in a class twice, and a list that has a repeat adds nobody" with
 test "a name that only looks the same is a repeat too, when it's added or edited" with scenarios {
   play(() => {
     school = School()
-    school.teacher.send(Server.children.add("Zoë Hall\nO'Neil", "3A", school.owls))
-    (finn, was) =
-      (school.child("Finn"), Details { name: "Finn", class_name: "4B", house_id: school.owls })
+    school.add_children("Zoë Hall\nO'Neil", "3A", "Owls")
+    (finn, was) = (
+      school.child("Finn"),
+      Details { name: "Finn", class_name: "4B", house_id: school.house_id("Owls") },
+    )
     repeats: List<ChildName> = ["Zoë  Hall", "Zoë\u{a0}Hall", "Zoë \u{200b}Hall", "O’Neil"]
     for name in repeats {
-      expect school.teacher.send(Server.children.add(name, "3A", school.owls)) fails e
+      expect school.add_children(name, "3A", "Owls") fails e
         and e.message.contains("is already in 3A")
       moving = Edit.of(was, Details { ..was, name, class_name: "3 a" })
       expect school.judge.send(Server.children.update(finn.id, moving)) fails e
@@ -74,9 +76,9 @@ test "a name that only looks the same is a repeat too, when it's added or edited
 test "a Turkish name in capitals is a repeat" with scenarios {
   play(() => {
     school = School()
-    school.teacher.send(Server.children.add("Ali Yılmaz", "3A", school.owls))
+    school.add_children("Ali Yılmaz", "3A", "Owls")
     for name in ["ALİ YILMAZ", "Ali YILMAZ"] {
-      expect school.teacher.send(Server.children.add(name, "3A", school.owls)) fails e
+      expect school.add_children(name, "3A", "Owls") fails e
         and e.message.contains("is already in 3A")
     }
   })
@@ -85,9 +87,9 @@ test "a Turkish name in capitals is a repeat" with scenarios {
 test "a class is the same however it's spaced" with scenarios {
   play(() => {
     school = School()
-    expect school.teacher.send(Server.children.add("Ada", "3 A", school.owls)) fails e
+    expect school.add_children("Ada", "3 A", "Owls") fails e
       and e.message.starts_with("Ada is already in 3A")
-    school.teacher.send(Server.children.add("Gus", "3 A", school.owls))
+    school.add_children("Gus", "3 A", "Owls")
     expect school.child("Gus").class_name == "3A"
   })
 }
@@ -96,15 +98,15 @@ test "a last initial makes another child, and other spacing doesn't" with scenar
   play(() => {
     school = School()
     for name in ["Daniel A", "Daniela", "Paula", "Paul A", "Jo Ann Lee", "王 芳"] {
-      school.teacher.send(Server.children.add(name, "3A", school.owls))
+      school.add_children(name, "3A", "Owls")
     }
 
     for name in ["daniel  a", "Joann Lee", "王芳"] {
-      expect school.teacher.send(Server.children.add(name, "3A", school.owls)) fails e
+      expect school.add_children(name, "3A", "Owls") fails e
         and e.message.contains("is already in 3A")
     }
 
-    school.teacher.send(Server.children.add("Gus", "3 a", school.owls))
+    school.add_children("Gus", "3 a", "Owls")
     expect school.roster().count(child => child.class_name == "3A") == 11
   })
 }
@@ -137,7 +139,7 @@ test "however a name is spaced, it's one child, or two if it can end in an initi
         adding = Server.children.add(
           if gap == " " { name } else { unicode.upper(name) },
           "3A",
-          school.owls,
+          school.house_id("Owls"),
         )
         has_initial = ends_alone and is_alphabet
         if added.has(has_initial) {
@@ -156,7 +158,7 @@ test "however a name is spaced, it's one child, or two if it can end in an initi
 test "two people who add the same child at once add one child" with scenarios {
   play(() => {
     school = School()
-    adding = Server.children.add("Gus", "3A", school.owls)
+    adding = Server.children.add("Gus", "3A", school.house_id("Owls"))
     _ = tasks.all(() => school.teacher.post_call(adding), () => school.judge.post_call(adding))
     expect school.roster().count(child => child.name == "Gus") == 1
   })
@@ -165,7 +167,7 @@ test "two people who add the same child at once add one child" with scenarios {
 test "a child needs a name that fits and a house that exists" with scenarios {
   play(() => {
     school = School()
-    expect school.teacher.send(Server.children.add("Gus, ".repeat(20), "3A", school.owls)) fails e
+    expect school.add_children("Gus, ".repeat(20), "3A", "Owls") fails e
       and e.message.starts_with("Put each name on its own line")
     expect school.teacher.send(Server.children.add("Gus", "3A", "nowhere")) fails e
       and e.message == "That house has been removed."
@@ -176,8 +178,12 @@ test "only the head judge edits or removes a child" with scenarios {
   play(() => {
     school = School()
     ada = school.child("Ada")
-    was = Details { name: "Ada", class_name: "3A", house_id: school.foxes }
-    moving = Server.children.update(ada.id, Edit.of(was, Details { ..was, house_id: school.owls }))
+    was = Details { name: "Ada", class_name: "3A", house_id: school.house_id("Foxes") }
+    moving = Server.children.update(ada.id, Edit.of(was, Details {
+      ..was,
+      house_id: school.house_id("Owls"),
+    }))
+
     removing = Server.children.remove(Seen.of(school.child("Ben")))
     expect school.teacher.send(moving) fails e and e.kind is :forbidden
     expect school.teacher.send(removing) fails e and e.kind is :forbidden

@@ -81,7 +81,7 @@ test "49 heats go in one deletion, and can be drawn again from 1" with scenarios
     classes: List<state.ClassName> = List.filled_by(14, n => state.ClassName("Room {n}"))
     for class_name in classes {
       names = List.filled_by(28, n => "Pupil{n}").join("\n")
-      school.judge.send(Server.children.add(names, class_name, school.foxes))
+      school.add_children(names, class_name, "Red")
     }
 
     (roster, heats) = (school.roster(), school.drawn("Dash", classes, 8))

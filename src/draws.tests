@@ -4,8 +4,6 @@ import test_tabs { BrowserTab, css, open_tab, role }
 import time
 import server/scenarios { anonymous, kill, start, wait }
 import ./board { totals }
-import ./children
-import ./houses
 import ./line_ups
 import ./main { play }
 import ./results
@@ -76,7 +74,7 @@ test "a draw that's refused adds no event" with scenarios {
 test "a draw is refused if only one heat's name has a child's in it" with scenarios {
   play(() => {
     school = School.red_and_blue()
-    school.teacher.send(Server.children.add("Heat 3", "3B", school.owls))
+    school.add_children("Heat 3", "3B", "Blue")
     expect school.drawn("Dash", ["3A"], 3) fails e and e.message.contains("child's name")
     expect school.program().is_empty() and school.drawn("Dash", ["3A"], 4).size == 2
   })
@@ -85,15 +83,11 @@ test "a draw is refused if only one heat's name has a child's in it" with scenar
 test "four houses of 30 make 15 even heats, which differ from draw to draw" with scenarios {
   play(() => {
     school = School()
-    teams: List<houses.Details> = [
-      houses.Details { name: "Hares", color: :green },
-      houses.Details { name: "Wrens", color: :pink },
-    ]
-    house_ids =
-      teams.map(it => school.judge.send(Server.houses.add(it))) + [school.foxes, school.owls]
-    for at, house_id in house_ids {
+    school.add_house("Hares", :green)
+    school.add_house("Wrens", :pink)
+    for at, house in "Hares Wrens Foxes Owls".words().list() {
       names = List.filled_by(30, n => "Pupil{at * 30 + n}").join("\n")
-      school.judge.send(Server.children.add(names, "5C", house_id))
+      school.add_children(names, "5C", house)
     }
 
     expect school.drawn("x".repeat(52), ["5C"], 8) fails e and e.message.contains("“, heat 15”")

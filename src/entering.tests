@@ -43,7 +43,7 @@ test "a teacher taps, types, ties and takes out finishers" with scenarios, test_
 test "Enter adds nobody if the search also matches a finisher" with scenarios, test_tabs {
   play(() => {
     school = School()
-    school.teacher.send(Server.children.add("Adam", "3A", school.owls))
+    school.add_children("Adam", "3A", "Owls")
     (tab, _) = begun(school)
     for typed in ["Ada", "Cleo"] {
       tab.type("Find a child", typed)
@@ -245,7 +245,7 @@ test "eight tiles fit on a phone without scrolling" with scenarios, test_tabs {
   play(() => {
     school = School()
     names = "ABCDEFGH".chars.map(initial => "Maximilian {initial}. Fitzgerald-Moore").join("\n")
-    school.teacher.send(Server.children.add(names, "Grade 5", school.owls))
+    school.add_children(names, "Grade 5", "Owls")
     id = school.drawn("Grade 5 egg and spoon race, heat 12", ["Grade 5"], 8)[0]
     tab = open_blank_tab(browser: "phone")
     tab.add_touch_screen()

@@ -13,7 +13,7 @@ const refusal = "This has a child's name in it, and families would see it."
 
 fn school_with_zoe() -> School {
   school = School()
-  school.teacher.send(Server.children.add("Zoë Hall", "3A", school.owls))
+  school.add_children("Zoë Hall", "3A", "Owls")
   school
 }
 
@@ -42,7 +42,7 @@ test "a house can't be given a child's name, when it's added or later" with scen
     named = houses.Details { name: "Team Zoë Hall", color: :green }
     renaming = Edit.of(houses.Details { name: "Owls", color: :blue }, named)
     expect school.judge.send(Server.houses.add(named)) fails e and e.message == refusal
-    expect school.judge.send(Server.houses.update(school.owls, renaming)) fails e
+    expect school.judge.send(Server.houses.update(school.house_id("Owls"), renaming)) fails e
       and e.message == refusal
   })
 }
@@ -52,19 +52,19 @@ test "a child can't be given a name that's already on the board" with scenarios 
     school = School()
     details = EventDetails { name: "Zoë Hall's rerun", location: "Ivy Lane" }
     _ = school.teacher.send(Server.events.add(details))
-    was = children.Details { name: "Ada", class_name: "3A", house_id: school.foxes }
+    was = children.Details { name: "Ada", class_name: "3A", house_id: school.house_id("Foxes") }
     clashes: List<(state.ChildName, Text)> = [
       ("Zoë Hall", "Zoë Hall's rerun"), ("Ivy", "Ivy Lane"), ("Owls", "Owls"),
     ]
     for (name, text) in clashes {
-      expect school.teacher.send(Server.children.add("Gus\n{name}", "3A", school.owls)) fails e
+      expect school.add_children("Gus\n{name}", "3A", "Owls") fails e
         and e.message.starts_with("Families can see “{text}”")
       renaming = Edit.of(was, children.Details { ..was, name })
       expect school.judge.send(Server.children.update(school.child("Ada").id, renaming)) fails e
         and e.message.starts_with("Families can see “{text}”")
     }
 
-    school.teacher.send(Server.children.add("Ivy Cohen", "3A", school.owls))
+    school.add_children("Ivy Cohen", "3A", "Owls")
     expect school.roster().size == 7
   })
 }
@@ -73,7 +73,7 @@ test "a name is refused even if the roster has it written another way" with scen
   play(() => {
     school = School()
     names = "12. Zoë Hall\nJosé García López\nLind, Mary-Jo"
-    school.teacher.send(Server.children.add(names, "3A", school.owls))
+    school.add_children(names, "3A", "Owls")
     titles: List<state.EventName> = ["Zoë Hall's rerun", "Rerun for José García", "Mary-Jo's rerun"]
     for name in titles {
       expect school.teacher.send(Server.events.add(EventDetails { name })) fails e
@@ -86,7 +86,7 @@ test "Tim E can join a day that has a time trial" with scenarios {
   play(() => {
     school = School()
     _ = school.planned("Time trial")
-    school.teacher.send(Server.children.add("Tim E", "3A", school.owls))
+    school.add_children("Tim E", "3A", "Owls")
     _ = school.planned("Second time trial")
     expect school.child("Tim E").house.name == "Owls"
   })
@@ -95,8 +95,9 @@ test "Tim E can join a day that has a time trial" with scenarios {
 test "of a child and an event that names them, sent at once, just one is saved" with scenarios {
   play(() => {
     school = School()
+    adding = Server.children.add("Zoë Hall", "3A", school.house_id("Owls"))
     _ = tasks.all(
-      () => school.teacher.post_call(Server.children.add("Zoë Hall", "3A", school.owls)),
+      () => school.teacher.post_call(adding),
       () => school.judge.post_call(Server.events.add(EventDetails { name: "Zoë Hall's rerun" })),
     )
     added = (school.roster().size - 6, anonymous().send(Server.board.current()).upcoming.size)
@@ -120,7 +121,7 @@ test "the event form says what's wrong, and takes another name" with scenarios, 
 test "initials are a child's name with or without their dots, whichever came first" with scenarios {
   play(() => {
     school = School()
-    school.teacher.send(Server.children.add("A.J. Smith\nTim E", "3A", school.owls))
+    school.add_children("A.J. Smith\nTim E", "3A", "Owls")
     for details in [
       EventDetails { name: "AJ Smith rerun" },
       EventDetails { name: "Smith, AJ rerun" },
@@ -135,7 +136,7 @@ test "initials are a child's name with or without their dots, whichever came fir
     expect school.judge.send(Server.houses.add(team)) fails e and e.message == refusal
     _ = school.planned("Time trial")
     _ = school.planned("CJ Lowe cup")
-    expect school.teacher.send(Server.children.add("C.J. Lowe", "3A", school.owls)) fails e
+    expect school.add_children("C.J. Lowe", "3A", "Owls") fails e
       and e.message.starts_with("Families can see “CJ Lowe cup”")
   })
 }

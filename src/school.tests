@@ -1,15 +1,11 @@
-// A small school for scenes to start from.
-//
-//          3A          4B
-//   Foxes  Ada, Ben    Esme
-//   Owls   Cleo, Dev   Finn
+// Small schools for scenes to start from.
 import calls { Edit, Seen }
 import time
 import server/scenarios { TestClient }
 import ../share/finishing { Finisher, Order }
 import ../share/heats { Lanes }
 import ./account { head_judge }
-import ./children { Child }
+import ./children { Child, NameList }
 import ./draws
 import ./events { Event }
 import ./houses
@@ -18,39 +14,61 @@ import ./people
 import ./progress
 import ./results
 import ./sheet
-import ./state { ClassName }
+import ./state { ClassName, Color, HouseName }
 
-pub data School { judge: TestClient, teacher: TestClient, foxes: Text, owls: Text }
+pub data School { judge: TestClient, teacher: TestClient }
 
+// It has a head judge and a teacher called Tess, and nothing else.
+pub fn School.empty() -> School {
+  School { judge: head_judge(), teacher: people.teacher("Tess") }
+}
+
+//          3A          4B
+//   Foxes  Ada, Ben    Esme
+//   Owls   Cleo, Dev   Finn
 pub fn School.new() -> School {
-  judge = head_judge()
-  foxes = judge.send(Server.houses.add(houses.Details { name: "Foxes", color: :red }))
-  owls = judge.send(Server.houses.add(houses.Details { name: "Owls", color: :blue }))
-  judge.send(Server.children.add("Ben\nAda", "3A", foxes))
-  judge.send(Server.children.add("Finn", "4B", owls))
-  judge.send(Server.children.add("Cleo\nDev", "3A", owls))
-  judge.send(Server.children.add("Esme", "4B", foxes))
-  School { judge, teacher: people.teacher("Tess"), foxes, owls }
+  school = School.empty()
+  school.add_house("Foxes", :red)
+  school.add_house("Owls", :blue)
+  school.add_children("Ben\nAda", "3A", "Foxes")
+  school.add_children("Finn", "4B", "Owls")
+  school.add_children("Cleo\nDev", "3A", "Owls")
+  school.add_children("Esme", "4B", "Foxes")
+  school
 }
 
-// An even smaller school, with three children in one house.
+//         3A
+//   Red   Ada King, Ben Shaw, Cleo Diaz
 pub fn School.red_only() -> School {
-  judge = head_judge()
-  red = judge.send(Server.houses.add(houses.Details { name: "Red", color: :red }))
-  judge.send(Server.children.add("Ada King\nBen Shaw\nCleo Diaz", "3A", red))
-  School { judge, teacher: people.teacher("Tess"), foxes: red, owls: red }
+  school = School.empty()
+  school.add_house("Red", :red)
+  school.add_children("Ada King\nBen Shaw\nCleo Diaz", "3A", "Red")
+  school
 }
 
-//         3A                     3B
-//   Red   Ada, Ben, Cleo, Dev
-//   Blue  Esme, Finn, Gus        Hana
+//         3A                                       3B
+//   Red   Ada King, Ben Shaw, Cleo Diaz, Dev Rao
+//   Blue  Esme Cole, Finn Wood, Gus Hart           Hana Ito
 pub fn School.red_and_blue() -> School {
   school = School.red_only()
-  blue = school.judge.send(Server.houses.add(houses.Details { name: "Blue", color: :blue }))
-  school.judge.send(Server.children.add("Dev Rao", "3A", school.foxes))
-  school.judge.send(Server.children.add("Esme Cole\nFinn Wood\nGus Hart", "3A", blue))
-  school.judge.send(Server.children.add("Hana Ito", "3B", blue))
-  School { ..school, owls: blue }
+  school.add_house("Blue", :blue)
+  school.add_children("Dev Rao", "3A", "Red")
+  school.add_children("Esme Cole\nFinn Wood\nGus Hart", "3A", "Blue")
+  school.add_children("Hana Ito", "3B", "Blue")
+  school
+}
+
+pub fn School.add_house(self, name: HouseName, color: Color) {
+  _ = @judge.send(Server.houses.add(houses.Details { name, color }))
+}
+
+pub fn School.house_id(self, name: Str) -> Text {
+  found = @judge.send(Server.houses.list()).first_where(house => house.name == name)
+  found?.id else panic("there's no such house")
+}
+
+pub fn School.add_children(self, names: NameList, class_name: ClassName, house: Str) {
+  @teacher.send(Server.children.add(names, class_name, @house_id(house)))
 }
 
 pub fn School.program(self) -> List<Event> { @judge.send(Server.events.list()) }

@@ -1,7 +1,6 @@
 // Finding a child, a class or an event by the name that's shown.
 import test_tabs { BrowserTab, css }
 import server/scenarios { wait }
-import ./children
 import ./main { play }
 import ./school { School }
 
@@ -26,7 +25,7 @@ test "a name that was pasted with a tab or two spaces is found" with scenarios, 
   set_time_limit(2m)
   play(() => {
     school = School()
-    school.teacher.send(Server.children.add("Mia\tPark\nLeo  Fox", "3A", school.owls))
+    school.add_children("Mia\tPark\nLeo  Fox", "3A", "Owls")
     id = school.planned("Dash")
     tab = school.teacher.open_tab("/events")
     for typed in ["Mia Park", "Mia P", "leo fox", "Mia\tPark", " Mia  Park "] {
@@ -47,7 +46,7 @@ test "every search takes any spacing in a saved name for one space" with scenari
   saved = each("\t", "   ", "\u{a0}", " \u{2009}", "\u{3000}", "\u{200b} ", " \u{200e}")
   play(() => {
     school = School()
-    school.teacher.send(Server.children.add("Mia{saved}Park", "Year{saved}5", school.owls))
+    school.add_children("Mia{saved}Park", "Year{saved}5", "Owls")
     id = school.planned("Sack{saved}race")
     tab = school.teacher.open_tab("/events")
     expect found_on_each_screen(tab, id, "Mia Park") == [1, 1, 1]

@@ -10,7 +10,7 @@ import ./school { School }
 test "the head judge clears a rehearsal's results, and later the roster" with scenarios, test_tabs {
   play(() => {
     school = School()
-    school.teacher.send(Server.children.add("Gus", "4B", school.owls))
+    school.add_children("Gus", "4B", "Owls")
     id = school.confirmed("Dash", "Ada Cleo")
     tab = school.judge.open_tab("/set-up")
     tab.click("Clear the results")
@@ -103,7 +103,7 @@ fn act(school: School, step: Meanwhile, new_name: Text) {
       school.confirm(next)
     }
     :delete_event => judge.send(Server.events.remove(Seen.of(program[0])))
-    :add_child => judge.send(Server.children.add(new_name, "3A", school.owls))
+    :add_child => judge.send(Server.children.add(new_name, "3A", school.house_id("Owls")))
     :remove_child => judge.send(Server.children.remove(Seen.of(school.roster()[1])))
     :clear_results => judge.send(Server.set_up.start_over(look(school), :results))
   }
