@@ -7,7 +7,6 @@ import ./children
 import ./houses
 import ./main { play }
 import ./people { invited, teacher }
-import ./results
 import ./school { School }
 import ./line_ups
 
@@ -56,8 +55,8 @@ fn hold_events(judge: TestClient, colleague: TestClient, name: Str) {
   _ = school.drawn("{name} skip", ["3A"], 3)
   id = school.confirmed("{name} dash", "{name}2")
   school.line_up(id, "{name}1 {name}2")
-  _ = judge.send(Server.results.correct(id, school.change(id, "{name}3 {name}2"), "Photo"))
-  judge.send(Server.results.reopen(Seen.of(school.event(id))))
+  school.correct(id, "{name}3 {name}2")
+  school.reopen(id)
   school.confirm(id)
 }
 

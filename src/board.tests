@@ -5,15 +5,7 @@ import ../share/finishing { Finisher }
 import ./children
 import ./main { play }
 import ./model { Day, numbers, position_of }
-import ./results
-import ./school { School }
-
-// What a visitor is sent, as in "1 Foxes 15".
-pub fn totals() -> List<Text> {
-  anonymous()
-    .send(Server.board.current()).standings
-    .map(it => "{it.place} {it.house.name} {it.total}")
-}
+import ./school { School, totals }
 
 test "an event earns points only while it's confirmed" with scenarios {
   play(() => {
@@ -22,9 +14,9 @@ test "an event earns points only while it's confirmed" with scenarios {
     expect totals() == ["1 Foxes 0", "1 Owls 0"]
     school.confirm(id)
     expect totals() == ["1 Owls 15", "2 Foxes 12"]
-    _ = school.judge.send(Server.results.correct(id, school.change(id, "Cleo =Ada Ben"), "A tie"))
+    school.correct(id, "Cleo =Ada Ben", reason: "A tie")
     expect totals() == ["1 Foxes 25", "2 Owls 15"]
-    school.judge.send(Server.results.reopen(Seen.of(school.event(id))))
+    school.reopen(id)
     expect totals() == ["1 Foxes 0", "1 Owls 0"]
   })
 }
@@ -47,7 +39,7 @@ test "a displaced result counts again if the better one is deleted" with scenari
     expect totals() == ["1 Owls 35", "2 Foxes 26"]
     win = school.confirmed("Toss", "Ada Cleo")
     expect totals() == ["1 Owls 35", "2 Foxes 29"]
-    school.judge.send(Server.events.remove(Seen.of(school.event(win))))
+    school.delete(win)
     expect totals() == ["1 Owls 35", "2 Foxes 26"]
   })
 }
@@ -56,7 +48,7 @@ test "a child who changes house takes their points and their one bonus along" wi
   play(() => {
     school = School()
     _ = school.confirmed("Dash", "Ada")
-    was = children.Details { name: "Ada", class_name: "3A", house_id: school.house_id("Foxes") }
+    was = school.details_of("Ada")
     moving = Edit.of(was, children.Details { ..was, house_id: school.house_id("Owls") })
     _ = school.judge.send(Server.children.update(school.child("Ada").id, moving))
     _ = school.confirmed("Toss", "Ada")

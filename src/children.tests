@@ -56,10 +56,7 @@ test "a name that only looks the same is a repeat too, when it's added or edited
   play(() => {
     school = School()
     school.add_children("Zoë Hall\nO'Neil", "3A", "Owls")
-    (finn, was) = (
-      school.child("Finn"),
-      Details { name: "Finn", class_name: "4B", house_id: school.house_id("Owls") },
-    )
+    (finn, was) = (school.child("Finn"), school.details_of("Finn"))
     repeats: List<ChildName> = ["Zoë  Hall", "Zoë\u{a0}Hall", "Zoë \u{200b}Hall", "O’Neil"]
     for name in repeats {
       expect school.add_children(name, "3A", "Owls") fails e
@@ -136,16 +133,13 @@ test "however a name is spaced, it's one child, or two if it can end in an initi
     var added = Set<Bool>()
     for gap in [" ", "\t\u{200b}", "\u{a0} "] {
       for (name, ends_alone) in spacings(letters, gap) {
-        adding = Server.children.add(
-          if gap == " " { name } else { unicode.upper(name) },
-          "3A",
-          school.house_id("Owls"),
-        )
+        typed = if gap == " " { name } else { unicode.upper(name) }
         has_initial = ends_alone and is_alphabet
         if added.has(has_initial) {
-          expect school.teacher.send(adding) fails e and e.message.contains("is already in 3A")
+          expect school.add_children(typed, "3A", "Owls") fails e
+            and e.message.contains("is already in 3A")
         } else {
-          school.teacher.send(adding)
+          school.add_children(typed, "3A", "Owls")
           added.add(has_initial)
         }
       }
@@ -177,17 +171,12 @@ test "a child needs a name that fits and a house that exists" with scenarios {
 test "only the head judge edits or removes a child" with scenarios {
   play(() => {
     school = School()
-    ada = school.child("Ada")
-    was = Details { name: "Ada", class_name: "3A", house_id: school.house_id("Foxes") }
-    moving = Server.children.update(ada.id, Edit.of(was, Details {
-      ..was,
-      house_id: school.house_id("Owls"),
-    }))
-
+    (ada, was, owls) = (school.child("Ada"), school.details_of("Ada"), school.house_id("Owls"))
+    moving = Server.children.update(ada.id, Edit.of(was, Details { ..was, house_id: owls }))
     removing = Server.children.remove(Seen.of(school.child("Ben")))
     expect school.teacher.send(moving) fails e and e.kind is :forbidden
     expect school.teacher.send(removing) fails e and e.kind is :forbidden
-    school.teacher.send(Server.children.set_away(ada.id, true))
+    school.set_away("Ada", true)
     _ = school.judge.send(moving)
     expect school.child("Ada").is_away
     school.judge.send(removing)

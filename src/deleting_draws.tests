@@ -3,15 +3,11 @@ import calls { Edit, Seen }
 import tasks
 import test_tabs { BrowserTab, css, open_tab }
 import server/scenarios { TestClient, anonymous, kill, start, wait }
-import ./board { totals }
-import ./children
 import ./draws { Deletion }
-import ./events { Details }
 import ./main { play }
 import ./progress
 import ./results
-import ./school { School }
-import ./set_up
+import ./school { School, totals }
 import ./state
 
 fn three_heats() -> (School, List<Text>) {
@@ -27,15 +23,6 @@ fn delete_draw(person: TestClient, heat_id: Str) {
   person.send(Server.draws.remove(ask(person, heat_id)))
 }
 
-fn rename(school: School, id: Str, name: state.EventName) {
-  renaming = Edit.of(school.event(id).details, Details { name })
-  _ = school.teacher.send(Server.events.update(id, renaming))
-}
-
-fn delete_singly(school: School, id: Str) {
-  school.judge.send(Server.events.remove(Seen.of(school.event(id))))
-}
-
 // The first names of the children who need a turn.
 fn waiting(school: School) -> Text {
   school.teacher.send(Server.progress.everyone())
@@ -48,7 +35,7 @@ test "a renamed heat goes with its draw, and events with the same name stay" wit
   restarts = each(false, true)
   play(() => {
     (school, heats) = three_heats()
-    rename(school, heats[0], "First sacks")
+    school.rename(heats[0], "First sacks")
     others = school.drawn("Sack race", ["3A", "3B"], 4) + [school.planned("Sack race, heat 4")]
     school.line_up(others[2], "Hana")
     before = others.map(id => (school.event(id), school.lined_up(id)))
@@ -77,7 +64,7 @@ test "another event keeps its points and turns when a draw is deleted" with scen
 test "49 heats go in one deletion, and can be drawn again from 1" with scenarios {
   play(() => {
     school = School.red_only()
-    for child in school.roster() { school.judge.send(Server.children.remove(Seen.of(child))) }
+    for child in school.roster() { school.remove_child(child.name) }
     classes: List<state.ClassName> = List.filled_by(14, n => state.ClassName("Room {n}"))
     for class_name in classes {
       names = List.filled_by(28, n => "Pupil{n}").join("\n")
@@ -114,10 +101,7 @@ test "only the head judge deletes a draw once one of its heats has been confirme
     (school, heats) = three_heats()
     school.enter(heats[2], "Ada Esme")
     school.confirm(heats[2])
-    if is_reopened {
-      school.judge.send(Server.results.reopen(Seen.of(school.event(heats[2]))))
-    }
-
+    if is_reopened { school.reopen(heats[2]) }
     if is_cleared { school.enter(heats[2], "") }
     before = school.program()
     expect ask(school.teacher, heats[0]) fails e and e.message == was_judged
@@ -136,8 +120,7 @@ test "a teacher deletes a draw that was confirmed on an earlier field day" with 
     (school, heats) = three_heats()
     school.enter(heats[2], "Ada Esme")
     school.confirm(heats[2])
-    contents = school.judge.send(Server.set_up.overview()).contents
-    school.judge.send(Server.set_up.start_over(Seen.of(contents), :results))
+    school.start_over(:results)
     delete_draw(school.teacher, heats[0])
     expect school.program().is_empty()
   })
@@ -147,7 +130,7 @@ test "a teacher can't delete a lone event that has been run by calling it a draw
   play(() => {
     (school, heats) = three_heats()
     draw_id = ask(school.teacher, heats[2]).value.draw_id
-    for id in heats[..2] { delete_singly(school, id) }
+    for id in heats[..2] { school.delete(id) }
     school.enter(heats[2], "Ada")
     by_hand = school.entered("Toss", "Ada")
     for (id, its_draw, why) in [
@@ -176,12 +159,12 @@ test "nothing is deleted if a heat has changed or gone since the question" with 
     school.enter(heats[2], "Ada Esme")
     seen = ask(school.judge, heats[0])
     match meanwhile {
-      :renamed => rename(school, heats[2], "Last sacks")
+      :renamed => school.rename(heats[2], "Last sacks")
       :amended => school.enter(heats[2], "Esme Ada")
       :cleared => school.enter(heats[2], "")
       :entered_and_cleared => for names in ["Ben", ""] { school.enter(heats[1], names) }
-      :one_gone => delete_singly(school, heats[0])
-      :two_gone => for id in heats[1..] { delete_singly(school, id) }
+      :one_gone => school.delete(heats[0])
+      :two_gone => for id in heats[1..] { school.delete(id) }
       :confirmed => school.confirm(heats[2])
     }
 
@@ -196,7 +179,7 @@ test "a change to a line-up, or to another event, doesn't stop the deletion" wit
     (school, heats) = three_heats()
     seen = ask(school.teacher, heats[0])
     school.line_up(heats[1], "Ada Ben Esme Hana")
-    school.judge.send(Server.children.remove(Seen.of(school.child("Gus"))))
+    school.remove_child("Gus")
     toss = school.confirmed("Toss", "Ada")
     school.teacher.send(Server.draws.remove(seen))
     expect school.program().map(it => it.id) == [toss] and school.lined_up(heats[1]) == ""
@@ -332,7 +315,7 @@ test "a teacher is told why, even if the heat on their screen is confirmed or de
     (school, heats) = three_heats()
     tab = being_asked(school.teacher, heats[2])
     school.enter(heats[2], "Cleo Gus")
-    if is_deleted { delete_singly(school, heats[2]) } else { school.confirm(heats[2]) }
+    if is_deleted { school.delete(heats[2]) } else { school.confirm(heats[2]) }
     before = school.program()
     wait(5s)
     tab.click("Delete")
@@ -346,7 +329,7 @@ test "it's offered only while a draw has two or more heats" with scenarios, test
     by_hand = [school.planned("Toss"), school.planned("Hop")]
     for id in heats[..2] {
       expect menu_of(school.teacher, heats[2]) == ["Edit details", "Delete event", whole_draw]
-      school.teacher.send(Server.events.remove(Seen.of(school.event(id))))
+      school.delete(id, by: :teacher)
     }
 
     for id in [heats[2], by_hand[0]] {

@@ -3,11 +3,10 @@ import tasks
 import test_tabs { BrowserTab, css, open_tab, role }
 import time
 import server/scenarios { anonymous, kill, start, wait }
-import ./board { totals }
 import ./line_ups
 import ./main { play }
 import ./results
-import ./school { School }
+import ./school { School, totals }
 
 // Each heat's houses by their initials, as in "BBRR".
 fn houses_in(school: School, ids: [Text]) -> List<Text> {
@@ -182,8 +181,7 @@ test "a child who missed a confirmed heat can finish another, but no finisher ca
     expect totals() == ["1 Red 45", "2 Blue 37"]
     expect school.lined_up(first) == "Ada Ben Esme Finn"
       and school.lined_up(second) == "Cleo Dev Gus"
-    adding_ada = school.change(second, "Finn Cleo Gus Dev Ada")
-    expect school.judge.send(Server.results.correct(second, adding_ada, "Photo")) fails e
+    expect school.correct(second, "Finn Cleo Gus Dev Ada") fails e
       and e.message.starts_with("Ada King has already finished “Sack race, heat 1”")
 
     school.judge.send(moving_finn)
@@ -199,8 +197,7 @@ test "a renamed heat that isn't confirmed still keeps its finishers out of the o
     school = School.red_and_blue()
     (first, second) = school.sack_race()
     school.enter(first, "Ada Esme Ben")
-    renaming = Edit.of(school.event(first).details, Details { name: "First sacks" })
-    _ = school.teacher.send(Server.events.update(first, renaming))
+    school.rename(first, "First sacks")
     if restarts {
       kill()
       start([])
@@ -273,7 +270,7 @@ test "a new field day keeps the draws, and their line-ups if it keeps the roster
     (first, second) = school.sack_race()
     school.enter(first, "Ada Esme")
     school.confirm(first)
-    school.judge.send(Server.results.reopen(Seen.of(school.event(first))))
+    school.reopen(first)
     school.enter(first, "")
     tab = school.judge.open_tab("/set-up")
     tab.click("Clear the results")

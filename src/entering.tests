@@ -1,15 +1,10 @@
 // Entering a finishing order through the page, with what can go wrong on a field.
-import calls { Edit, Seen }
 import test_tabs { BrowserTab, css, open_blank_tab }
 import server/scenarios { wait }
 import ./access { EventAction }
 import ./account { sign_in_by_form }
-import ./board { totals }
-import ./events
 import ./main { play }
-import ./results
-import ./school { School }
-import ./children
+import ./school { School, totals }
 
 // Returns a teacher's tab in which Ada and then Cleo have been tapped, and the event's id.
 fn begun(school: School) -> (BrowserTab, Text) {
@@ -78,7 +73,7 @@ test "a child who leaves the roster meanwhile can be taken out" with scenarios, 
   play(() => {
     school = School()
     (tab, id) = begun(school)
-    school.judge.send(Server.children.remove(Seen.of(school.child("Ada"))))
+    school.remove_child("Ada")
     wait(2s)
     tab.click("Submit result")
     expect tab.has_text(css("form"), "One of these children is no longer on the roster.")
@@ -118,7 +113,7 @@ test "two people's orders are neither mixed nor silently replaced" with scenario
   play(() => {
     school = School()
     (tab, id) = begun(school)
-    _ = school.judge.send(Server.results.enter(id, school.change(id, "Dev Cleo")))
+    school.enter(id, "Dev Cleo", by: :judge)
     wait(2s)
     tab.click("Submit result")
     expect school.event(id).order == school.order("Dev Cleo")
@@ -148,7 +143,7 @@ test "a teacher can still read their order if the event is deleted" with scenari
   play(() => {
     school = School()
     (tab, id) = begun(school)
-    school.judge.send(Server.events.remove(Seen.of(school.event(id))))
+    school.delete(id)
     wait(2s)
     expect tab.texts(css(".entry b")) == ["Ada", "Cleo"]
     expect tab.has_text(css(".alert"), "This event has been deleted.")
@@ -175,15 +170,13 @@ test "an unsent order outlasts anything that's done to its event" with scenarios
 
 fn interfere(school: School, id: Text, action: EventAction) {
   if action is :correct | :reopen { school.confirm(id) }
-  (judge, event, change) = (school.judge, school.event(id), school.change(id, "Dev"))
-  renaming = Edit.of(event.details, events.Details { name: "Walk" })
   match action {
-    :edit_details => _ = judge.send(Server.events.update(id, renaming))
-    :delete => judge.send(Server.events.remove(Seen.of(event)))
-    :enter => _ = judge.send(Server.results.enter(id, change))
+    :edit_details => school.rename(id, "Walk", by: :judge)
+    :delete => school.delete(id)
+    :enter => school.enter(id, "Dev", by: :judge)
     :confirm => school.confirm(id)
-    :correct => _ = judge.send(Server.results.correct(id, change, "Photo"))
-    :reopen => judge.send(Server.results.reopen(Seen.of(event)))
+    :correct => school.correct(id, "Dev")
+    :reopen => school.reopen(id)
     :line_up => school.line_up(id, "Dev")
   }
 }

@@ -2,9 +2,7 @@ import test_tabs { css }
 import server/scenarios { TestClient, becomes_true, kill, start, wait }
 import ./main { play }
 import ./people { teacher }
-import ./results
 import ./school { School }
-import ./set_up
 
 test "a teacher adds, edits and deletes events, which are listed by time"
     with scenarios, test_tabs {
@@ -50,8 +48,7 @@ test "only the head judge deletes an event that was confirmed, reopened and clea
       start([])
     }
 
-    expect school.teacher.send(Server.events.remove(Seen.of(school.event(id)))) fails e
-      and e.message == was_judged
+    expect school.delete(id, by: :teacher) fails e and e.message == was_judged
     tab = school.teacher.open_tab("/events/{id}")
     expect tab.texts(css(".history b"))
       == ["Cleared by Tess", "Reopened by Head judge", "Confirmed by Head judge", "Entered by Tess"]
@@ -72,7 +69,7 @@ test "a teacher who deletes from a stale screen is told that only the head judge
     tab.click("More")
     tab.click("Delete event")
     tab.set_network(:offline)
-    _ = school.judge.send(Server.results.enter(id, school.change(id, "Ada Ben")))
+    school.enter(id, "Ada Ben", by: :judge)
     confirm_reopen_and_clear(school, id)
     before = school.event(id)
     if page_catches_up {
@@ -108,7 +105,7 @@ test "a teacher deletes an event that was cleared before anyone confirmed it"
   play(() => {
     school = School.red_only()
     id = school.entered("Sack race", "Ada Ben")
-    _ = school.teacher.send(Server.results.enter(id, school.change(id, "")))
+    school.enter(id, "")
     expect_to_delete(school.teacher, id)
   })
 }
@@ -118,16 +115,15 @@ test "a teacher deletes an event that was confirmed on an earlier field day"
   play(() => {
     school = School.red_only()
     id = school.confirmed("Sack race", "Ada Ben")
-    contents = school.judge.send(Server.set_up.overview()).contents
-    school.judge.send(Server.set_up.start_over(Seen.of(contents), :results))
+    school.start_over(:results)
     expect_to_delete(school.teacher, id)
   })
 }
 
 fn confirm_reopen_and_clear(school: School, id: Text) {
   school.confirm(id)
-  school.judge.send(Server.results.reopen(Seen.of(school.event(id))))
-  _ = school.teacher.send(Server.results.enter(id, school.change(id, "")))
+  school.reopen(id)
+  school.enter(id, "")
 }
 
 fn expect_to_delete(person: TestClient, id: Str) {

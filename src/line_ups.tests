@@ -1,13 +1,10 @@
 import calls { Seen }
 import test_tabs { BrowserTab, css }
 import server/scenarios { wait }
-import ./board { totals }
-import ./events
 import ./main { play }
 import ./model { Day, id_of }
 import ./progress
-import ./results
-import ./school { School }
+import ./school { School, totals }
 
 test "any child can be lined up, once, and it's no turn and earns nothing" with scenarios {
   play(() => {
@@ -32,7 +29,7 @@ test "only the head judge changes a line-up while its event is confirmed" with s
     removing = Server.line_ups.remove(id, school.child("Ada").id)
     expect school.teacher.send(adding) fails e and e.kind is :forbidden
     expect school.teacher.send(removing) fails e and e.kind is :forbidden
-    school.judge.send(Server.results.reopen(Seen.of(school.event(id))))
+    school.reopen(id)
     school.teacher.send(adding)
     school.teacher.send(removing)
     expect school.lined_up(id) == "Ben" and school.event(id).order == school.order("Ada")
@@ -44,11 +41,11 @@ test "a line-up loses a child who is removed, and goes with its event" with scen
     school = School()
     (dash, hop, ben) = (school.confirmed("Dash", "Ada"), school.planned("Hop"), school.child("Ben"))
     for id in [dash, hop] { school.line_up(id, "Ben Cleo") }
-    school.judge.send(Server.children.remove(Seen.of(ben)))
+    school.remove_child("Ben")
     expect school.lined_up(dash) == "Cleo" and school.lined_up(hop) == "Cleo"
     expect school.teacher.send(Server.line_ups.add(hop, ben.id)) fails e
       and e.message == "That child is no longer on the roster."
-    school.teacher.send(Server.events.remove(Seen.of(school.event(hop))))
+    school.delete(hop, by: :teacher)
     expect school.lined_up(dash) == "Cleo" and school.lined_up(hop) == ""
   })
 }
@@ -142,10 +139,7 @@ test "a heat is offered just when the child can be lined up in it" with scenario
     (first, second) = school.sack_race()
     if stage != "to run" { school.enter(first, "Ada Cleo") }
     if stage is "confirmed" | "reopened" { school.confirm(first) }
-    if stage == "reopened" {
-      school.judge.send(Server.results.reopen(Seen.of(school.event(first))))
-    }
-
+    if stage == "reopened" { school.reopen(first) }
     person = if by_head_judge { school.judge } else { school.teacher }
 
     // Ada ran in her own heat, Cleo ran in another's, Finn missed his, and Hana has none.
@@ -171,10 +165,10 @@ test "line-ups follow a move, a latecomer, an absence, a leaver and a deleted he
     turns.type("Find an event", "heat 2")
     turns.press("enter")
     turns.click("Mark Dev Rao away")
-    school.judge.send(Server.children.remove(Seen.of(school.child("Finn"))))
+    school.remove_child("Finn")
     expect school.lined_up(first) == "Ada Esme"
 
-    school.teacher.send(Server.events.remove(Seen.of(school.event(first))))
+    school.delete(first, by: :teacher)
     wait(2s)
     expect heat.texts(css("h1, .line-up b, .line-up .badge")).join("; ")
       == "{heat_2}; Ben Shaw; Cleo Diaz; Dev Rao; Away; Gus Hart; Hana Ito"

@@ -102,10 +102,7 @@ test "just those who are away can be marked here, whatever they've done" with sc
     school = School()
     _ = (school.confirmed("Dash", "Ada Ben"), school.entered("Toss", "Cleo Dev"))
     away = each("Ada Cleo Esme", "Ben Dev Finn", "Ada Ben Cleo Dev Esme Finn")
-    for name in away.words() {
-      school.teacher.send(Server.children.set_away(school.child(name).id, true))
-    }
-
+    for name in away.words() { school.set_away(name, true) }
     tab = school.teacher.open_tab("/turns")
     expect tab.texts(css(".absent b")).join(" ") == away
     for name in away.words() { tab.click("Mark {name} here") }
@@ -117,10 +114,7 @@ test "marking a winner as away takes nothing from their house" with scenarios {
   play(() => {
     school = School()
     _ = school.confirmed("Dash", "Ada")
-    for name in ["Ada", "Ben"] {
-      school.teacher.send(Server.children.set_away(school.child(name).id, true))
-    }
-
+    for name in ["Ada", "Ben"] { school.set_away(name, true) }
     foxes = copy anonymous().send(Server.board.current()).standings[0]
     expect (foxes.total, foxes.score.finishers, foxes.taking_part) == (15, 1, 2)
   })
@@ -130,7 +124,7 @@ test "a child who leaves after their turn is counted once" with scenarios, test_
   play(() => {
     school = School()
     _ = school.entered("Dash", "Ada")
-    school.teacher.send(Server.children.set_away(school.child("Ada").id, true))
+    school.set_away("Ada", true)
     expect school.teacher.open_tab("/turns").texts(css(".stats dd")) == ["5", "1", "0"]
   })
 }

@@ -52,7 +52,7 @@ test "a child can't be given a name that's already on the board" with scenarios 
     school = School()
     details = EventDetails { name: "Zoë Hall's rerun", location: "Ivy Lane" }
     _ = school.teacher.send(Server.events.add(details))
-    was = children.Details { name: "Ada", class_name: "3A", house_id: school.house_id("Foxes") }
+    was = school.details_of("Ada")
     clashes: List<(state.ChildName, Text)> = [
       ("Zoë Hall", "Zoë Hall's rerun"), ("Ivy", "Ivy Lane"), ("Owls", "Owls"),
     ]

@@ -3,7 +3,6 @@ import server/scenarios { power_loss, start }
 import ../share/finishing { Finisher }
 import ./main { play }
 import ./school { School }
-import ./children
 
 const is_locked = "This event has been confirmed, so only the head judge can change it."
 
@@ -11,11 +10,11 @@ test "a teacher enters and amends an order, but can't confirm or delete it" with
   play(() => {
     school = School()
     id = school.entered("Dash", "Ada Cleo")
-    _ = school.teacher.send(Server.results.enter(id, school.change(id, "Cleo Ada")))
+    school.enter(id, "Cleo Ada")
     confirming = Server.results.confirm(Seen.of(school.event(id)))
     expect school.teacher.send(confirming) fails e
       and e.message == "Only the head judge can confirm an event."
-    expect school.teacher.send(Server.events.remove(Seen.of(school.event(id)))) fails e
+    expect school.delete(id, by: :teacher) fails e
       and e.message == "Only the head judge can delete an event that has been run."
     school.judge.send(confirming)
     expect school.event(id).stage is :confirmed
@@ -27,13 +26,12 @@ test "a teacher can't change a confirmed event in any way" with scenarios {
   play(() => {
     school = School()
     id = school.confirmed("Dash", "Ada Cleo")
-    (tess, before, swap) = (school.teacher, school.event(id), school.change(id, "Cleo Ada"))
-    renaming = Edit.of(before.details, events.Details { name: "Walk" })
-    expect tess.send(Server.results.enter(id, swap)) fails e and e.message == is_locked
-    expect tess.send(Server.results.correct(id, swap, "Photo")) fails e and e.message == is_locked
-    expect tess.send(Server.results.reopen(Seen.of(before))) fails e and e.message == is_locked
-    expect tess.send(Server.events.update(id, renaming)) fails e and e.message == is_locked
-    expect tess.send(Server.events.remove(Seen.of(before))) fails e and e.message == is_locked
+    before = school.event(id)
+    expect school.enter(id, "Cleo Ada", by: :teacher) fails e and e.message == is_locked
+    expect school.correct(id, "Cleo Ada", by: :teacher) fails e and e.message == is_locked
+    expect school.reopen(id, by: :teacher) fails e and e.message == is_locked
+    expect school.rename(id, "Walk", by: :teacher) fails e and e.message == is_locked
+    expect school.delete(id, by: :teacher) fails e and e.message == is_locked
     expect school.event(id) == before
   })
 }
@@ -42,10 +40,10 @@ test "the head judge corrects a confirmed event, but not to nobody" with scenari
   play(() => {
     school = School()
     id = school.confirmed("Dash", "Ada Cleo")
-    _ = school.judge.send(Server.results.correct(id, school.change(id, "Cleo Ada"), "Photo"))
+    school.correct(id, "Cleo Ada")
     expect school.event(id).stage is :confirmed
       and school.event(id).order == school.order("Cleo Ada")
-    expect school.judge.send(Server.results.correct(id, school.change(id, ""), "Rain")) fails e
+    expect school.correct(id, "", reason: "Rain") fails e
       and e.message.starts_with("A confirmed event needs a finisher.")
   })
 }
@@ -56,11 +54,10 @@ test "a late Confirm doesn't undo a Reopen, and a cleared order can't be confirm
     id = school.entered("Dash", "Ada Cleo")
     confirming = Server.results.confirm(Seen.of(school.event(id)))
     school.judge.send(confirming)
-    school.judge.send(Server.results.reopen(Seen.of(school.event(id))))
+    school.reopen(id)
     expect school.judge.send(confirming) fails e and e.message.contains("changed since you saw it")
-    _ = school.teacher.send(Server.results.enter(id, school.change(id, "")))
-    expect school.judge.send(Server.results.confirm(Seen.of(school.event(id)))) fails e
-      and e.message == "There's no finishing order to confirm."
+    school.enter(id, "")
+    expect school.confirm(id) fails e and e.message == "There's no finishing order to confirm."
   })
 }
 
@@ -88,7 +85,7 @@ test "a finisher has to be on the roster, and then can't be taken off it" with s
     stranger = Edit<Order>.of(school.order("Ada"), [Finisher { child_id: "nobody" }])
     expect school.teacher.send(Server.results.enter(id, stranger)) fails e
       and e.message.contains("no longer on the roster")
-    expect school.judge.send(Server.children.remove(Seen.of(school.child("Ada")))) fails e
+    expect school.remove_child("Ada") fails e
       and e.message == "Ada has finished an event. Take them out of its order first."
   })
 }

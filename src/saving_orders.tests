@@ -1,14 +1,10 @@
 // What's saved is the order that somebody tapped, or else they're told.
-import calls { Seen }
 import test_server { NetworkMode }
 import test_tabs { BrowserTab, css }
 import server/scenarios { wait }
 import ./account { sign_in_by_form }
-import ./board { totals }
-import ./events
 import ./main { play }
-import ./results
-import ./school { School }
+import ./school { School, totals }
 
 // The event "Dash", and an open order screen for it.
 data Dash { school: School, id: Text, tab: BrowserTab, is_correction: Bool = false }
@@ -36,11 +32,10 @@ fn Dash.submit(self) {
 }
 
 fn Dash.someone_else_saves(self, names: Str) {
-  change = @school.change(@id, names)
   if @is_correction {
-    _ = @school.judge.send(Server.results.correct(@id, change, "Video"))
+    @school.correct(@id, names, reason: "Video")
   } else {
-    _ = @school.judge.send(Server.results.enter(@id, change))
+    @school.enter(@id, names, by: :judge)
   }
 
   wait(5s)
@@ -383,7 +378,7 @@ test "only the teacher who left an order is told, and only of its own event, eve
       expect dash.tab.is_visible("Dash") and dash.tab.count(css("main .alert")) == warnings
     }
 
-    dash.school.judge.send(Server.events.remove(Seen.of(dash.school.event(dash.id))))
+    dash.school.delete(dash.id)
     wait(5s)
     expect dash.tab.has_text(css("main .alert"), "An order for a deleted event wasn't saved.")
     dash.tab.click("Open the order")

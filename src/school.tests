@@ -1,10 +1,13 @@
-// Small schools for scenes to start from.
+// The schools that scenes start from, and the helpers that act on them through the server. A helper
+// fails if it's refused, as in `expect school.delete(id, by: :teacher) fails e`. So write a call
+// out only for what no helper does, such as sending it late or at the same time as another.
 import calls { Edit, Seen }
 import time
-import server/scenarios { TestClient }
+import server/scenarios { TestClient, anonymous }
 import ../share/finishing { Finisher, Order }
 import ../share/heats { Lanes }
 import ./account { head_judge }
+import ./board
 import ./children { Child, NameList }
 import ./draws
 import ./events { Event }
@@ -13,10 +16,18 @@ import ./line_ups
 import ./people
 import ./progress
 import ./results
+import ./set_up { Clearing, Contents }
 import ./sheet
-import ./state { ClassName, Color, HouseName }
+import ./state { ClassName, Color, EventName, HouseName, Reason }
 
 pub data School { judge: TestClient, teacher: TestClient }
+pub type Who = judge | teacher
+
+pub fn School.person(self, who: Who) -> TestClient {
+  if who is :judge { @judge } else { @teacher }
+}
+
+// ## The schools
 
 // It has a head judge and a teacher called Tess, and nothing else.
 pub fn School.empty() -> School {
@@ -58,6 +69,8 @@ pub fn School.red_and_blue() -> School {
   school
 }
 
+// ## Houses and children
+
 pub fn School.add_house(self, name: HouseName, color: Color) {
   _ = @judge.send(Server.houses.add(houses.Details { name, color }))
 }
@@ -70,8 +83,6 @@ pub fn School.house_id(self, name: Str) -> Text {
 pub fn School.add_children(self, names: NameList, class_name: ClassName, house: Str) {
   @teacher.send(Server.children.add(names, class_name, @house_id(house)))
 }
-
-pub fn School.program(self) -> List<Event> { @judge.send(Server.events.list()) }
 
 pub fn School.roster(self) -> List<Child> {
   @judge.send(Server.progress.everyone()).map(it => it.child)
@@ -87,25 +98,21 @@ pub fn School.set_away(self, name: Str, is_away: Bool) {
   @teacher.send(Server.children.set_away(@child(name).id, is_away))
 }
 
+// What the head judge's form for editing a child starts with.
+pub fn School.details_of(self, name: Str) -> children.Details {
+  child = @child(name)
+  children.Details { name: child.name, class_name: child.class_name, house_id: child.house.id }
+}
+
+pub fn School.remove_child(self, name: Str) {
+  @judge.send(Server.children.remove(Seen.of(@child(name))))
+}
+
+// ## Events
+
+pub fn School.program(self) -> List<Event> { @judge.send(Server.events.list()) }
+
 pub fn School.event(self, id: Str) -> Event { @judge.send(Server.sheet.of_event(id)).event }
-
-// Reads an order such as "Ada Ben =Cleo", in which Cleo is tied with Ben.
-pub fn School.order(self, names: Str) -> Order {
-  var order = List<Finisher>()
-  for word in names.words() {
-    order.push(Finisher { child_id: @child(word.replace("=", "")).id, is_tied: word.has('=') })
-  }
-
-  order
-}
-
-pub fn School.change(self, id: Str, names: Str) -> Edit<Order> {
-  Edit.of(@event(id).order, @order(names))
-}
-
-pub fn School.enter(self, id: Str, names: Str) {
-  _ = @teacher.send(Server.results.enter(id, @change(id, names)))
-}
 
 // This and the next two add an event, take it as far as their names say, and return its id.
 pub fn School.planned(self, name: Str, starts: Str = "") -> Text {
@@ -124,7 +131,53 @@ pub fn School.confirmed(self, name: Str, names: Str) -> Text {
   id
 }
 
+pub fn School.rename(self, id: Str, name: EventName, by: Who = :teacher) {
+  renaming = Edit.of(@event(id).details, events.Details { name })
+  _ = @person(by).send(Server.events.update(id, renaming))
+}
+
+pub fn School.delete(self, id: Str, by: Who = :judge) {
+  @person(by).send(Server.events.remove(Seen.of(@event(id))))
+}
+
+// ## Results
+
+// Reads an order such as "Ada Ben =Cleo", in which Cleo is tied with Ben.
+pub fn School.order(self, names: Str) -> Order {
+  var order = List<Finisher>()
+  for word in names.words() {
+    order.push(Finisher { child_id: @child(word.replace("=", "")).id, is_tied: word.has('=') })
+  }
+
+  order
+}
+
+pub fn School.change(self, id: Str, names: Str) -> Edit<Order> {
+  Edit.of(@event(id).order, @order(names))
+}
+
+pub fn School.enter(self, id: Str, names: Str, by: Who = :teacher) {
+  _ = @person(by).send(Server.results.enter(id, @change(id, names)))
+}
+
 pub fn School.confirm(self, id: Str) { @judge.send(Server.results.confirm(Seen.of(@event(id)))) }
+
+pub fn School.correct(self, id: Str, names: Str, reason: Reason = "Photo", by: Who = :judge) {
+  _ = @person(by).send(Server.results.correct(id, @change(id, names), reason))
+}
+
+pub fn School.reopen(self, id: Str, by: Who = :judge) {
+  @person(by).send(Server.results.reopen(Seen.of(@event(id))))
+}
+
+// What a visitor is sent, as in "1 Foxes 15".
+pub fn totals() -> List<Text> {
+  anonymous()
+    .send(Server.board.current()).standings
+    .map(it => "{it.place} {it.house.name} {it.total}")
+}
+
+// ## Line-ups and draws
 
 pub fn School.line_up(self, id: Str, names: Str) {
   for name in names.words() { @judge.send(Server.line_ups.add(id, @child(name).id)) }
@@ -148,4 +201,15 @@ pub fn School.sack_race(self) -> (Text, Text) {
   @line_up(first, "Ada Ben Esme Finn")
   @line_up(second, "Cleo Dev Gus")
   (first, second)
+}
+
+// ## Starting over
+
+// What the head judge sees now, for a request that's to be out of date when it's sent.
+pub fn School.seen_contents(self) -> Seen<Contents> {
+  Seen.of(@judge.send(Server.set_up.overview()).contents)
+}
+
+pub fn School.start_over(self, clearing: Clearing) {
+  @judge.send(Server.set_up.start_over(@seen_contents(), clearing))
 }

@@ -1,11 +1,7 @@
 import test_tabs { css, open_tab }
 import server/scenarios { becomes_true, wait }
-import ./board { totals }
-import ./children
-import ./events
 import ./main { play }
-import ./results
-import ./school { School }
+import ./school { School, totals }
 
 test "the head judge clears a rehearsal's results, and later the roster" with scenarios, test_tabs {
   play(() => {
@@ -32,7 +28,7 @@ test "a history alone is something to clear" with scenarios, test_tabs {
   play(() => {
     school = School()
     id = school.entered("Dash", "Ada")
-    _ = school.teacher.send(Server.results.enter(id, school.change(id, "")))
+    school.enter(id, "")
     tab = school.judge.open_tab("/set-up")
     tab.click("Clear the results")
     expect tab.is_visible("Delete every event's history?")
@@ -45,10 +41,7 @@ test "nothing is cleared for a teacher, or by a request that's out of date" with
   play(() => {
     school = School()
     _ = school.confirmed("Dash", "Ada")
-    clearing = Server.set_up.start_over(
-      Seen.of(school.judge.send(Server.set_up.overview()).contents),
-      :results,
-    )
+    clearing = Server.set_up.start_over(school.seen_contents(), :results)
     expect school.teacher.send(clearing) fails e and e.kind is :forbidden
     _ = school.confirmed("Toss", "Cleo")
     expect school.judge.send(clearing) fails e and e.message.contains("changed since you saw it")
@@ -63,7 +56,7 @@ test "a result that's confirmed while the head judge is being asked isn't cleare
     rehearsal = school.confirmed("Rehearsal", "Ada")
     tab = school.judge.open_tab("/set-up")
     tab.click("Clear the results")
-    school.judge.send(Server.events.remove(Seen.of(school.event(rehearsal))))
+    school.delete(rehearsal)
     _ = school.confirmed("Dash", "Cleo")
     tab.click("Delete")
     expect totals() == ["1 Owls 15", "2 Foxes 0"]
@@ -80,32 +73,28 @@ test "starting over never takes a result or a child that came after the judge lo
   play(() => {
     school = School()
     _ = (school.confirmed("Dash", "Ada"), school.planned("Hop"))
-    seen = look(school)
+    seen = school.seen_contents()
     for at, step in steps { act(school, step, "Gus {at}") }
 
     expect school.judge.send(Server.set_up.start_over(seen, :results_and_roster)) fails e
       and e.message.contains("changed since you saw it")
-    school.judge.send(Server.set_up.start_over(look(school), :results_and_roster))
+    school.start_over(:results_and_roster)
     expect school.roster().is_empty()
   })
 }
 
-fn look(school: School) -> Seen<Contents> {
-  Seen.of(school.judge.send(Server.set_up.overview()).contents)
-}
-
 fn act(school: School, step: Meanwhile, new_name: Text) {
-  (judge, program) = (school.judge, school.judge.send(Server.events.list()))
+  program = school.program()
   match step {
     :hold_event => {
       next = program.first_where(it => it.stage is :to_run)?.id else school.planned("Skip")
-      _ = judge.send(Server.results.enter(next, school.change(next, "Ada")))
+      school.enter(next, "Ada", by: :judge)
       school.confirm(next)
     }
-    :delete_event => judge.send(Server.events.remove(Seen.of(program[0])))
-    :add_child => judge.send(Server.children.add(new_name, "3A", school.house_id("Owls")))
-    :remove_child => judge.send(Server.children.remove(Seen.of(school.roster()[1])))
-    :clear_results => judge.send(Server.set_up.start_over(look(school), :results))
+    :delete_event => school.delete(program[0].id)
+    :add_child => school.add_children(new_name, "3A", "Owls")
+    :remove_child => school.remove_child(school.roster()[1].name)
+    :clear_results => school.start_over(:results)
   }
 }
 

@@ -1,11 +1,9 @@
 import calls { Seen }
 import test_tabs { css }
 import server/scenarios { becomes_true, wait }
-import ./board { totals }
 import ./main { play }
 import ./model { Day, id_of }
-import ./results
-import ./school { School }
+import ./school { School, totals }
 
 test "the head judge sees what each result would do, and confirms it" with scenarios, test_tabs {
   play(() => {
@@ -46,7 +44,7 @@ test "an equal fourth result displaces nothing, even if it's early in the progra
     expect effect_shown(school, early) is :spare
 
     // Once it's reopened, the first has to earn its way back like any other.
-    school.judge.send(Server.results.reopen(Seen.of(school.event(first))))
+    school.reopen(first)
     expect effect_shown(school, first) is :spare
     wait(1m)
     school.confirm(first)
@@ -63,7 +61,7 @@ test "Confirm is stopped once if the order has changed on the screen" with scena
     school = School()
     id = school.entered("Dash", "Ada Cleo")
     tab = school.judge.open_tab("/events/{id}")
-    _ = school.teacher.send(Server.results.enter(id, school.change(id, "Cleo Ada")))
+    school.enter(id, "Cleo Ada")
     wait(2s)
     tab.click("Confirm result")
     expect tab.has_text(css("body"), "has changed since") and school.event(id).stage is :to_confirm
