@@ -1,37 +1,28 @@
-// Entering a finishing order through the page, with what can go wrong on a field.
-import test_tabs { BrowserTab, css, open_blank_tab }
+// Making an order on the order screen, with its tiles, search and list. Whatever can go wrong with
+// saving it is in src/saving_orders.tests.
+import test_tabs { css, open_blank_tab }
 import server/scenarios { wait }
-import ./access { EventAction }
 import ./account { sign_in_by_form }
+import ./dash { Dash }
 import ./main { play }
 import ./school { School, totals }
-
-// Returns a teacher's tab in which Ada and then Cleo have been tapped, and the event's id.
-fn begun(school: School) -> (BrowserTab, Text) {
-  id = school.planned("Dash")
-  tab = school.teacher.open_tab("/events/{id}")
-  tab.click("Enter the order")
-  tab.click("Ada, 3A")
-  tab.click("Cleo, 3A")
-  (tab, id)
-}
 
 test "a teacher taps, types, ties and takes out finishers" with scenarios, test_tabs {
   play(() => {
     school = School()
     _ = school.entered("Toss", "Ben Dev")
-    (tab, id) = begun(school)
-    expect tab.texts(css(".tile:has(.warning) b")) == ["Esme", "Finn"]
-    for child in ["Dev, 3A", "Ben, 3A", "Esme, 4B", "Dev, 3A"] { tab.click(child) }
-    tab.type("Find a child", "fin")
-    tab.press("enter")
-    tab.click("Take out Esme")
-    tab.click("Tie Ben with the child above")
-    expect tab.texts(css(".entry b")) == ["Ada", "Cleo", "Ben", "Finn"]
-    expect tab.texts(css(".entry .place")) == ["1st", "2nd", "2nd", "4th"]
-    tab.click("Submit result")
-    expect tab.is_visible("With the head judge")
-    expect school.event(id).order == school.order("Ada Cleo =Ben Finn")
+    dash = Dash.to_enter(school)
+    dash.tap("Ada Cleo")
+    expect dash.tab.texts(css(".tile:has(.warning) b")) == ["Esme", "Finn"]
+    dash.tap("Dev Ben Esme Dev")
+    dash.tab.type("Find a child", "fin")
+    dash.tab.press("enter")
+    dash.tab.click("Take out Esme")
+    dash.tab.click("Tie Ben with the child above")
+    expect dash.listed() == "Ada Cleo Ben Finn"
+    expect dash.tab.texts(css(".entry .place")) == ["1st", "2nd", "2nd", "4th"]
+    dash.tab.click("Submit result")
+    expect dash.tab.is_visible("With the head judge") and dash.has_saved("Ada Cleo =Ben Finn")
   })
 }
 
@@ -39,153 +30,45 @@ test "Enter adds nobody if the search also matches a finisher" with scenarios, t
   play(() => {
     school = School()
     school.add_children("Adam", "3A", "Owls")
-    (tab, _) = begun(school)
+    dash = Dash.to_enter(school)
+    dash.tap("Ada Cleo")
     for typed in ["Ada", "Cleo"] {
-      tab.type("Find a child", typed)
-      tab.press("enter")
+      dash.tab.type("Find a child", typed)
+      dash.tab.press("enter")
     }
 
-    expect tab.texts(css(".entry b")) == ["Ada", "Cleo"]
+    expect dash.listed() == "Ada Cleo"
   })
 }
 
 test "a finisher can be moved up" with scenarios, test_tabs {
   play(() => {
-    school = School()
-    (tab, id) = begun(school)
-    tab.focus("Move Cleo")
-    for key in ["space", "arrowup", "space"] { tab.press(key) }
-    tab.click("Submit result")
-    expect school.event(id).order == school.order("Cleo Ada")
+    dash = Dash.to_enter(School())
+    dash.tap("Ada Cleo")
+    dash.tab.focus("Move Cleo")
+    for key in ["space", "arrowup", "space"] { dash.tab.press(key) }
+    dash.submit()
+    expect dash.has_saved("Cleo Ada")
   })
 }
 
 test "Cancel throws the draft away" with scenarios, test_tabs {
   play(() => {
-    (tab, _) = begun(School())
-    tab.click("Cancel")
-    tab.click("Enter the order")
-    expect tab.count(css(".entry")) == 0 and tab.is_disabled("Submit result")
-  })
-}
+    dash = Dash.to_enter(School())
 
-test "a child who leaves the roster meanwhile can be taken out" with scenarios, test_tabs {
-  play(() => {
-    school = School()
-    (tab, id) = begun(school)
-    school.remove_child("Ada")
-    wait(2s)
-    tab.click("Submit result")
-    expect tab.has_text(css("form"), "One of these children is no longer on the roster.")
-    tab.click("Take out No longer on the roster")
-    tab.click("Submit result")
-    expect school.event(id).order == school.order("Cleo")
+    // The screen was opened by its address at first, and then by its link.
+    for _ in 0..2 {
+      dash.tap("Ada Cleo")
+      dash.tab.click("Cancel")
+      dash.tab.click("Enter the order")
+      expect dash.listed() == "" and dash.tab.is_disabled("Submit result")
+    }
   })
-}
-
-test "an order outlasts a lost signal and a reload" with scenarios, test_tabs {
-  play(() => {
-    school = School()
-    (tab, id) = begun(school)
-    tab.set_network(:offline)
-    tab.click("Submit result")
-    wait(1m)
-    tab.set_network(:ok)
-    wait(1m)
-    tab.reload()
-    expect tab.texts(css(".entry b")) == ["Ada", "Cleo"] and school.event(id).stage is :to_run
-    tab.click("Submit result")
-    expect school.event(id).order == school.order("Ada Cleo")
-  })
-}
-
-test "an order whose reply is lost is entered once" with scenarios, test_tabs {
-  play(() => {
-    (tab, _) = begun(School())
-    tab.set_network(:lost_reply(1))
-    tab.click("Submit result")
-    wait(1m)
-    expect tab.texts(css(".history b")) == ["Entered by Tess"]
-  })
-}
-
-test "two people's orders are neither mixed nor silently replaced" with scenarios, test_tabs {
-  play(() => {
-    school = School()
-    (tab, id) = begun(school)
-    school.enter(id, "Dev Cleo", by: :judge)
-    wait(2s)
-    tab.click("Submit result")
-    expect school.event(id).order == school.order("Dev Cleo")
-    expect tab.texts(css(".entry b")) == ["Ada", "Cleo"]
-    expect tab.is_visible("The saved order is 1st Dev, 2nd Cleo.")
-    tab.click("Keep mine")
-    tab.click("Submit result")
-    expect school.event(id).order == school.order("Ada Cleo")
-  })
-}
-
-test "a teacher who is still amending when it's confirmed is told so" with scenarios, test_tabs {
-  play(() => {
-    school = School()
-    id = school.entered("Dash", "Ada")
-    tab = school.teacher.open_tab("/events/{id}/order")
-    tab.click("Cleo, 3A")
-    school.confirm(id)
-    wait(2s)
-    tab.click("Submit result")
-    expect tab.is_visible("This event has been confirmed, so only the head judge can change it.")
-    expect totals() == ["1 Foxes 15", "2 Owls 0"]
-  })
-}
-
-test "a teacher can still read their order if the event is deleted" with scenarios, test_tabs {
-  play(() => {
-    school = School()
-    (tab, id) = begun(school)
-    school.delete(id)
-    wait(2s)
-    expect tab.texts(css(".entry b")) == ["Ada", "Cleo"]
-    expect tab.has_text(css(".alert"), "This event has been deleted.")
-    tab.click("Submit result")
-    expect tab.has_text(css("form"), "That event has been deleted.")
-  })
-}
-
-test "an unsent order outlasts anything that's done to its event" with scenarios, test_tabs {
-  set_time_limit(2m)
-  action = each(EventAction.all)
-  play(() => {
-    school = School()
-    id = school.entered("Dash", "Ada")
-    tab = school.teacher.open_tab("/events/{id}/order")
-    tab.click("Cleo, 3A")
-    interfere(school, id, action)
-    wait(2s)
-    expect tab.texts(css(".entry b")) == ["Ada", "Cleo"]
-    tab.reload()
-    expect tab.texts(css(".entry b")) == ["Ada", "Cleo"]
-  })
-}
-
-fn interfere(school: School, id: Text, action: EventAction) {
-  if action is :correct | :reopen { school.confirm(id) }
-  match action {
-    :edit_details => school.rename(id, "Walk", by: :judge)
-    :delete => school.delete(id)
-    :enter => school.enter(id, "Dev", by: :judge)
-    :confirm => school.confirm(id)
-    :correct => school.correct(id, "Dev")
-    :reopen => school.reopen(id)
-    :line_up => school.line_up(id, "Dev")
-  }
 }
 
 test "the head judge's correction needs a reason, which is kept" with scenarios, test_tabs {
   play(() => {
-    school = School()
-    tab = school.judge.open_tab("/events/{school.confirmed("Dash", "Ada Cleo")}")
-    tab.click("Correct")
+    tab = Dash.to_correct(School(), "Ada Cleo").tab
     tab.click("Take out Ada")
     tab.click("Save correction")
     expect totals() == ["1 Foxes 15", "2 Owls 12"]
@@ -224,11 +107,11 @@ test "the tiles start as the line-up, whatever class was chosen, and others can 
 
 test "a line-up that's begun during a race takes no tile away" with scenarios, test_tabs {
   play(() => {
-    school = School()
-    (tab, id) = begun(school)
-    school.line_up(id, "Finn")
-    wait(2s)
-    expect tab.count(css(".tile")) == 6
+    dash = Dash.to_enter(School())
+    dash.tap("Ada Cleo")
+    dash.school.line_up(dash.id, "Finn")
+    dash.catch_up()
+    expect dash.tab.count(css(".tile")) == 6
   })
 }
 

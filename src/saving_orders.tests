@@ -1,65 +1,35 @@
-// What's saved is the order that somebody tapped, or else they're told.
+// What becomes of an order that's made on the order screen. What's saved is the order that somebody
+// tapped, or else they're told.
 import test_server { NetworkMode }
 import test_tabs { BrowserTab, css }
 import server/scenarios { wait }
+import ./access { EventAction }
 import ./account { sign_in_by_form }
+import ./dash { Dash }
 import ./main { play }
 import ./school { School, totals }
 
-// The event "Dash", and an open order screen for it.
-data Dash { school: School, id: Text, tab: BrowserTab, is_correction: Bool = false }
-
-fn Dash.to_enter() -> Dash {
+// A correction starts from Ada alone, and a first order from nobody.
+fn opened(is_correction: Bool) -> Dash {
   school = School.red_and_blue()
-  id = school.planned("Dash")
-  Dash { school, id, tab: school.teacher.open_tab("/events/{id}/order") }
-}
-
-fn Dash.to_correct(names: Str) -> Dash {
-  school = School.red_and_blue()
-  id = school.confirmed("Dash", names)
-  Dash { school, id, tab: school.judge.open_tab("/events/{id}/order"), is_correction: true }
-}
-
-fn Dash.tap(self, names: Str) {
-  for name in names.words() { @tab.click("{@school.child(name).name}, 3A") }
-}
-
-fn Dash.submit(self) {
-  wait(1s)  // or it could be taken for half of a double press
-  if @is_correction { @tab.type("Reason for the correction", "Photo") }
-  @tab.click(css("form .primary"))
-}
-
-fn Dash.someone_else_saves(self, names: Str) {
-  if @is_correction {
-    @school.correct(@id, names, reason: "Video")
-  } else {
-    @school.enter(@id, names, by: :judge)
-  }
-
-  wait(5s)
-}
-
-// The first names on the screen, as in "Ada Esme".
-fn Dash.listed(self) -> Text {
-  @tab.texts(css(".entry b")).map(name => Text(name.cut(' ').0)).join(" ")
-}
-
-fn Dash.has_saved(self, names: Str) -> Bool { @school.event(@id).order == @school.order(names) }
-
-fn Dash.is_asking(self) -> Bool {
-  @tab.is_visible("Keep mine") and @tab.is_visible("Use theirs")
-}
-
-fn Dash.is_finished(self) -> Bool { @tab.address() == "/events/{@id}" }
-
-fn Dash.confirmed_totals(self) -> List<Text> {
-  if not @is_correction { @school.confirm(@id) }
-  totals()
+  if is_correction { Dash.to_correct(school, "Ada") } else { Dash.to_enter(school) }
 }
 
 // ## Two people
+
+test "two people's orders are neither mixed nor silently replaced" with scenarios, test_tabs {
+  play(() => {
+    dash = Dash.to_enter(School())
+    dash.tap("Ada Cleo")
+    dash.someone_else_saves("Dev Cleo")
+    dash.submit()
+    expect dash.has_saved("Dev Cleo") and dash.listed() == "Ada Cleo"
+    expect dash.tab.is_visible("The saved order is 1st Dev, 2nd Cleo.")
+    dash.tab.click("Keep mine")
+    dash.submit()
+    expect dash.has_saved("Ada Cleo")
+  })
+}
 
 test "a teacher who taps after someone else has submitted is asked which order to keep"
     with scenarios, test_tabs {
@@ -70,7 +40,7 @@ test "a teacher who taps after someone else has submitted is asked which order t
     ("Ben Finn", "Use theirs", "1 Red 15, 2 Blue 12"),
   )
   play(() => {
-    dash = Dash.to_enter()
+    dash = Dash.to_enter(School.red_and_blue())
     dash.someone_else_saves("Ada Esme")
     dash.tap(taps)
     expect dash.listed() == taps
@@ -86,7 +56,7 @@ test "a teacher who taps after someone else has submitted is asked which order t
 
 test "a teacher who opens Amend afterward builds on the saved order" with scenarios, test_tabs {
   play(() => {
-    dash = Dash.to_enter()
+    dash = Dash.to_enter(School.red_and_blue())
     dash.tab.click("Cancel")
     dash.someone_else_saves("Ada Esme")
     dash.tab.click("Amend")
@@ -98,7 +68,7 @@ test "a teacher who opens Amend afterward builds on the saved order" with scenar
 
 test "two head judges who add the same child leave them in the order" with scenarios, test_tabs {
   play(() => {
-    dash = Dash.to_correct("Ada Esme")
+    dash = Dash.to_correct(School.red_and_blue(), "Ada Esme")
     dash.someone_else_saves("Ada Esme Ben")
     dash.tap("Ben")
     dash.submit()
@@ -136,7 +106,7 @@ test "the list is only ever what was tapped, and replaces a later order only by 
 ) with scenarios, test_tabs {
   set_time_limit(5m)
   play(() => {
-    dash = if is_correction { Dash.to_correct("Ada") } else { Dash.to_enter() }
+    dash = opened(is_correction)
     var saved = dash.listed(), began_from = dash.listed(), tapped = dash.listed()
     for step in steps + [:submit(false, true)] {
       match step {
@@ -182,14 +152,112 @@ test "the list is only ever what was tapped, and replaces a later order only by 
   })
 }
 
+// ## Changes to the event or the roster meanwhile
+
+test "a child who leaves the roster meanwhile can be taken out" with scenarios, test_tabs {
+  play(() => {
+    dash = Dash.to_enter(School())
+    dash.tap("Ada Cleo")
+    dash.school.remove_child("Ada")
+    dash.catch_up()
+    dash.submit()
+    expect dash.tab.has_text(css("form"), "One of these children is no longer on the roster.")
+    dash.tab.click("Take out No longer on the roster")
+    dash.submit()
+    expect dash.has_saved("Cleo")
+  })
+}
+
+test "a teacher who is still amending when it's confirmed is told so" with scenarios, test_tabs {
+  play(() => {
+    dash = Dash.to_amend(School(), "Ada")
+    dash.tap("Cleo")
+    dash.school.confirm(dash.id)
+    dash.catch_up()
+    dash.submit()
+    expect dash.tab.is_visible(is_locked) and totals() == ["1 Foxes 15", "2 Owls 0"]
+  })
+}
+
+const is_locked = "This event has been confirmed, so only the head judge can change it."
+
+test "a teacher can still read their order if the event is deleted" with scenarios, test_tabs {
+  play(() => {
+    dash = Dash.to_enter(School())
+    dash.tap("Ada Cleo")
+    dash.school.delete(dash.id)
+    dash.catch_up()
+    expect dash.listed() == "Ada Cleo"
+    expect dash.tab.has_text(css(".alert"), "This event has been deleted.")
+    dash.submit()
+    expect dash.tab.has_text(css("form"), "That event has been deleted.")
+  })
+}
+
+test "an unsent order outlasts anything that's done to its event" with scenarios, test_tabs {
+  set_time_limit(2m)
+  action = each(EventAction.all)
+  play(() => {
+    dash = Dash.to_amend(School(), "Ada")
+    dash.tap("Cleo")
+    interfere(dash.school, dash.id, action)
+    dash.catch_up()
+    expect dash.listed() == "Ada Cleo"
+    dash.tab.reload()
+    expect dash.listed() == "Ada Cleo"
+  })
+}
+
+fn interfere(school: School, id: Text, action: EventAction) {
+  if action is :correct | :reopen { school.confirm(id) }
+  match action {
+    :edit_details => school.rename(id, "Walk", by: :judge)
+    :delete => school.delete(id)
+    :enter => school.enter(id, "Dev", by: :judge)
+    :confirm => school.confirm(id)
+    :correct => school.correct(id, "Dev")
+    :reopen => school.reopen(id)
+    :line_up => school.line_up(id, "Dev")
+  }
+}
+
+// ## A poor signal
+
+test "an order outlasts a lost signal and a reload" with scenarios, test_tabs {
+  play(() => {
+    dash = Dash.to_enter(School())
+    dash.tap("Ada Cleo")
+    dash.tab.set_network(:offline)
+    dash.submit()
+    wait(1m)
+    dash.tab.set_network(:ok)
+    wait(1m)
+    dash.tab.reload()
+    expect dash.listed() == "Ada Cleo" and dash.has_saved("")
+    dash.submit()
+    expect dash.has_saved("Ada Cleo")
+  })
+}
+
+test "an order whose reply is lost is entered once" with scenarios, test_tabs {
+  play(() => {
+    dash = Dash.to_enter(School())
+    dash.tap("Ada Cleo")
+    dash.tab.set_network(:lost_reply(1))
+    dash.submit()
+    wait(1m)
+    expect dash.tab.texts(css(".history b")) == ["Entered by Tess"]
+  })
+}
+
 // ## Changes while a save is waiting
 
 const not_all_saved =
   "The changes that you made while that was being sent aren't saved yet. Send the order again."
 
 // Submits Ada, Esme over a poor connection, and returns while the page is still waiting.
-fn Dash.waiting(is_correction: Bool, network: NetworkMode) -> Dash {
-  dash = if is_correction { Dash.to_correct("Ada") } else { Dash.to_enter() }
+fn waiting(is_correction: Bool, network: NetworkMode) -> Dash {
+  dash = opened(is_correction)
   dash.tap(if is_correction { "Esme" } else { "Ada Esme" })
   dash.tab.set_network(network)
   dash.submit()
@@ -206,7 +274,7 @@ test "a finisher who is tapped during the wait is kept, and saved by one more pr
     with scenarios, test_tabs {
   (is_correction, network) = (each(false, true), each(NetworkMode.offline, :late_reply(3s)))
   play(() => {
-    dash = Dash.waiting(is_correction, network)
+    dash = waiting(is_correction, network)
     dash.tap("Ben")
     dash.tab.click(css("form .primary"))
     dash.get_signal_back()
@@ -218,7 +286,7 @@ test "a finisher who is tapped during the wait is kept, and saved by one more pr
 
 test "so is a tie that's made during the wait" with scenarios, test_tabs {
   play(() => {
-    dash = Dash.waiting(false, :offline)
+    dash = waiting(false, :offline)
     dash.tab.click("Tie Esme Cole with the child above")
     dash.submit()
     dash.get_signal_back()
@@ -263,7 +331,7 @@ test "whatever is done during any wait, the screen only moves on once that's sav
   (is_correction, change) = (each(false, true), each(Change.all))
   network = each(NetworkMode.offline, :lost_reply(3), :late_request(3s), :late_reply(3s))
   play(() => {
-    dash = Dash.waiting(is_correction, network)
+    dash = waiting(is_correction, network)
     dash.make(change)
     dash.tab.click(css("form .primary"))
     dash.get_signal_back()
@@ -303,7 +371,7 @@ test "an order that never arrived is reported until it's saved or discarded"
     with scenarios, test_tabs {
   (screen, ending) = (each("Events", "Dash"), each("Submit result", "Discard", "Cancel"))
   play(() => {
-    sending = Dash.waiting(false, :offline)
+    sending = waiting(false, :offline)
     wait(1900ms)
     dash = sending.reopened()
     expect dash.warnings() == [never_arrived]
@@ -322,7 +390,7 @@ test "an order that never arrived is reported until it's saved or discarded"
 
 test "an order that arrived isn't reported, though its reply was lost" with scenarios, test_tabs {
   play(() => {
-    dash = Dash.waiting(false, :lost_reply(9)).reopened()
+    dash = waiting(false, :lost_reply(9)).reopened()
     expect dash.warnings().is_empty() and dash.has_saved("Ada Esme")
     expect dash.tab.texts(css(".history b")) == ["Entered by Tess"]
   })
@@ -336,7 +404,7 @@ test "however a teacher leaves, what they submitted is saved or else they're led
   (is_correction, adds_ben, leaving) = (each(false, true), each(false, true), each(Leaving.all))
   network = each(NetworkMode.offline, :lost_request(99), :lost_reply(99), :late_reply(3s))
   play(() => {
-    var dash = Dash.waiting(is_correction, network)
+    var dash = waiting(is_correction, network)
     if adds_ben {
       dash.tap("Ben")
       dash.tab.click(css("form .primary"))
@@ -366,7 +434,7 @@ test "however a teacher leaves, what they submitted is saved or else they're led
 test "only the teacher who left an order is told, and only of its own event, even once that has gone"
     with scenarios, test_tabs {
   play(() => {
-    dash = Dash.waiting(false, :offline).reopened()
+    dash = waiting(false, :offline).reopened()
     dash.tab.visit("/events/{dash.school.planned("Toss")}")
     expect dash.tab.count(css("main .alert")) == 0
 
@@ -379,7 +447,7 @@ test "only the teacher who left an order is told, and only of its own event, eve
     }
 
     dash.school.delete(dash.id)
-    wait(5s)
+    dash.catch_up()
     expect dash.tab.has_text(css("main .alert"), "An order for a deleted event wasn't saved.")
     dash.tab.click("Open the order")
     expect dash.listed() == "Ada Esme"
