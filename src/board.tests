@@ -99,6 +99,20 @@ test "the board makes sense before anything has happened, and in a tie" with sce
   })
 }
 
+test "three houses are neck and neck once a correction leaves them level"
+    with scenarios, test_tabs {
+  play(() => {
+    school = School.red_and_blue()
+    school.add_house("Green", :green)
+    school.add_children("Ivo Marsh", "3B", "Green")
+    id = school.confirmed("Dash", "Ada =Esme =Ivo Ben")
+    expect totals() == ["1 Red 23", "2 Blue 15", "2 Green 15"]
+    school.correct(id, "Ada =Esme =Ivo")
+    expect totals() == ["1 Red 15", "1 Blue 15", "1 Green 15"]
+    expect open_tab("/").texts(css("h1")) == ["3 houses neck and neck"]
+  })
+}
+
 test "a family sees five of each list, until they ask for the rest" with scenarios, test_tabs {
   play(() => {
     school = School()

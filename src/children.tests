@@ -213,6 +213,23 @@ test "a teacher pastes in some children, and is told of a repeat" with scenarios
   })
 }
 
+test "a pasted list can have 200 names, and no more" with scenarios, test_tabs {
+  set_time_limit(2m)
+  play(() => {
+    school = School.red_and_blue()
+    tab = school.teacher.open_tab("/children")
+    for (class_name, count) in [("5C", 200), ("6C", 201)] {
+      tab.click("Add children")
+      tab.type("Their class", class_name)
+      tab.type("Their house", "Red")
+      tab.paste("Names, one on each line", List.filled_by(count, n => "Pupil{n}").join("\n"))
+      tab.click("Add to the roster")
+      expect tab.is_visible("Enter up to 200 names, one on each line.") == (count > 200)
+      expect school.roster().size == 208
+    }
+  })
+}
+
 test "the head judge moves a child to another house, and removes them" with scenarios, test_tabs {
   play(() => {
     tab = School().judge.open_tab("/children")

@@ -145,6 +145,14 @@ test "the numbers follow the lanes, and who is away" with scenarios, test_tabs {
   })
 }
 
+test "a class of one is too few, even once its child is back" with scenarios, test_tabs {
+  play(() => {
+    school = School.red_and_blue()
+    for is_away in [true, false] { school.set_away("Hana", is_away) }
+    expect begun(school, ["3B"]).is_visible("1 child is here, which is too few.")
+  })
+}
+
 test "the form says why a draw is refused" with scenarios, test_tabs {
   (name, class_name, lanes, why) = each(
     ("Dash", "3A", "2", "Choose from 3 to 12 lanes."),

@@ -78,6 +78,23 @@ test "the head judge's correction needs a reason, which is kept" with scenarios,
   })
 }
 
+test "the tiles are the chosen class's, until that class is empty" with scenarios, test_tabs {
+  play(() => {
+    dash = Dash.to_enter(School.red_and_blue())
+    dash.tab.click("Turns")
+    dash.tab.type("Class", "3B")
+    for link in ["Events", "Dash", "Enter the order"] { dash.tab.click(link) }
+    expect dash.tab.texts(css(".tile b")) == ["Hana Ito"]
+    dash.tab.type("Find a child", "Ada")
+    expect dash.tab.has_text(css(".empty:has(a)"), "Nobody matches.")
+    dash.tab.type("Find a child", "")
+    dash.school.remove_child("Hana")
+    dash.catch_up()
+    expect dash.tab.texts(css(".tile b")).join(", ")
+      == "Ada King, Ben Shaw, Cleo Diaz, Dev Rao, Esme Cole, Finn Wood, Gus Hart"
+  })
+}
+
 // ## With a line-up
 
 test "the tiles start as the line-up, whatever class was chosen, and others can be found"

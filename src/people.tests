@@ -1,6 +1,6 @@
-import test_tabs
-import server/scenarios { TestClient, anonymous, checkpoint }
-import ./account { head_judge, mailed_code, signed_in }
+import test_tabs { css, open_tab }
+import server/scenarios { TestClient, anonymous, checkpoint, wait }
+import ./account { head_judge, mailed_code, sign_in_by_form, signed_in }
 import ./main { play }
 import ./reset
 
@@ -34,6 +34,32 @@ test "the head judge invites a deputy, demotes them, and disables them" with sce
     expect ann.send(Server.people.list()) fails e and e.kind is :forbidden
     office.click("Disable ann@example.com")
     expect ann.send(Server.people.list()) fails e and e.kind is :signed_out
+  })
+}
+
+test "an invitation that's deleted sets no password, and isn't listed" with scenarios, test_tabs {
+  play(() => {
+    (judge, since) = (head_judge(), checkpoint())
+    judge.send(Server.people.invite("Ann", "ann@example.com", :teacher))
+    (code, office) = (mailed_code("ann", since), judge.open_tab("/staff"))
+    office.click("Delete ann@example.com")
+    expect office.texts(css(".list small")) == ["Head judge · judge@example.com"]
+    expect anonymous().send(Server.reset.set_password(code, "a-password")) fails e
+      and e.message == "This link has been used or has expired."
+  })
+}
+
+test "a teacher who is disabled can't sign in until they're enabled" with scenarios, test_tabs {
+  play(() => {
+    (_, office) = (teacher("bo"), head_judge().open_tab("/staff"))
+    office.click("Disable bo@example.com")
+    tab = open_tab("/events", browser: "phone")
+    sign_in_by_form(tab, "bo", "a-password")
+    expect tab.is_visible("That account has been disabled.")
+    wait(1s)  // or each press could be taken for half of a double one
+    office.click("Enable bo@example.com")
+    sign_in_by_form(tab, "bo", "a-password")
+    expect tab.is_visible("Account menu")
   })
 }
 

@@ -85,6 +85,16 @@ test "a child who is away isn't waiting, until they're back" with scenarios, tes
   })
 }
 
+test "a class whose only child is away says so, until she's back" with scenarios, test_tabs {
+  play(() => {
+    tab = School.red_and_blue().teacher.open_tab("/turns")
+    tab.click("Mark Hana Ito away")
+    expect tab.texts(css(".card:nth-child(2) h3, .card p")) == ["3B", "The whole class is away."]
+    tab.click("Mark Hana Ito here")
+    expect tab.count(css(".card p")) == 0
+  })
+}
+
 test "a latecomer who goes straight into a race can be marked here" with scenarios, test_tabs {
   play(() => {
     school = School()

@@ -140,3 +140,15 @@ test "initials are a child's name with or without their dots, whichever came fir
       and e.message.starts_with("Families can see “CJ Lowe cup”")
   })
 }
+
+test "the name after a child's initials is taken for a first name, but only in an event's name"
+    with scenarios {
+  play(() => {
+    school = School.red_and_blue()
+    school.add_children("AJ Smith", "3A", "Red")
+    expect school.planned("Smith's cup") fails e and e.message == refusal
+    accepted = EventDetails { name: "Smith cup", location: "Smith's field" }
+    _ = school.teacher.send(Server.events.add(accepted))
+    expect school.program().map(it => it.details) == [accepted]
+  })
+}

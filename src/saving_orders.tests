@@ -15,6 +15,25 @@ fn opened(is_correction: Bool) -> Dash {
   if is_correction { Dash.to_correct(school, "Ada") } else { Dash.to_enter(school) }
 }
 
+test "an order or a correction that changes nothing adds no step" with scenarios, test_tabs {
+  play(() => {
+    dash = Dash.to_enter(School.red_and_blue())
+    dash.tap("Ada Esme")
+    dash.submit()
+    dash.tab.click("Amend")
+    dash.submit()
+    expect dash.is_finished()
+
+    tab = dash.school.judge.open_tab("/events/{dash.id}")
+    tab.click("Confirm result")
+    tab.click("Correct")
+    tab.type("Reason for the correction", "Photo")
+    tab.click("Save correction")
+    expect tab.texts(css(".history b")) == ["Confirmed by Head judge", "Entered by Tess"]
+    expect totals() == ["1 Red 15", "2 Blue 12"]
+  })
+}
+
 // ## Two people
 
 test "two people's orders are neither mixed nor silently replaced" with scenarios, test_tabs {
@@ -247,6 +266,18 @@ test "an order whose reply is lost is entered once" with scenarios, test_tabs {
     dash.submit()
     wait(1m)
     expect dash.tab.texts(css(".history b")) == ["Entered by Tess"]
+  })
+}
+
+test "a teacher whose order arrives after another is confirmed is told, and still has it"
+    with scenarios, test_tabs {
+  play(() => {
+    dash = waiting(false, :offline)
+    dash.someone_else_saves("Finn Gus")
+    dash.school.confirm(dash.id)
+    dash.get_signal_back()
+    expect dash.tab.is_visible(is_locked) and dash.listed() == "Ada Esme"
+    expect totals() == ["1 Blue 27", "2 Red 0"]
   })
 }
 
