@@ -15,15 +15,8 @@ export mutation enter(
   id: Text,
   change: Edit<Order>,
 ) -> Order {
-  var event = access.event_for(staff, db, id, :enter)
-  order = change.over(event.order)
-  if order == event.order { return order }
-  check_on_roster(db, order)
-  event.order = order
-  draws.check_no_other_finish(staff, db, id, event, event.finisher_ids())
-  event.history.push(step(tx, if order.is_empty() { :cleared } else { :entered }))
-  db.events.put(id, event)
-  order
+  event = access.event_for(staff, db, id, :enter)
+  save_order(staff, edit db, tx, id, event, change, :entered)
 }
 
 // `seen` makes sure that the head judge confirms the order that they were looking at.
@@ -45,21 +38,8 @@ export mutation correct(
   change: Edit<Order>,
   reason: Reason,
 ) -> Order {
-  var event = access.event_for(staff, db, id, :correct)
-  order = change.over(event.order)
-  if order == event.order { return order }
-  if order.is_empty() {
-    fail calls.invalid(
-      "A confirmed event needs a finisher. To take it off the scoreboard, reopen it."
-    )
-  }
-
-  check_on_roster(db, order)
-  event.order = order
-  draws.check_no_other_finish(staff, db, id, event, event.finisher_ids())
-  event.history.push(step(tx, :corrected(reason)))
-  db.events.put(id, event)
-  order
+  event = access.event_for(staff, db, id, :correct)
+  save_order(staff, edit db, tx, id, event, change, :corrected(reason))
 }
 
 // Takes the event's points off the scoreboard, and lets teachers amend it again.
@@ -70,6 +50,32 @@ export mutation reopen(staff: Staff, edit db: State, edit tx: Tx, seen: Seen<Eve
   event.is_confirmed = false
   event.history.push(step(tx, :reopened))
   db.events.put(id, event)
+}
+
+// Every order and correction is checked and saved here, once the caller is known to be allowed.
+fn save_order(
+  staff: Staff,
+  edit db: State,
+  tx: Tx,
+  id: Text,
+  take event: state.Event,
+  change: Edit<Order>,
+  what: Happening,
+) -> Order {
+  order = change.over(event.order)
+  if order == event.order { return order }
+  if order.is_empty() and event.is_confirmed {
+    fail calls.invalid(
+      "A confirmed event needs a finisher. To take it off the scoreboard, reopen it."
+    )
+  }
+
+  check_on_roster(db, order)
+  event.order = order
+  draws.check_no_other_finish(staff, db, id, event, event.finisher_ids())
+  event.history.push(step(tx, if order.is_empty() { :cleared } else { what }))
+  db.events.put(id, event)
+  order
 }
 
 fn check_on_roster(db: State, order: Order) {
