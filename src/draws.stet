@@ -109,15 +109,6 @@ fn details_of_heats(shared: Details, count: Size) -> List<Details> {
   program
 }
 
-// Refuses any of these children who is in the order of another heat of this event's draw.
-pub fn check_no_other_finish(staff: Staff, db: State, id: Str, event: Event, child_ids: [Text]) {
-  found = state.finish_in_another_heat(db.events, id, event, child_ids) else return
-  name = access.child_name(staff, db, found.child_id)
-  fail calls.invalid(
-    "{name} has already finished “{found.heat_name}”, so can't be in this heat too."
-  )
-}
-
 // ## Deleting a whole draw
 
 const fewest_heats = 2

@@ -2,8 +2,8 @@
 import server/backend { Staff }
 import ./access
 import ./children { Child }
-import ./draws
 import ./events { Details }
+import ./rules/one_finish_per_draw { check_no_other_finish }
 import ./state { EventName, State }
 
 // A deleted event's is empty, since a refusal would take away an order that's being entered.
@@ -21,7 +21,7 @@ export mutation add(staff: Staff, edit db: State, id: Text, child_id: Text) {
 
   event = access.event_for(staff, db, id, :line_up)
   child = children.find(staff, db, child_id)
-  draws.check_no_other_finish(staff, db, id, event, [child_id])
+  check_no_other_finish(staff, db, id, event, [child_id])
   spot = (child_id, state.draw_of(id, event))
   if db.line_ups.get(spot) is some(former_id) {
     access.check_may_move(staff, child.name, access.event(db, former_id))

@@ -3,8 +3,8 @@ import calls { Edit, Seen }
 import server/backend { Staff, Tx }
 import ../share/finishing { Order }
 import ./access
-import ./draws
 import ./events { Event }
+import ./rules/one_finish_per_draw { check_no_other_finish }
 import ./state { Happening, Reason, State, Step }
 
 // An empty order takes back one that was entered by mistake.
@@ -72,7 +72,7 @@ fn save_order(
 
   check_on_roster(db, order)
   event.order = order
-  draws.check_no_other_finish(staff, db, id, event, event.finisher_ids())
+  check_no_other_finish(staff, db, id, event, event.finisher_ids())
   event.history.push(step(tx, if order.is_empty() { :cleared } else { what }))
   db.events.put(id, event)
   order

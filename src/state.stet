@@ -9,6 +9,8 @@ import ../share/finishing { Order }
 import ./children { adds_no_namesakes }
 import ./publishing { reveals_nobody }
 import ./roles { Role }
+import ./rules/one_finish_per_draw
+import ./rules/one_line_up_per_draw
 import ./spelling
 
 // A form shows the message that follows each `where`.
@@ -72,6 +74,10 @@ pub data Event {
 // An event that was added by hand is like a draw of one heat.
 pub fn draw_of(id: Text, event: Event) -> Text { event.draw_id else id }
 
+pub spec fn share_a_draw(one: Event, other: Event) -> Bool {
+  one.draw_id is not none and one.draw_id == other.draw_id
+}
+
 pub type Stage = to_run | to_confirm | confirmed
 
 pub fn Event.stage(self) -> Stage {
@@ -114,39 +120,6 @@ pub State is store.Tables
 
 pub fn is_a_finisher(events: store.Table<Text, Event>, child_id: Str) -> Bool {
   events.all().values().any(event => event.has_finisher(child_id))
-}
-
-pub data Finish { child_id: Text, heat_name: EventName }
-
-// Finds one of these children in the order of another heat of this event's draw.
-pub fn finish_in_another_heat(
-  events: store.Table<Text, Event>,
-  id: Str,
-  event: Event,
-  child_ids: [Text],
-) -> Finish? {
-  claim (result is none) == every other_id: Text {
-    if other_id != id and events.row(other_id) is some(other) and share_a_draw(event, other) {
-      every child_id in child_ids { not other.has_finisher(child_id) }
-    }
-  }
-
-  if event.draw_id is none or child_ids.is_empty() { return none }
-  program = events.all().to_list()
-  for at, (other_id, other) in program {
-    invariant every done in program[..at] {
-      if done.0 != id and share_a_draw(event, done.1) {
-        every it in child_ids { not done.1.has_finisher(it) }
-      }
-    }
-
-    if other_id == id or other.draw_id != event.draw_id { continue }
-    child_id = child_ids.first_where(it => other.has_finisher(it)) else continue
-    prove events.row(other_id) == other and share_a_draw(event, other)
-    return Finish { child_id, heat_name: other.details.name }
-  }
-
-  none
 }
 
 pub const database = saved_state.Database<State>.new()
@@ -262,9 +235,9 @@ pub State is saved_state.Stored {
     // No change leaves a child's name in a text that visitors see, unless it was there already.
     proved require reveals_nobody(before, after)
 
-    // The invariants about heats only look at what changed. These say the same of all the rows.
-    proved require if finishes_one_heat_each(before) { finishes_one_heat_each(after) }
-    proved require if are_under_own_draws(before) { are_under_own_draws(after) }
+    // No change puts a child in the orders of two heats of one draw, or in the line-ups of two.
+    proved require one_finish_per_draw.is_kept(before, after)
+    proved require one_line_up_per_draw.is_kept(before, after)
   }
 
   // These run after every change too, and a new release tests them on the rows that it starts with.
@@ -306,18 +279,6 @@ pub State is saved_state.Stored {
     kept_finishers = checks.keeps_rule("every finisher is on the roster", on_the_roster)
     proved require kept_finishers
 
-    one_heat_each = events.all_changes(before.events, (id, old_event, new_event) => {
-      event = new_event else return true
-      if old_event is some(was) and was.order == event.order and was.draw_id == event.draw_id {
-        return true
-      }
-
-      finish_in_another_heat(events, id, event, event.finisher_ids()) is none
-    })
-
-    kept_heats = checks.keeps_rule("nobody finishes two heats of one draw", one_heat_each)
-    proved require kept_heats
-
     lined_up_from_roster = line_ups.all_changes(
       before.line_ups,
       (spot, _, event_id) => event_id is none or children.has(spot.0),
@@ -330,70 +291,7 @@ pub State is saved_state.Stored {
       checks.keeps_rule("everyone who is lined up is on the roster", lined_up_from_roster)
     proved require kept_lined_up
 
-    // With the table's key, this is why nobody is lined up in two heats of one draw.
-    under_own_draw = line_ups.all_changes(before.line_ups, (spot, _, event_id) => {
-      id = event_id else return true
-      events.get(id) is some(event) and draw_of(id, event) == spot.1
-    })
-      and events.all_changes(before.events, (id, old_event, new_event) => {
-        was = old_event else return true
-        (new_event is some(now) and now.draw_id == was.draw_id)
-          or line_ups.count_by(it => it.event, id) == 0
-      })
-
-    kept_draws = checks.keeps_rule(
-      "a line-up's event exists, in the draw that it's saved under",
-      under_own_draw,
-    )
-    proved require kept_draws
-  }
-}
-
-// ## For claims
-
-spec fn share_a_draw(one: Event, other: Event) -> Bool {
-  one.draw_id is not none and one.draw_id == other.draw_id
-}
-
-spec fn finishes_one_heat_each(db: State) -> Bool {
-  every id: Text {
-    if db.events.row(id) is some(event) { shares_no_finisher(db, id, event) }
-  }
-}
-
-spec fn shares_no_finisher(db: State, id: Text, event: Event) -> Bool {
-  every other_id: Text {
-    if other_id != id and db.events.row(other_id) is some(other) and share_a_draw(event, other) {
-      every finisher in event.order { not other.has_finisher(finisher.child_id) }
-    }
-  }
-}
-
-spec fn are_under_own_draws(db: State) -> Bool {
-  every spot: (Text, Text) {
-    if db.line_ups.row(spot) is some(id) {
-      db.events.row(id) is some(event) and (event.draw_id else id) == spot.1
-    }
-  }
-}
-
-// Both hold to begin with, in a new store or one from before there were draws.
-pub proof fn both_hold_without_draws(db: State) {
-  require every id: Text {
-    if db.events.row(id) is some(event) { event.draw_id is none }
-  }
-
-  require every spot: (Text, Text) { db.line_ups.row(spot) is none }
-  claim finishes_one_heat_each(db) and are_under_own_draws(db)
-}
-
-// If a child is lined up in two events, they aren't heats of one draw.
-pub proof fn nobody_is_lined_up_twice(db: State, one: (Text, Text), other: (Text, Text)) {
-  require are_under_own_draws(db) and one.0 == other.0
-  claim if db.line_ups.row(one) is some(id)
-      and db.line_ups.row(other) is some(other_id)
-      and db.events.row(id) is some(heat)
-      and db.events.row(other_id) is some(other_heat) {
-    id == other_id or not share_a_draw(heat, other_heat)
+    one_finish_per_draw.guard(before, after, edit checks)
+    one_line_up_per_draw.guard(before, after, edit checks)
   }
 }
