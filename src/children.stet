@@ -7,6 +7,7 @@ import server/backend { Staff, Tx }
 import ./access
 import ./houses { House }
 import ./publishing
+import ./rules/roster { is_a_finisher }
 import ./spelling
 import ./state { ChildName, ClassName, State }
 
@@ -125,7 +126,7 @@ export mutation remove(staff: Staff, edit db: State, seen: Seen<Child>) {
 }
 
 pub fn take_off_roster(edit db: State, child: Child) {
-  if state.is_a_finisher(db.events, child.id) {
+  if is_a_finisher(db.events, child.id) {
     fail calls.invalid("{child.name} has finished an event. Take them out of its order first.")
   }
 
@@ -182,6 +183,7 @@ fn usual_spelling(db: State, id: Str, typed: ClassName) -> ClassName {
 
 // ## For claims
 
+// No change gives a class the same name twice.
 pub spec fn adds_no_namesakes(before: State, after: State) -> Bool {
   every one: Text {
     every other: Text {

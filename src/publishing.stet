@@ -91,6 +91,7 @@ pub fn check_child(published: [Published], child_name: ChildName) {
 
 // ## For claims
 
+// No change leaves a child's name in a text that visitors see, unless it was there already.
 pub spec fn reveals_nobody(before: State, after: State) -> Bool {
   every id: Text {
     every child_id: Text {

@@ -5,6 +5,7 @@ import ./access
 import ./children
 import ./houses { House }
 import ./rulebook
+import ./rules/roster { is_a_finisher }
 import ./state { Event, State }
 
 pub data Team { house: House, size: Int }
@@ -81,7 +82,7 @@ export mutation start_over(staff: Staff, edit db: State, seen: Seen<Contents>, c
 
   // So no finisher can be left off the roster.
   prove every id: Text { has_no_order(db, id) }
-  prove every id: Text { not state.is_a_finisher(db.events, id) }
+  prove every id: Text { not is_a_finisher(db.events, id) }
 
   roster = db.children.all().keys()
   for at, id in roster {

@@ -1,5 +1,5 @@
-// What the server saves, and the rules that it follows. Rows are held in memory, and each change is
-// synced to a log on disk before the reply is sent.
+// What the server saves. Rows are held in memory, and each change is synced to a log on disk before
+// the reply is sent. The end of this file lists the rules that every change has to keep.
 import time
 import server/members
 import server/private_rows { Private }
@@ -11,6 +11,8 @@ import ./publishing { reveals_nobody }
 import ./roles { Role }
 import ./rules/one_finish_per_draw
 import ./rules/one_line_up_per_draw
+import ./rules/permissions
+import ./rules/roster
 import ./spelling
 
 // A form shows the message that follows each `where`.
@@ -118,10 +120,6 @@ pub type State {
 
 pub State is store.Tables
 
-pub fn is_a_finisher(events: store.Table<Text, Event>, child_id: Str) -> Bool {
-  events.all().values().any(event => event.has_finisher(child_id))
-}
-
 pub const database = saved_state.Database<State>.new()
 
 // Users sign in with an email address that they've shown is theirs. Their session is in a cookie.
@@ -139,123 +137,41 @@ pub State is saved_state.Stored {
   keeps_jobs = true
   staff_role = Role.teacher.rank()  // The lowest rank for an export that takes `Staff`.
 
-  // This runs after every change, whichever mutation, job or sign-up made it. If a rule is broken,
-  // nothing is saved. Each `proved require` also has `stet prove` show that no mutation tries to.
+  // This runs after every change, whichever mutation, job or sign-up made it. If a guard finds a
+  // rule broken, nothing is saved. Each `proved require`, here or in a guard, also has `stet prove`
+  // show that no mutation tries to break it.
   fn rules(before: State, after: State, edit tx: saved_state.Tx) {
-    // A new table won't compile until it's listed here.
-    State { names, houses, children, child_names, events, line_ups } = after
-    is_staff = tx.role >= Role.teacher.rank()
-    is_head_judge = tx.role >= Role.head_judge.rank()
+    // A new table won't compile until it's listed here, and it then needs a guard.
+    State { names: _, houses: _, children: _, child_names: _, events: _, line_ups: _ } = after
+    permissions.guard_set_up(before, after, edit tx)
+    permissions.guard_roster(before, after, edit tx)
+    permissions.guard_events(before, after, edit tx)
+    permissions.guard_histories(before, after, edit tx)
+    permissions.guard_line_ups(before, after, edit tx)
 
-    names_stay = names.all_changes(before.names, (_, _, _) => false)
-    kept_names = tx.keeps_rule("only the head judge names the staff", is_head_judge or names_stay)
-    proved require kept_names
-
-    houses_stay = houses.all_changes(before.houses, (_, _, _) => false)
-    kept_houses =
-      tx.keeps_rule("only the head judge sets up the houses", is_head_judge or houses_stay)
-    proved require kept_houses
-
-    roster_stays = children.all_changes(before.children, (_, _, _) => false)
-      and child_names.all_changes(before.child_names, (_, _, _) => false)
-    kept_roster = tx.keeps_rule("only staff change the roster", is_staff or roster_stays)
-    proved require kept_roster
-
-    // Otherwise a teacher could change who won a confirmed event, or which house its points go to.
-    stay_who_they_are = child_names.all_old_rows(before.child_names, _ => false)
-      and children.all_changes(before.children, (_, old_child, new_child) => {
-        was = old_child else return true
-        new_child is some(now) and now.house_id == was.house_id and now.class_name == was.class_name
-      })
-
-    kept_children = tx.keeps_rule(
-      "only the head judge renames, moves or removes a child",
-      is_head_judge or stay_who_they_are,
-    )
-    proved require kept_children
-
-    events_stay = events.all_changes(before.events, (_, _, _) => false)
-    kept_events = tx.keeps_rule("only staff change events", is_staff or events_stay)
-    proved require kept_events
-
-    none_confirmed = events.all_new_values(
-      before.events,
-      event => event.is_confirmed,
-      is_confirmed => not is_confirmed,
-    )
-    kept_confirming =
-      tx.keeps_rule("only the head judge confirms an event", is_head_judge or none_confirmed)
-    proved require kept_confirming
-
-    confirmed_stay = events.all_old_rows(before.events, event => not event.is_confirmed)
-    kept_confirmed = tx.keeps_rule(
-      "only the head judge changes a confirmed event",
-      is_head_judge or confirmed_stay,
-    )
-    proved require kept_confirmed
-
-    histories_only_grow = events.all_changes(before.events, (_, old_event, new_event) => {
-      was = old_event else return true
-      not was.has_been_confirmed()
-        or (new_event is some(now) and now.history.starts_with(was.history))
-    })
-
-    kept_histories = tx.keeps_rule(
-      "only the head judge removes or rewrites the history of an event that has been confirmed",
-      is_head_judge or histories_only_grow,
-    )
-    proved require kept_histories
-
-    line_ups_stay = line_ups.all_changes(before.line_ups, (_, _, _) => false)
-    kept_line_ups = tx.keeps_rule("only staff change line-ups", is_staff or line_ups_stay)
-    proved require kept_line_ups
-
-    confirmed_line_ups_stay = line_ups.all_old_rows(
-      before.line_ups,
-      id => events.get(id)?.is_confirmed != true,
-    )
-      and line_ups.all_new_values(
-        before.line_ups,
-        id => id,
-        id => events.get(id)?.is_confirmed != true,
-      )
-    kept_confirmed_line_ups = tx.keeps_rule(
-      "only the head judge changes a confirmed event's line-up",
-      is_head_judge or confirmed_line_ups_stay,
-    )
-    proved require kept_confirmed_line_ups
-
-    // The rest are proved and never run, as the first two would need a second way to read names.
-    // Only a test can skip the proof, as package.stet says.
+    // These four are proved and never run. Only a test can skip the proof, as package.stet says.
     if tx.skips_proof { return }
 
-    // No change gives a class the same name twice.
+    // The two about names have no guard, which would need a second way to read names.
     proved require adds_no_namesakes(before, after)
-
-    // No change leaves a child's name in a text that visitors see, unless it was there already.
     proved require reveals_nobody(before, after)
 
-    // No change puts a child in the orders of two heats of one draw, or in the line-ups of two.
+    // The two about heats are of all the rows, where their guards below look at those that changed.
     proved require one_finish_per_draw.is_kept(before, after)
     proved require one_line_up_per_draw.is_kept(before, after)
   }
 
   // These run after every change too, and a new release tests them on the rows that it starts with.
   fn invariants(before: State, after: State, edit checks: saved_state.Checks) {
-    State { houses, children, child_names, events, line_ups, .. } = after
+    roster.guard_houses(before, after, edit checks)
+    roster.guard_finishers(before, after, edit checks)
+    roster.guard_line_ups(before, after, edit checks)
+    one_finish_per_draw.guard(before, after, edit checks)
+    one_line_up_per_draw.guard(before, after, edit checks)
 
-    in_a_house = children.all_new_values(
-      before.children,
-      child => child.house_id,
-      id => houses.has(id),
-    )
-      and houses.all_changes(before.houses, (id, _, _) => {
-        houses.has(id) or children.count_by(it => it.house, id) == 0
-      })
-
-    kept_in_a_house = checks.keeps_rule("every child is in a house that exists", in_a_house)
-    proved require kept_in_a_house
-
+    // Keep one rule here. Stet only passes the guards' proofs on to the mutations through a
+    // function that has a `proved require` of its own.
+    State { children, child_names, .. } = after
     are_named = children.all_changes(
       before.children,
       (id, _, _) => children.has(id) == child_names.has(id),
@@ -266,32 +182,5 @@ pub State is saved_state.Stored {
       )
     kept_named = checks.keeps_rule("a child's name comes and goes with the child", are_named)
     proved require kept_named
-
-    on_the_roster = events.all_new_values(
-      before.events,
-      event => event.order,
-      order => order.all(finisher => children.has(finisher.child_id)),
-    )
-      and children.all_changes(
-        before.children,
-        (id, _, _) => children.has(id) or not is_a_finisher(events, id),
-      )
-    kept_finishers = checks.keeps_rule("every finisher is on the roster", on_the_roster)
-    proved require kept_finishers
-
-    lined_up_from_roster = line_ups.all_changes(
-      before.line_ups,
-      (spot, _, event_id) => event_id is none or children.has(spot.0),
-    )
-      and children.all_changes(
-        before.children,
-        (id, _, _) => children.has(id) or line_ups.count_under(id) == 0,
-      )
-    kept_lined_up =
-      checks.keeps_rule("everyone who is lined up is on the roster", lined_up_from_roster)
-    proved require kept_lined_up
-
-    one_finish_per_draw.guard(before, after, edit checks)
-    one_line_up_per_draw.guard(before, after, edit checks)
   }
 }
