@@ -73,7 +73,7 @@ export mutation add(
     invariant adds_no_namesakes(old db, db)
     invariant publishing.reveals_nobody(old db, db)
 
-    if spelling.key(line).is_empty() { continue }
+    if spelling.child_key(line).is_empty() { continue }
     name = ChildName.of(unicode.trim(line)) else fail calls.invalid(
       "Put each name on its own line, in up to 60 characters.",
       field: "names",
@@ -166,12 +166,12 @@ fn classmates(db: State, id: Str, class_name: Str) -> List<Text> {
   claim every other: Text {
     if other != id
         and db.children.row(other) is some(child)
-        and spelling.look_alike(child.class_name, class_name) {
+        and spelling.are_one_class(child.class_name, class_name) {
       result.has(other)
     }
   }
 
-  in_class = db.children.all_with_key(it => it.class_key, spelling.key(class_name))
+  in_class = db.children.all_with_key(it => it.class_key, spelling.class_or_house_key(class_name))
   in_class.keys().filter(other => other != id)
 }
 
@@ -206,7 +206,7 @@ spec fn is_free(db: State, id: Str, name: ChildName, class_name: ClassName) -> B
 spec fn goes_by(db: State, id: Str, name: ChildName, class_name: ClassName) -> Bool {
   saved = access.saved_name(db, id) else return false
   child = db.children.row(id) else return false
-  spelling.name_one_child(saved, name) and spelling.look_alike(child.class_name, class_name)
+  spelling.are_one_child(saved, name) and spelling.are_one_class(child.class_name, class_name)
 }
 
 proof fn a_free_name_is_safe(before: State, after: State, id: Text, details: Details) {

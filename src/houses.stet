@@ -62,7 +62,7 @@ export mutation remove(staff: Staff, edit db: State, seen: Seen<House>) {
 fn save(staff: Staff, edit db: State, id: Str, details: Details) -> Details {
   publishing.check_house(staff, db, details.name)
   for other in all(db).filter(house => house.id != id) {
-    if spelling.key(other.name) == spelling.key(details.name) {
+    if spelling.class_or_house_key(other.name) == spelling.class_or_house_key(details.name) {
       fail calls.invalid("There's already a house called {other.name}.", field: "name")
     }
 

@@ -1,10 +1,10 @@
 // Comparing names by how they look on a screen, and not by how they were typed.
 import unicode
 
-// Two names have the same key if they differ only in capitals, in spacing, in characters that can't
-// be seen, or in characters that look alike. Accents and punctuation still count, so that class
-// "1/2" isn't class "12".
-pub fn key(name: Str) -> Text { unicode.words(plain(name)).join("") }
+// Two classes or houses have the same key if their names differ only in capitals, in spacing, in
+// characters that can't be seen, or in characters that look alike. Accents and punctuation still
+// count, so that class "1/2" isn't class "12".
+pub fn class_or_house_key(name: Str) -> Text { unicode.words(plain(name)).join("") }
 
 // The same for a child's name, except that a last initial stays apart, so that "Daniel A" isn't
 // "Daniela".
@@ -19,11 +19,13 @@ pub fn child_key(name: Str) -> Text {
 }
 
 // A rule about saved data has to allow for a call that runs out of memory.
-pub spec fn look_alike(one: Text, other: Text) -> Bool {
-  key(one) returns _ and key(other) returns _ and key(one) == key(other)
+pub spec fn are_one_class(one: Text, other: Text) -> Bool {
+  class_or_house_key(one) returns _
+    and class_or_house_key(other) returns _
+    and class_or_house_key(one) == class_or_house_key(other)
 }
 
-pub spec fn name_one_child(one: Text, other: Text) -> Bool {
+pub spec fn are_one_child(one: Text, other: Text) -> Bool {
   child_key(one) returns _ and child_key(other) returns _ and child_key(one) == child_key(other)
 }
 

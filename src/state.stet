@@ -40,7 +40,7 @@ pub data ChildIndexes { house: store.Index<Text>, class_key: store.Index<Text> }
 pub ChildIndexes is store.Indexes<Text, Child> {
   fn add_keys(edit self, _id: Text, child: Child) {
     @house.add(child.house_id)
-    @class_key.add(spelling.key(child.class_name))
+    @class_key.add(spelling.class_or_house_key(child.class_name))
   }
 }
 
