@@ -2,6 +2,7 @@
 // and punctuation are ignored too.
 import text_search
 import unicode
+import ./initials
 import ./spelling
 
 // A text's words, worked out once so that many names can be looked for.
@@ -9,86 +10,29 @@ pub type Wording { words: List<Text> }
 
 pub fn Wording.of(text: Str) -> Wording { Wording { words: words_of(folded(text)) } }
 
-// `forms` has the whole name, starting from each of its parts, and the first name beside each other
-// one. Their words are run together, except that a space keeps "Tim E" from being "time".
+// All that may give a person away. A name that has initials can be read in several ways, and these
+// lists gather what each of those readings gives.
 pub type Name { first_names: List<Text>, all_names: List<Text>, forms: List<Text> }
 
-// A longer word in capitals is more likely a surname than initials.
-const most_capitals = 3
-
-// A run of initials is one name, however it's punctuated. But it may end in a middle initial, or
-// come before the name that the child goes by. So "A.J.K. Priya" is also AJ Priya, and just Priya.
 pub fn Name.of(name: Str) -> Name {
   var found = Name { first_names: [], all_names: [], forms: [] }
-  for typed in [Text(name)] + with_capitals_apart(name) {
-    line = folded(typed)
-    (_list_number, written) = unicode.split_prefix_where(line, it => not unicode.is_letter(it))
-    initials = parts_of(written, 1).count(part => spelling.is_initial(part))
-    for joined in 1..min(initials, most_capitals + 1) { found.add_reading(written, joined) }
-    found.add_reading(written, initials)
+  for reading in readings_of(name) {
+    (first_names, all_names) = (reading.first_names(), names_among(reading.parts))
+    found.forms += forms_of(reading.parts, first_names, all_names)
+    found.first_names += first_names.filter(it => not found.first_names.has(it))
+    found.all_names += all_names.filter(it => not found.all_names.has(it))
   }
 
   found
 }
 
-fn Name.add_reading(edit self, written: Str, joined: Int) {
-  parts = parts_of(written, joined).map(it => if it.char_count() == 1 { " {it} " } else { it })
-  var forms = List.filled_by(parts.size, at => (parts[at..] + parts[..at]).join(""))
-
-  // A first name can be on either side of a comma, as in "Hall, Zoë" and "Sam Hall, Jr."
-  first_names = written.split(',').list().filter_map(side => names_in(side, joined).first())
-  all_names = names_in(written, joined)
-  for first in first_names {
-    for other in all_names {
-      if other != first { forms += ["{first}{other}", "{other}{first}"] }
-    }
-  }
-
-  if parts.size > 1 { forms += forms.map(form => "{form}s") }  // as in "Zoë Halls rerun"
-  @first_names += first_names.filter(it => not @first_names.has(it))
-  @all_names += all_names.filter(it => not @all_names.has(it))
-  @forms += forms.map(form => Text(form.trim()))
-}
-
-// Gives "A J Smith" for "AJ Smith", and nothing if no word stands out as initials.
-fn with_capitals_apart(name: Str) -> List<Text> {
-  words = unicode.words(name)
-  if not name.chars.any(unicode.is_lower) or not words.any(is_a_few_capitals) { return [] }
-  spread =
-    words.flat_map(it => if is_a_few_capitals(it) { unicode.graphemes(it).list() } else { [it] })
-  [spread.join(" ")]
-}
-
-fn is_a_few_capitals(word: Str) -> Bool {
-  capitals = word.chars.filter(unicode.is_upper).size
-  2 <= capitals <= most_capitals and not word.chars.any(unicode.is_lower)
-}
-
 pub fn Wording.mentions(self, name: Name) -> Bool {
   for start in 0..@words.size {
-    if name.begins(@words[start..]) { return true }
+    words = @words[start..]
+    if start_with_a_form(words, name) or start_with_a_longer_name(words, name) { return true }
   }
 
   false
-}
-
-fn Name.begins(self, words: [Text]) -> Bool {
-  if @forms.any(form => form.starts_with(words[0]) and after(words, form) is not none) {
-    return true
-  }
-
-  // The text may have a middle name or a run of initials that the roster doesn't.
-  @first_names.any(first => {
-    rest = after(words, first) else return false
-    initials = rest.find_where(word => not spelling.is_initial(word)) else rest.size
-    for skipped in 1..min(max(1, initials) + 1, rest.size) {
-      if @all_names.any(it => it != first and after(rest[skipped..], it) is not none) {
-        return true
-      }
-    }
-
-    false
-  })
 }
 
 // Finds "Zoë's" for Zoë Hall.
@@ -98,6 +42,79 @@ pub fn Wording.has_possessive_of(self, name: Name) -> Bool {
   }
 
   false
+}
+
+// ## Reading a name
+
+// One way to divide a name into parts. `sides` has the parts on each side of its commas.
+data Reading { parts: List<Text>, sides: List<List<Text>> }
+
+fn readings_of(name: Str) -> List<Reading> {
+  initials.spellings(name).flat_map(typed => {
+    line = folded(typed)
+    (_list_number, written) = unicode.split_prefix_where(line, it => not unicode.is_letter(it))
+    sides = written.split(',').list().map(side => parts_of(side))
+    parts = sides.flat_map(side => side)
+    initials.groupings(parts).map(grouping => Reading {
+      parts: initials.grouped(parts, grouping),
+      sides: sides.map(side => initials.grouped(side, grouping)),
+    })
+  })
+}
+
+// A first name can be on either side of a comma, as in "Hall, Zoë" and "Sam Hall, Jr."
+fn Reading.first_names(self) -> List<Text> { @sides.filter_map(side => names_among(side).first()) }
+
+// The whole name, starting from each of its parts, and the first name beside each other one. Their
+// words are run together, except that a space keeps "Tim E" from being "time".
+fn forms_of(parts: [Text], first_names: [Text], all_names: [Text]) -> List<Text> {
+  spaced = parts.map(it => if it.char_count() == 1 { " {it} " } else { it })
+  var forms = List.filled_by(spaced.size, at => spaced[at..].join("") + spaced[..at].join(""))
+  for first in first_names {
+    for other in all_names {
+      if other != first { forms += ["{first}{other}", "{other}{first}"] }
+    }
+  }
+
+  if parts.size > 1 { forms += forms.map(form => "{form}s") }  // as in "Zoë Halls rerun"
+  forms.map(form => Text(form.trim()))
+}
+
+// "O'Neil" is one part of a name, and "Hall-Smith" is two.
+fn parts_of(name: Str) -> List<Text> {
+  unicode
+    .split_where(name, it => it != '\'' and not unicode.is_word_char(it))
+    .map(piece => words_of(piece).join(""))
+    .filter(part => not part.is_empty())
+}
+
+// The parts of a name, less its lone initials and numbers.
+fn names_among(parts: [Text]) -> List<Text> {
+  parts
+    .map(part => Text(unicode.trim_where(part, unicode.is_digit)))
+    .filter(part => part.char_count() > 1)
+}
+
+// ## Searching a text
+
+// The first test is only there to skip most forms quickly.
+fn start_with_a_form(words: [Text], name: Name) -> Bool {
+  name.forms.any(form => form.starts_with(words[0]) and after(words, form) is not none)
+}
+
+// The text may have a middle name, or a run of initials, that the roster doesn't.
+fn start_with_a_longer_name(words: [Text], name: Name) -> Bool {
+  name.first_names.any(first => {
+    rest = after(words, first) else return false
+    most_between = max(1, initials.count_leading(rest))
+    for between in 1..min(most_between + 1, rest.size) {
+      if name.all_names.any(it => it != first and after(rest[between..], it) is not none) {
+        return true
+      }
+    }
+
+    false
+  })
 }
 
 // If the words begin with `form`, this returns those that follow it. Only whole words match, so
@@ -114,28 +131,9 @@ fn after(words: [Text], form: Str) -> [Text]? {
   none
 }
 
+// ## Words
+
 fn folded(text: Str) -> Text { text_search.fold(spelling.plain(text)) }
-
-// "O'Neil" is one part of a name, and "Hall-Smith" is two. The first `joined` initials of each run
-// are one part.
-fn parts_of(name: Str, joined: Int) -> List<Text> {
-  var parts = List<Text>(), run = 0
-  for piece in unicode.split_where(name, it => it != '\'' and not unicode.is_word_char(it)) {
-    part = words_of(piece).join("")
-    if part.is_empty() { continue }
-    run = if spelling.is_initial(part) { run + 1 } else { 0 }
-    if 2 <= run <= joined { parts[parts.size - 1] += part } else { parts.push(part) }
-  }
-
-  parts
-}
-
-// The parts of a name, less its lone initials and numbers.
-fn names_in(name: Str, joined: Int) -> List<Text> {
-  parts_of(name, joined)
-    .map(part => Text(unicode.trim_where(part, unicode.is_digit)))
-    .filter(part => part.char_count() > 1)
-}
 
 fn words_of(text: Str) -> List<Text> {
   var spaced = ""

@@ -1,5 +1,6 @@
 // Comparing names by how they look on a screen, and not by how they were typed.
 import unicode
+import ./initials { is_initial }
 
 // Two classes or houses have the same key if their names differ only in capitals, in spacing, in
 // characters that can't be seen, or in characters that look alike. Accents and punctuation still
@@ -27,19 +28,6 @@ pub spec fn are_one_class(one: Text, other: Text) -> Bool {
 
 pub spec fn are_one_child(one: Text, other: Text) -> Bool {
   child_key(one) returns _ and child_key(other) returns _ and child_key(one) == child_key(other)
-}
-
-// Whether a word is one letter of an alphabet, with any accents. A lone character of a script such
-// as Chinese is a syllable of the name itself.
-pub fn is_initial(word: Str) -> Bool {
-  (base, rest) = unicode.split_prefix_where(word, unicode.is_letter)
-  base.char_count() == 1
-    and base.chars.all(is_in_an_alphabet)
-    and rest.chars.all(it => unicode.mark_category(it) is not none)
-}
-
-fn is_in_an_alphabet(letter: Char) -> Bool {
-  unicode.script(letter) is :latin | :greek | :cyrillic | :armenian | :georgian | :hebrew | :arabic
 }
 
 // Lookalikes go before decomposing, which would split "´" in two, and again after it, since it
