@@ -24,7 +24,8 @@ pub fn count_leading(words: [Text]) -> Size {
 // A longer word in capitals is more likely a surname than initials.
 const most_capitals = 3
 
-// Gives the name as it is, and also "A J Smith" for "AJ Smith", where a word stands out as initials.
+// Gives the name as it is, and also "A J Smith" for "AJ Smith", where a word stands out as
+// initials.
 pub fn spellings(name: Str) -> List<Text> {
   words = unicode.words(name)
   if not name.chars.any(unicode.is_lower) or not words.any(is_a_few_capitals) { return [name] }
@@ -40,15 +41,15 @@ fn is_a_few_capitals(word: Str) -> Bool {
 
 // ## Runs of initials
 
-// How much of each run is taken for one name. It may be all of it, but a run may also end in a middle
-// initial, or come before the name that the child goes by. So "A.J.K. Priya" is AJK Priya, AJ Priya
-// and just Priya. Few people go by more than three initials, and every grouping is more to search
-// for, so a longer run isn't split at each of its letters.
+// How much of each run is taken for one name. It may be all of it, but a run may also end in a
+// middle initial, or come before the name that the child goes by. So "A.J.K. Priya" is AJK Priya,
+// AJ Priya and just Priya. Few people go by more than three initials, and every grouping is more to
+// search for, so a longer run isn't split at each of its letters.
 pub table Grouping | most_joined: Int {
-  apart       | 1
-  first_two   | 2
-  first_three | 3
-  whole_run   | Int.max_value()
+  apart            | 1
+  first_two        | 2
+  first_three      | 3
+  whole_run        | Int.max_value()
 }
 
 // This leaves out any that would join all of these parts' initials, as :whole_run already does.
