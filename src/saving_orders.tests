@@ -73,6 +73,19 @@ test "a teacher who taps after someone else has submitted is asked which order t
   })
 }
 
+test "so is one who submits the order that they began with" with scenarios, test_tabs {
+  (answer, kept) = each(("Keep mine", "Ada"), ("Use theirs", "Ben"))
+  play(() => {
+    dash = Dash.to_amend(School(), "Ada")
+    dash.someone_else_saves("Ben")
+    dash.submit()
+    expect dash.is_asking() and dash.has_saved("Ben")
+    dash.tab.click(answer)
+    dash.submit()
+    expect dash.is_finished() and dash.has_saved(kept)
+  })
+}
+
 test "a teacher who opens Amend afterward builds on the saved order" with scenarios, test_tabs {
   play(() => {
     dash = Dash.to_enter(School.red_and_blue())
