@@ -1,8 +1,9 @@
 import test_tabs { css }
-import server/scenarios
+import server/scenarios { wait }
 import ./account { head_judge }
 import ./main { play }
 import ./people { teacher }
+import ./school { School }
 
 test "the head judge adds, edits and removes houses" with scenarios, test_tabs {
   play(() => {
@@ -23,6 +24,25 @@ test "the head judge adds, edits and removes houses" with scenarios, test_tabs {
     tab.click("Remove Foxes")
     tab.click("Remove house")
     expect tab.texts(css("li .house-tag")) == ["Herons"] and tab.count(css(".house-blue")) == 1
+  })
+}
+
+test "an edit asks before it replaces someone else's, and Cancel drops it"
+    with scenarios, test_tabs {
+  play(() => {
+    judge = School().judge
+    (mine, theirs) = (judge.open_tab("/set-up"), judge.open_tab("/set-up"))
+    for (tab, name) in [(mine, "Herons"), (theirs, "Wrens")] {
+      tab.click("Edit Owls")
+      tab.type("Name", name)
+    }
+
+    theirs.click("Save")
+    wait(5s)
+    mine.click("Save")
+    expect mine.is_visible("Keep mine") and mine.is_visible("Use theirs")
+    mine.click("Cancel")
+    expect mine.count(css("dialog")) == 0 and mine.texts(css("li .house-tag")) == ["Foxes", "Wrens"]
   })
 }
 

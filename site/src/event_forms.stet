@@ -1,50 +1,48 @@
 // The dialogs that add an event, draw its heats and edit one.
 import editing { Draft }
 import widgets/combobox { Option }
-import widgets/dialog
 import ../../share/heats { Lanes, fewest_children, heat_count }
 import ../../src/draws
 import ../../src/events { Details, Event, Kind }
 import ../../src/progress { Progress }
 import ./classes { class_names }
 import ./event_parts { kind_label }
+import ./form_dialog { FormDialog }
 import ./layout { Field }
 import ./searching
 
 pub view NewEvent(on.close) {
   var draft = Draft<Details>.blank()
 
-  <dialog.Dialog aria-label="New event" on.close={on.close()}>
-    <form
-      edits={edit @draft}
-      key={1}
-      on.submit={
-        _ = await Server.events.add(form)
-        on.close()
-      }
-    >
-      <h2>"New event"</h2>
-      <EventFields details={edit @draft} on.cancel={on.close()}/>
-    </form>
-  </dialog.Dialog>
+  <FormDialog
+    title="New event"
+    edits={edit @draft}
+    key={1}
+    on.submit={
+      _ = await Server.events.add(form)
+      on.close()
+    }
+    on.close={on.close()}
+  >
+    <EventFields details={edit @draft}/>
+  </FormDialog>
 }
 
 pub view EventEditor(saved: Event, on.close) {
   var draft = Draft.of(saved.details)
 
-  <dialog.Dialog aria-label="Edit event" on.close={on.close()}>
-    <form
-      edits={edit @draft}
-      key={saved.id}
-      on.submit={
-        await Server.events.update(saved.id, form)
-        on.close()
-      }
-    >
-      <h2>"Edit event"</h2>
-      <EventFields details={edit @draft} on.cancel={on.close()}/>
-    </form>
-  </dialog.Dialog>
+  <FormDialog
+    title="Edit event"
+    edits={edit @draft}
+    key={saved.id}
+    on.submit={
+      await Server.events.update(saved.id, form)
+      on.close()
+    }
+    on.close={on.close()}
+  >
+    <EventFields details={edit @draft}/>
+  </FormDialog>
 }
 
 pub view NewDraw(on.close) {
@@ -59,33 +57,31 @@ pub view NewDraw(on.close) {
   live members =
     (@roster else []).filter(row => @chosen.any(it => it.value == row.child.class_name))
 
-  <dialog.Dialog aria-label="New draw" on.close={on.close()}>
-    <form
-      edits={edit @draft}
-      key={1}
-      on.submit={
-        await Server.draws.add(form)
-        on.close()
-      }
-    >
-      <h2>"New draw"</h2>
-      <EventFields details={edit @draft} on.cancel={on.close()}>
-        <div class="stack" style.gap=".375rem">
-          <label for="classes">"Classes"</label>
-          <combobox.MultiSelect
-            id="classes"
-            name="classes"
-            chosen={@chosen}
-            options={@options}
-            on.search={@search = value}
-            on.change={@chosen = value}
-          />
-        </div>
-        <Field label="Lanes" name="lanes" inputmode="numeric" value={edit @lanes} required/>
-        <p role="status"><b>{preview(@members, @lanes)}</b></p>
-      </EventFields>
-    </form>
-  </dialog.Dialog>
+  <FormDialog
+    title="New draw"
+    edits={edit @draft}
+    key={1}
+    on.submit={
+      await Server.draws.add(form)
+      on.close()
+    }
+    on.close={on.close()}
+  >
+    <EventFields details={edit @draft}/>
+    <div class="stack" style.gap=".375rem">
+      <label for="classes">"Classes"</label>
+      <combobox.MultiSelect
+        id="classes"
+        name="classes"
+        chosen={@chosen}
+        options={@options}
+        on.search={@search = value}
+        on.change={@chosen = value}
+      />
+    </div>
+    <Field label="Lanes" name="lanes" inputmode="numeric" value={edit @lanes} required/>
+    <p role="status"><b>{preview(@members, @lanes)}</b></p>
+  </FormDialog>
 }
 
 fn preview(members: [Progress], lanes: Lanes?) -> Text {
@@ -100,7 +96,7 @@ fn preview(members: [Progress], lanes: Lanes?) -> Text {
   "{here} children in {count.with_noun("heat", "heats")}{left_out}."
 }
 
-view EventFields(edit details: Draft<Details>, on.cancel, children: view()) {
+view EventFields(edit details: Draft<Details>) {
   <Field
     label="Name"
     value={edit @details.name}
@@ -117,9 +113,4 @@ view EventFields(edit details: Draft<Details>, on.cancel, children: view()) {
   <Field label="Start time (optional)" type="time" value={edit @details.starts}/>
   <Field label="Location (optional)" value={edit @details.location}/>
   <p class="muted">"Families see all of this on the scoreboard, so leave out children's names."</p>
-  children()
-  <footer>
-    <button type="button" on.click={on.cancel()}>"Cancel"</button>
-    <button class="primary">"Save"</button>
-  </footer>
 }

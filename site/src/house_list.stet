@@ -4,6 +4,7 @@ import editing { Draft }
 import widgets/dialog
 import ../../src/houses { Color, Details, House }
 import ../../src/set_up { Team }
+import ./form_dialog { FormDialog }
 import ./house_tag { HouseTag }
 import ./layout { Field }
 
@@ -64,40 +65,38 @@ view HouseRow(house: House, size: Int) {
 view NewHouse(color: Color, on.close) {
   var draft = Draft<Details>.blank().preset((edit new) => new.color.set(color))
 
-  <dialog.Dialog aria-label="New house" on.close={on.close()}>
-    <form
-      edits={edit @draft}
-      key={1}
-      on.submit={
-        _ = await Server.houses.add(form)
-        on.close()
-      }
-    >
-      <h2>"New house"</h2>
-      <HouseFields house={edit @draft} on.cancel={on.close()}/>
-    </form>
-  </dialog.Dialog>
+  <FormDialog
+    title="New house"
+    edits={edit @draft}
+    key={1}
+    on.submit={
+      _ = await Server.houses.add(form)
+      on.close()
+    }
+    on.close={on.close()}
+  >
+    <HouseFields house={edit @draft}/>
+  </FormDialog>
 }
 
 view HouseEditor(house: House, on.close) {
   var draft = Draft.of(Details { name: house.name, color: house.color })
 
-  <dialog.Dialog aria-label="Edit house" on.close={on.close()}>
-    <form
-      edits={edit @draft}
-      key={house.id}
-      on.submit={
-        await Server.houses.update(house.id, form)
-        on.close()
-      }
-    >
-      <h2>"Edit house"</h2>
-      <HouseFields house={edit @draft} on.cancel={on.close()}/>
-    </form>
-  </dialog.Dialog>
+  <FormDialog
+    title="Edit house"
+    edits={edit @draft}
+    key={house.id}
+    on.submit={
+      await Server.houses.update(house.id, form)
+      on.close()
+    }
+    on.close={on.close()}
+  >
+    <HouseFields house={edit @draft}/>
+  </FormDialog>
 }
 
-view HouseFields(edit house: Draft<Details>, on.cancel) {
+view HouseFields(edit house: Draft<Details>) {
   <Field label="Name" value={edit @house.name} required autofocus/>
   <fieldset name="color" class="swatches">
     <legend>"Color"</legend>
@@ -108,8 +107,4 @@ view HouseFields(edit house: Draft<Details>, on.cancel) {
       </label>
     }
   </fieldset>
-  <footer>
-    <button type="button" on.click={on.cancel()}>"Cancel"</button>
-    <button class="primary">"Save"</button>
-  </footer>
 }
