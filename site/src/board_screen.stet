@@ -6,10 +6,8 @@ import ./event_parts { KindIcon, when_and_where }
 import ./house_tag { HouseTag }
 import ./layout { Layout, Shell }
 import ./place_badge { ordinal }
+import ./short_list { ShortList }
 import ./track { Track }
-
-// A list shows this many rows until someone asks for the rest.
-const first_rows = 5
 
 view BoardScreen() at "/" in Shell {
   live current = await Server.board.current()
@@ -34,54 +32,40 @@ view BigScreen() at "/big-screen" in Layout {
 }
 
 view LatestResults(outcomes: List<Outcome>) {
-  var shows_all = false
-
   <section>
     <h2>"Latest results"</h2>
     if outcomes.is_empty() {
       <p class="empty">"Results appear as the head judge confirms them."</p>
     }
-    <ul class="list outcomes">
-      for i, outcome in outcomes if @shows_all or i < first_rows {
-        <li>
-          <KindIcon kind={outcome.details.kind}/>
-          <div>
-            <b>{outcome.details.name}</b>
-            <p class="medals">
-              for at, medal in outcome.medals key at {
-                <span class="medal">
-                  <span class="muted">"{ordinal(medal.place)} "</span>
-                  <HouseTag house={medal.house}/>
-                </span>
-              }
-            </p>
-          </div>
-        </li>
+    <ShortList class="list outcomes" items={outcomes} key_of={it => it.id} noun="results">
+      view row(outcome) {
+        <KindIcon kind={outcome.details.kind}/>
+        <div>
+          <b>{outcome.details.name}</b>
+          <p class="medals">
+            for at, medal in outcome.medals key at {
+              <span class="medal">
+                <span class="muted">"{ordinal(medal.place)} "</span>
+                <HouseTag house={medal.house}/>
+              </span>
+            }
+          </p>
+        </div>
       }
-    </ul>
-    if outcomes.size > first_rows and not @shows_all {
-      <p><button on.click={@shows_all = true}>"Show all {outcomes.size} results"</button></p>
-    }
+    </ShortList>
   </section>
 }
 
 view EventList(heading: Str, listed: List<Upcoming>, ...section) {
-  var shows_all = false
-
   <section ...>
     <h2>{heading}</h2>
     if listed.is_empty() { <p class="empty">"No events are waiting to be run."</p> }
-    <ul class="list">
-      for i, next in listed if @shows_all or i < first_rows {
-        <li>
-          <KindIcon kind={next.details.kind}/>
-          <div><b>{next.details.name}</b><small>{when_and_where(next.details)}</small></div>
-        </li>
+    <ShortList class="list" items={listed} key_of={it => it.id} noun="events">
+      view row(next) {
+        <KindIcon kind={next.details.kind}/>
+        <div><b>{next.details.name}</b><small>{when_and_where(next.details)}</small></div>
       }
-    </ul>
-    if listed.size > first_rows and not @shows_all {
-      <p><button on.click={@shows_all = true}>"Show all {listed.size} events"</button></p>
-    }
+    </ShortList>
   </section>
 }
 

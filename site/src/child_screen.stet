@@ -6,7 +6,7 @@ import ../../src/children { Child }
 import ../../src/houses { House }
 import ../../src/progress { Turn }
 import ./child_forms { ChildEditor }
-import ./house_tag { HouseTag }
+import ./house_tag { HouseAndClass }
 import ./layout { Shell }
 import ./place_badge { PlaceBadge }
 
@@ -20,7 +20,7 @@ view ChildScreen(id: Text) at "/children/{id}" in Shell {
   <header>
     <hgroup>
       <h1>{@child.name}</h1>
-      <p><HouseTag house={@child.house}/>" · {@child.class_name}"</p>
+      <p><HouseAndClass child={@child}/></p>
     </hgroup>
     if @page.may_edit { <JudgeButtons child={@child} all_houses={@all_houses}/> }
   </header>

@@ -5,7 +5,6 @@ import widgets/toasts
 import ../../src/children { Child }
 import ../../src/line_ups { Opening }
 import ./event_parts { when_and_where }
-import ./line_up { options_shown }
 import ./searching
 
 // Each class may have a "Sack race, heat 1", so this tells them apart.
@@ -39,7 +38,7 @@ pub view EventPicker(child: Child, on.close) {
         autofocus
         mode={:always_open}
         text={@search}
-        options={@matches[..min(@matches.size, options_shown)]}
+        options={searching.first_options(@matches)}
         on.input={@search = value}
         on.pick={add(value)}
       >

@@ -4,11 +4,8 @@ import widgets/combobox
 import ../../src/children { Child }
 import ../../src/line_ups
 import ../../src/progress
-import ./house_tag { HouseTag }
+import ./house_tag { HouseAndClass }
 import ./searching
-
-// A combobox draws every option, so it's given only this many. Typing finds the rest.
-pub const options_shown = 100
 
 pub view LineUp(event_id: Text, members: List<Child>, may_change: Bool) {
   var is_adding = false
@@ -28,7 +25,7 @@ pub view LineUp(event_id: Text, members: List<Child>, may_change: Bool) {
       for child in members {
         <li>
           <div>
-            <b>{child.name}</b><small><HouseTag house={child.house}/>" · {child.class_name}"</small>
+            <b>{child.name}</b><small><HouseAndClass child={child}/></small>
           </div>
           if child.is_away { <span class="badge">"Away"</span> }
           if may_change {
@@ -67,7 +64,7 @@ view ChildFinder(event_id: Text, members: List<Child>) {
     autofocus
     mode={:auto_highlight}
     text={@search}
-    options={@matches[..min(@matches.size, options_shown)]}
+    options={searching.first_options(@matches)}
     on.input={@search = value}
     on.pick={
       @search = ""

@@ -2,7 +2,7 @@
 import widgets/relative_time { RelativeTime }
 import ../../share/points { participation_bonus }
 import ../../src/sheet { Effect, Happening, Line, Step }
-import ./house_tag { HouseTag }
+import ./house_tag { HouseAndClass }
 import ./place_badge { PlaceBadge }
 
 pub view FinishingOrder(lines: List<Line>) {
@@ -15,7 +15,7 @@ pub view FinishingOrder(lines: List<Line>) {
           <PlaceBadge place={line.place}/>
           <div>
             <a class="quiet" href="/children/{line.child.id}">{line.child.name}</a>
-            <small><HouseTag house={line.child.house}/>" · {line.child.class_name}"</small>
+            <small><HouseAndClass child={line.child}/></small>
           </div>
           <span class="worth">
             <span class="points" class.spare={line.effect is :spare}>

@@ -10,3 +10,8 @@ pub fn finds(typed: Str, text: Str) -> Bool {
 fn as_shown(text: Str) -> Text {
   unicode.words(unicode.split_where(text, unicode.is_default_ignorable).join("")).join(" ")
 }
+
+const options_shown = 100
+
+// A combobox draws every option, so it's given only the first matches. Typing finds the rest.
+pub fn first_options<T>(matches: [T]) -> [T] { matches[..min(matches.size, options_shown)] }

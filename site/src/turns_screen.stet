@@ -5,7 +5,7 @@ import ../../src/line_ups
 import ../../src/progress { Progress }
 import ./classes { ClassSelect, class_names, in_chosen_class }
 import ./event_picker { EventPicker }
-import ./house_tag { HouseTag }
+import ./house_tag { HouseAndClass, HouseTag }
 import ./layout { Shell }
 
 fn has_had_turn(row: Progress) -> Bool { row.participation is :had_turn }
@@ -118,7 +118,7 @@ view Absences(rows: List<Progress>) {
         child = row.child
         <li>
           <div>
-            <b>{child.name}</b><small><HouseTag house={child.house}/>" · {child.class_name}"</small>
+            <b>{child.name}</b><small><HouseAndClass child={child}/></small>
           </div>
           if has_had_turn(row) { <span class="badge">"Had a turn"</span> }
           <button
