@@ -1,20 +1,72 @@
 # Everyone Counts Field Day
 
-A school field day scoreboard on which a house wins by spreading its talent. Only each child's best three results count, and a house earns a bonus for every different child who finishes something.
+This is a web app that keeps score at a school field day. Children belong to houses, and earn points for them in races and throwing events. Only each child's best three results count, and a house earns a bonus for every different child who finishes something. So a house wins by spreading its talent.
 
 - **Families** follow the live house totals with no account, on a phone or at /big-screen.
-- **Teachers** draw the heats or delete a whole draw, tap in each finishing order from its line-up, and see who hasn't had a turn yet and what they're in next.
+- **Teachers** draw the heats, tap in each finishing order, and see who hasn't had a turn yet and what they're in next.
 - **The head judge** confirms each result, and is the only one who can change it afterward.
 
-NOTES.md has the rules that must always hold, and the finer ones that this page leaves out.
+## Scoring your first race
+You need Stet, and Node 22.15 or later. Start the app from this folder:
 
-## Starting it
+    ADMIN_EMAIL=judge@example.com ADMIN_PASSWORD=sack-race-rehearsal stet run --watch
 
-    ADMIN_EMAIL=you@example.com ADMIN_PASSWORD=… stet run --watch
+1. Open http://127.0.0.1:8081, choose **Staff sign-in**, and sign in with that email and password. You're now the head judge.
+2. Under **Set up**, choose **Add a house**, name it Red, and save it. Add another called Blue, and pick blue as its color.
+3. Under **Children**, choose **Add children**. Type 3A as their class, choose Red as their house, put Ada King and Ben Shaw on separate lines, and choose **Add to the roster**. In the same way, add Esme Cole and Finn Wood to 3A, in Blue.
+4. Under **Events**, choose **Add an event**, name it Dash, and save it.
+5. Open Dash, and choose **Enter the order**. Tap Ada, Esme and Ben, in that order, and choose **Submit result**.
+6. Choose **Confirm result**, and open the **Scoreboard**.
 
-Open http://127.0.0.1:8081 and sign in with those details, as the head judge. Add the houses under Set up, paste in the children, add the events or draw their heats, and invite the teachers. `stet run` prints each invitation's mail. It needs Node 22.15 or later, and the tests also need Chromium and Python.
+The board shows **Red with 25** and **Blue with 12**. Red has 10 for Ada's win, 5 for Ben's third place, and a bonus of 5 for each of them. Blue has 7 for Esme's second place, and her bonus. **Turns** shows that Finn still needs a turn.
 
-src/ is the server, site/ is the page, and share/ has what both use. Start reading at src/rulebook.stet for the scoring, and at src/state.stet for the data and its rules.
+For a real day, use **Draw heats** under Events to split whole classes into heats, and **Invite teachers** under Set up. `stet run` prints each invitation's mail instead of sending it. The password above is only for trying the app, so see "Putting it online" before anyone else uses it.
+
+## What's proved, and what's only tested
+A proof covers every input, and a test covers only the ones that it tries. This runs both, and the tests need Chromium and Python:
+
+    stet prove --thorough && stet test --thorough --scripts
+
+### The brief's own rules
+- **Only a child's best three results count, and they earn the bonus just once.** It's proved that a child earns their best three results from the confirmed events, and one bonus if they have any. Which of two equal results is marked as counting is only tested, and so is everything on a child's own page.
+- **A fourth result counts only by displacing a lower one.** That's proved, and so is that another event never lowers what a child has earned.
+- **Only the head judge can change a confirmed event.** It's proved that nobody else can confirm an event, or change or delete a confirmed one or its line-up. Nor can anyone else rename or remove a child, or change their house or class. It's only tested that only a head judge gives roles, that people can do what they're meant to, and what a refusal tells them.
+- **Visitors never see children's names.** It's proved that the public board takes nothing from the roster's names or the line-ups, and that only one function can read a name from the roster, which needs a signed-in member of staff. It's only tested that no other route tells a visitor about a child or a line-up. The rule isn't proved for the text that staff type for events and houses, which the board does show.
+- **Families see the house totals.** It's proved that anyone can get the board, and that it has each house once, best first. Each total, bonus, place and head count is what the saved events and roster give. Which events are listed as results, as with the head judge or as still to come is only tested, and so is their order.
+- **Teachers see who hasn't had a turn.** It's proved that they're sent every child once, with their turns and points. Those marked as waiting are exactly the ones who are in no finishing order and aren't away. Sorting that list, grouping it by class, and finding each child's next event and the events to offer them are only tested.
+
+### What the proofs leave out
+The proofs are all about the server, and have three gaps in common:
+- **They start from what's saved.** It's only tested that the server saves the order or the child that staff entered, and that Confirm applies to the order that the head judge was shown.
+- **They tell children apart by id.** It's only tested that staff see the right name, class and house beside each child.
+- **They don't rule out a crash,** and they trust Stet's store to keep what it's given.
+
+Nothing about the page is proved. So it's only tested that two people's orders are never mixed, that the second is asked which to keep, and that a teacher is told of an order that wasn't saved. Those tests draw sequences of taps, reloads and other people's saves, and try each way of changing an order while it waits, or leaving it. The page's other tests read back the figures and lists, and try stale screens, two people at once, a lost reply, a lost signal and a session that ends. They also measure that eight tiles fit on a phone of 360 by 640, with names of 30 characters.
+
+### Results
+- Each finisher is proved to get the place that the order gives them, and two share one only if they tied. The page's edits to an order, such as dragging a child out of a tie, are only tested.
+- An order's medals are proved to go to the houses of the children in its top three places, and to no others. It's only tested that each result on the board gets its own event's medals.
+- An event's sheet is proved to have each finisher in order, with their place and points. What the head judge is told of a result, such as "+5 bonus" or "Replaces a 7", is exactly what that child would gain if the event were confirmed next. Whether a result is said to count once the event is confirmed is only tested.
+- Once an event's history has a confirmation in it, it's proved that nobody but a head judge deletes the event, or removes or alters a step of that history. What the history records is only tested, including that confirming adds that step, that reopening keeps it, and that a new field day wipes it.
+
+### Heats and line-ups
+- A draw has two steps, and each is proved. Picking takes each child in the chosen classes who isn't away, once, and nobody else. Dealing puts each child in one heat, uses the fewest heats that fit, overfills none, and is even in sizes and houses to within one. It's only tested that the children who were picked are the ones dealt, and that the heats which were dealt are the ones saved. So are the randomness, the heats' names and order, and the numbers that are shown beforehand.
+- It's proved that no change puts a child in the orders of two heats of one draw, or in the line-ups of two. It's only tested that a draw's heats are saved as one draw, that a renamed one stays in it, and that a child who has finished can't be moved.
+- It's proved that adding a child to a line-up, or taking one out, changes nothing but line-ups, and that a draw alters no earlier event and adds no finishing order. So neither changes a child's points or turns. It's only tested that the line-up which changes is the one that was asked for.
+- Deleting a draw is proved to remove all of its heats and their line-ups, or else to change nothing. It changes no other event or line-up, and nobody on the roster. Nothing is deleted if the request is out of date, because a heat has gone or has different details, a different order or a longer history. It's only tested who is offered it, that it goes ahead when it should, that it needs two or more heats, and that the request matches the draw that staff chose and were asked about.
+
+### The roster and its names
+- It's proved that only staff change events, line-ups or the roster. No change leaves a finisher or a lined-up child off the roster, a line-up without its event, or a child without a house.
+- It's proved that every child on the roster needs a turn when a new field day starts, since nobody is away or in a finishing order. A roster that's kept has the same children, classes, houses and line-ups, and every heat stays in its draw. It's only tested when starting over is offered, what the head judge is asked, and that it's refused if things have changed since.
+- It's proved that no change gives a class two children whose names the app takes to be the same. Deciding whether two names look the same, and what's a last initial, is only tested.
+- It's proved that an event's name, a location or a house's name is refused if the app finds a child's name in it, and that a child is refused if it finds their name in one that's already saved. Finding a name in a text is only tested, and can miss even a full name. So are finding initials however they're punctuated, and refusing "Zoë's rerun".
+
+The last two proofs use the app's own way of finding and comparing names, so they allow whatever that misses, as under "Names" below. They don't cover a name that an earlier release saved, or a child who isn't on the roster.
+
+### Other checks
+The proofs about points compare the code with src/rulebook.stet, which states the rules by themselves. The tests compare it with a separate model on drawn days, and run a school of 1,200 through the built server, where a draw of 400 heats is made, run and deleted.
+
+As the server runs, it checks each order for a repeated child, and that check is proved right. It also checks each save against the rules about who may change what, finishing two heats, and leaving anyone off the roster or without a house.
 
 ## Scoring and its limits
 - Places earn 10, 7, 5, 3 and 2 points, any later finish earns 1, and the bonus is 5. They're set in share/points.stet, and the claims and tests repeat them.
@@ -50,44 +102,9 @@ This has limits too:
 - **A class can't be respelled directly.** Editing a child's "year5" to "Year 5" changes nothing while they have a classmate. Move them all to a class with another name, and then to the right one.
 - **There's no warning about names that an earlier release saved.** A public name or a repeated child that it let in stays until staff edit it.
 
-## What's proved, and what's only tested
+## Finding your way in the code
+The server is in src/, the page is in site/, and share/ has what both use. Start reading at src/rulebook.stet for the scoring, and at src/state.stet for the saved data and the list of its rules. NOTES.md has the rules that must always hold, and the finer ones that this page leaves out. AGENTS.md says where new code and tests go.
 
-    stet prove --thorough && stet test --thorough --scripts
-
-The proofs are about the server, and have three gaps in common:
-- **They start from what's saved.** It's only tested that the server saves the order or the child that staff entered, and that Confirm applies to the order that the head judge was shown.
-- **They tell children apart by id.** It's only tested that staff see the right name, class and house beside each child.
-- **They don't rule out a crash,** and they trust Stet's store to keep what it's given.
-
-| Proved | Only tested |
-|-|-|
-| Only a head judge can confirm an event, or change or delete a confirmed one or its line-up. Only a head judge can rename or remove a child, or change their house or class. Only staff change events, line-ups or the roster. | That only a head judge gives roles, that people can do what they're meant to, what a refusal tells them, and what an event's history records. |
-| Once an event's history has a confirmation in it, nobody but a head judge deletes the event, or removes or alters a step of that history. | That confirming adds that step, that reopening keeps it, and that a new field day wipes it. |
-| Each finisher gets the place that the order gives them, and two share one only if they tied. | The page's edits to an order, such as dragging a child out of a tie. |
-| A child earns their best three results from the confirmed events, and one bonus if they have any. A fourth counts only by displacing a lower one, and another event never lowers what they've earned. | Which of two equal results is marked as counting, and everything on a child's own page, including its totals. |
-| The board that families are sent has each house once, best first. Its total, bonus, place and head counts are what the saved events and roster give. | Which events are listed as results, as with the head judge or as still to come, and in what order. |
-| An order's medals go to the houses of the children in its top three places, and to no others. | That each result on the board gets its own event's medals. |
-| Teachers are sent every child once, with their turns and points. Those marked as waiting are exactly the ones who are in no finishing order and aren't away. | Sorting that list, grouping it by class, each child's next event, and which events they're offered. |
-| When a new field day starts, every child on the roster needs a turn, since nobody is away or in a finishing order. A roster that's kept has the same children, classes, houses and line-ups, and every heat stays in its draw. | When starting over is offered, what the head judge is asked, and refusing it if things have changed since. |
-| An event's sheet has each finisher in order, with their place and points. What the head judge is told of a result, such as "+5 bonus" or "Replaces a 7", is exactly what that child would gain if the event were confirmed next. | Whether a result is said to count once the event is confirmed. |
-| A draw has two steps. Picking takes each child in the chosen classes who isn't away, once, and nobody else. Dealing puts each child in one heat, uses the fewest heats that fit, overfills none, and is even in sizes and houses to within one. | That the children who were picked are the ones dealt, and that the heats which were dealt are the ones saved. That draws are random, the heats' names and order, and the numbers that are shown beforehand. |
-| No change puts a child in the orders of two heats of one draw, or in the line-ups of two. | That a draw's heats are saved as one draw, that a renamed one stays in it, and refusing to move a child who has finished. |
-| Adding a child to a line-up, or taking one out, changes nothing but line-ups. A draw alters no earlier event, and adds no finishing order. So neither changes a child's points or turns. | That adding and removing a child change the line-up that was asked for. |
-| Deleting a draw removes all of its heats and their line-ups, or changes nothing. It changes no other event or line-up, and nobody on the roster. Nothing is deleted if the request is out of date, because a heat has gone or has different details, a different order or a longer history. | Who is offered it, that it goes ahead when it should, that it needs two or more heats, and that the request matches the draw that staff chose and were asked about. |
-| No change gives a class two children whose names the app takes to be the same. | Deciding whether two names look the same, and what's a last initial. |
-| An event's name, a location or a house's name is refused if the app finds a child's name in it. A child is refused if it finds their name in one that's already saved. | Finding a name in a text, which can miss even a full name, finding initials however they're punctuated, and refusing "Zoë's rerun". |
-| The public board takes nothing from the roster's names or the line-ups, though it does show what staff type for events and houses. Anyone can get it. Only one function can read a name from the roster, and it needs a signed-in member of staff. | That no other route tells a visitor about a child or a line-up. |
-| No change leaves a finisher or a lined-up child off the roster, a line-up without its event, or a child without a house. | |
-
-The proofs about points compare the code with src/rulebook.stet, which states the rules by themselves. The tests compare it with a separate model on drawn days, and run a school of 1,200 through the built server, where a draw of 400 heats is made, run and deleted.
-
-**Checked as it runs:** each order is checked for a repeated child as it arrives, and that check is proved right. Each save is also checked against the rules about who may change what, finishing two heats, and leaving anyone off the roster or without a house.
-
-**Where the rules about names stop:** "Visitors never see a child's name" isn't proved for text that staff type. The proofs use the app's own way of finding and comparing names, so they allow whatever that misses, as under "Names". They don't cover a name that an earlier release saved, or a child who isn't on the roster.
-
-Nothing about the page is proved. So it's only tested that two people's orders are never mixed, that the second is asked which to keep, and that a teacher is told of an order that wasn't saved. Those tests draw sequences of taps, reloads and other people's saves, and try each way of changing an order while it waits, or leaving it. The page's other tests read back the figures and lists, and try stale screens, two people at once, a lost reply, a lost signal and a session that ends. They also measure that eight tiles fit on a phone of 360 by 640, with names of 30 characters.
-
-## Stet's parts
 The page uses the starter's look, data_table, sortable, dialog, menus, toasts, combobox and its MultiSelect, relative_time, avatar and icons. It leaves out combobox at the finish line, where it's quicker to tap tiles that stay still than to pick from a list that closes. It leaves out tabs, so that events that need the head judge are never hidden, and tooltips, since most people will be on phones. Orders are kept by drafts.Autosave, but the warning about one is the page's own, since drafts.UnsavedDrafts doesn't name the event, and leaves out an order that was changed after its save failed.
 
 ## Putting it online
