@@ -50,7 +50,7 @@ Nothing about the page is proved. So it's only tested that two people's orders a
 - Once an event's history has a confirmation in it, it's proved that nobody but a head judge deletes the event, or removes or alters a step of that history. What the history records is only tested, including that confirming adds that step, that reopening keeps it, and that a new field day wipes it.
 
 ### Heats and line-ups
-- A draw has two steps, and each is proved. Picking takes each child in the chosen classes who isn't away, once, and nobody else. Dealing puts each child in one heat, uses the fewest heats that fit, overfills none, and is even in sizes and houses to within one. It's only tested that the children who were picked are the ones dealt, and that the heats which were dealt are the ones saved. So are the randomness, the heats' names and order, and the numbers that are shown beforehand.
+- A draw has two steps, and each is proved. Picking takes each child in the chosen classes who isn't away, once, and nobody else. Dealing puts each child in one heat, uses the fewest heats that fit, overfills none, and is even in sizes and houses to within one. It's only tested that the children who were picked are the ones dealt, and that the heats which were dealt are the ones saved. The randomness, the heats' names and order, and the numbers that are shown beforehand are only tested too.
 - It's proved that no change puts a child in the orders of two heats of one draw, or in the line-ups of two. It's only tested that a draw's heats are saved as one draw, that a renamed one stays in it, and that a child who has finished can't be moved.
 - It's proved that adding a child to a line-up, or taking one out, changes nothing but line-ups, and that a draw alters no earlier event and adds no finishing order. So neither changes a child's points or turns. It's only tested that the line-up which changes is the one that was asked for.
 - Deleting a draw is proved to remove all of its heats and their line-ups, or else to change nothing. It changes no other event or line-up, and nobody on the roster. Nothing is deleted if the request is out of date, because a heat has gone or has different details, a different order or a longer history. It's only tested who is offered it, that it goes ahead when it should, that it needs two or more heats, and that the request matches the draw that staff chose and were asked about.
@@ -59,7 +59,7 @@ Nothing about the page is proved. So it's only tested that two people's orders a
 - It's proved that only staff change events, line-ups or the roster. No change leaves a finisher or a lined-up child off the roster, a line-up without its event, or a child without a house.
 - It's proved that every child on the roster needs a turn when a new field day starts, since nobody is away or in a finishing order. A roster that's kept has the same children, classes, houses and line-ups, and every heat stays in its draw. It's only tested when starting over is offered, what the head judge is asked, and that it's refused if things have changed since.
 - It's proved that no change gives a class two children whose names the app takes to be the same. Deciding whether two names look the same, and what's a last initial, is only tested.
-- It's proved that an event's name, a location or a house's name is refused if the app finds a child's name in it, and that a child is refused if it finds their name in one that's already saved. Finding a name in a text is only tested, and can miss even a full name. So are finding initials however they're punctuated, and refusing "Zoë's rerun".
+- It's proved that an event's name, a location or a house's name is refused if the app finds a child's name in it, and that a child is refused if it finds their name in one that's already saved. Finding a name in a text, finding initials however they're punctuated, and refusing "Zoë's rerun" are only tested, and the search can miss even a full name.
 
 The last two proofs use the app's own way of finding and comparing names, so they allow whatever that misses, as under "Names" below. They don't cover a name that an earlier release saved, or a child who isn't on the roster.
 
